@@ -1,0 +1,51 @@
+// A cable is an elastic cord between two joints. It pulls when it's stretched, and never pushes.
+import ./pole { End }
+
+// In newtons for each meter of stretch.
+pub const cable_stiffness = 1500.0
+
+// In newtons for each meter a second at which a taut cable lengthens.
+const cable_damping = 3.0
+
+// A place that a cable can be tied to.
+pub type Joint = tip(pole: Int, end: End) | stake(Int)
+
+pub data Cable {
+  from: Joint,
+  to: Joint,
+  // Its unstretched length when the winch is fully wound.
+  wound_length: F64,
+  // How much longer it is when the winch is fully let out.
+  payout: F64 = 0.0,
+}
+
+pub fn Cable.joins(self, a: Joint, b: Joint) -> Bool {
+  (@from == a and @to == b) or (@from == b and @to == a)
+}
+
+// `winch` goes from 0, let out, to 1, wound. Slack comes in quickly and the last stretch slowly,
+// since that's where a little cable does the most lifting.
+pub fn Cable.rest_length(self, winch: F64) -> F64 {
+  @wound_length + @payout * (1.0 - winch) * (1.0 - winch)
+}
+
+// How hard a cable pulls its ends together, in newtons, when they're `span` apart and are parting
+// at `parting_speed`.
+pub fn tension(span: F64, rest_length: F64, parting_speed: F64) -> F64 {
+  claim result >= 0.0
+  claim if span <= rest_length { result == 0.0 }
+  claim if 0.0 <= rest_length <= 100.0 and rest_length + 0.01 <= span <= 100.0 {
+    if 0.0 <= parting_speed <= 1000.0 { result >= 14.0 }
+  }
+
+  if span <= rest_length { return 0.0 }
+  pull = cable_stiffness * (span - rest_length) + cable_damping * parting_speed
+  if pull > 0.0 { pull } else { 0.0 }
+}
+
+expect tension(2.5, 2.0, 0.0) == 750.0
+expect tension(2.5, 2.0, 1.0) == 753.0
+expect tension(1.5, 2.0, 900.0) == 0.0
+
+// Damping alone would make this one push.
+expect tension(2.001, 2.0, -10.0) == 0.0

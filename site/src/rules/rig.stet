@@ -1,0 +1,92 @@
+// The poles, the stakes and the cables between them. Only this file can change which there are.
+import ./cable { Cable, Joint }
+import ./pole { EndVectors, Pole }
+import ./space { Vector, distance, zero }
+
+pub type Refusal = no_such_joint | same_joint | already_joined
+
+pub type Rig {
+  pub readonly poles: List<Pole>,
+  pub readonly stakes: List<Vector>,
+  pub readonly cables: List<Cable> = [],
+}
+  // Every cable joins exactly two joints, and both exist.
+  claim every cable in @cables {
+    cable.from != cable.to
+      and is_among(cable.from, @poles.size, @stakes.size)
+      and is_among(cable.to, @poles.size, @stakes.size)
+  }
+
+fn is_among(joint: Joint, pole_count: Int, stake_count: Int) -> Bool {
+  match joint {
+    :tip(pole, _) => 0 <= pole < pole_count
+    :stake(stake) => 0 <= stake < stake_count
+  }
+}
+
+pub fn Rig.new(take poles: List<Pole>, take stakes: List<Vector>) -> Rig { Rig { poles, stakes } }
+
+pub fn Rig.has(self, joint: Joint) -> Bool { is_among(joint, @poles.size, @stakes.size) }
+
+pub fn Rig.joints(self) -> List<Joint> {
+  var joints = List<Joint>()
+  for pole in 0..@poles.size { joints.extend([:tip(pole, :foot), :tip(pole, :head)]) }
+  for stake in 0..@stakes.size { joints.push(:stake(stake)) }
+  joints
+}
+
+pub fn Rig.place(self, joint: Joint) -> Vector {
+  match joint {
+    :tip(pole, end) => @poles[pole].place(end)
+    :stake(stake) => @stakes[stake]
+  }
+}
+
+pub fn Rig.velocity(self, joint: Joint) -> Vector {
+  match joint {
+    :tip(pole, end) => @poles[pole].velocity.at(end)
+    :stake(_) => zero
+  }
+}
+
+pub fn Rig.span(self, cable: Cable) -> F64 { distance(@place(cable.from), @place(cable.to)) }
+
+pub fn Rig.tie(edit self, cable: Cable) {
+  spec is_new = not (old @cables).any(other => other.joins(cable.from, cable.to))
+  claim succeeds == (@has(cable.from) and @has(cable.to) and cable.from != cable.to and is_new)
+  claim if fails { identical(self, old self) } else { identical(@cables, old @cables + [cable]) }
+  claim identical(@poles, old @poles) and identical(@stakes, old @stakes)
+
+  if not @has(cable.from) or not @has(cable.to) { fail Refusal.no_such_joint }
+  if cable.from == cable.to { fail Refusal.same_joint }
+  if @cables.any(other => other.joins(cable.from, cable.to)) { fail Refusal.already_joined }
+  @cables.push(cable)
+}
+
+pub fn Rig.snip(edit self, index: Int) {
+  require 0 <= index < @cables.size
+  claim identical(@cables, old @cables[..index] + old @cables[index + 1..])
+  claim identical(@poles, old @poles) and identical(@stakes, old @stakes)
+
+  _ = @cables.remove(index)
+}
+
+// Whether two rigs are made of the same parts, wherever their poles may be.
+pub spec fn has_same_parts(a: Rig, b: Rig) -> Bool {
+  identical(a.cables, b.cables)
+    and identical(a.stakes, b.stakes)
+    and a.poles.size == b.poles.size
+    and (every i in 0..a.poles.size { identical(a.poles[i].length, b.poles[i].length) })
+}
+
+pub fn Rig.move(edit self, pole: Int, shift: EndVectors) {
+  claim has_same_parts(self, old self)
+
+  @poles[pole].move(shift)
+}
+
+pub fn Rig.kick(edit self, pole: Int, change: EndVectors) {
+  claim has_same_parts(self, old self)
+
+  @poles[pole].kick(change)
+}
