@@ -1,0 +1,27 @@
+// Small models whose behavior can be worked out by hand, for the other tests to share.
+import ./cable { Cable }
+import ./model { Model, step_seconds }
+import ./pole { Pole, pole_radius }
+import ./rig { Rig }
+import ./space { Vector, up, vector }
+
+pub fn pole_between(foot: Vector, head: Vector) -> Pole {
+  Pole.between(foot, head) else panic("a pole's ends have to differ")
+}
+
+pub fn run(edit model: Model, seconds: F64) {
+  for _ in 0..(seconds / step_seconds).round().to_int_clamped() { model.step() }
+}
+
+// A 2 m pole that lies along the x axis, with its underside at this height.
+pub fn level_pole(height: F64) -> Model {
+  y = height + pole_radius
+  Model { rig: Rig([pole_between(vector(-1.0, y, 0.0), vector(1.0, y, 0.0))], []) }
+}
+
+// An upright 2 m pole whose head is 1 m under a hook, and is tied to it.
+pub fn hanging_pole(cable_length: F64) -> Model {
+  var rig = Rig([pole_between(up * 5.0, up * 7.0)], [up * 8.0])
+  rig.tie(Cable { from: :stake(0), to: :tip(0, :head), wound_length: cable_length })
+  Model { rig }
+}
