@@ -17,16 +17,17 @@ pub data Cable {
   wound_length: F64,
   // How much longer it is when the winch is fully let out.
   payout: F64 = 0.0,
+  // With a gear of 2, it's fully wound when the winch is halfway.
+  gear: F64 = 1.0,
 }
 
 pub fn Cable.joins(self, a: Joint, b: Joint) -> Bool {
   (@from == a and @to == b) or (@from == b and @to == a)
 }
 
-// `winch` goes from 0, let out, to 1, wound. Slack comes in quickly and the last stretch slowly,
-// since that's where a little cable does the most lifting.
+// `winch` goes from 0, let out, to 1, wound.
 pub fn Cable.rest_length(self, winch: F64) -> F64 {
-  @wound_length + @payout * (1.0 - winch) * (1.0 - winch)
+  @wound_length + @payout * max(1.0 - winch * @gear, 0.0)
 }
 
 // How hard a cable pulls its ends together, in newtons, when they're `span` apart and are parting

@@ -90,3 +90,8 @@ pub fn Rig.kick(edit self, pole: Int, change: EndVectors) {
 
   @poles[pole].kick(change)
 }
+
+// How high the highest pole end is.
+pub fn Rig.height(self) -> F64 {
+  @poles.map(pole => max(pole.place(:foot).y, pole.place(:head).y)).max() else 0.0
+}

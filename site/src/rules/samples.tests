@@ -1,5 +1,6 @@
 // Small models whose behavior can be worked out by hand, for the other tests to share.
 import ./cable { Cable }
+import ./designs { Design }
 import ./model { Model, step_seconds }
 import ./pole { Pole, pole_radius }
 import ./rig { Rig }
@@ -24,4 +25,21 @@ pub fn hanging_pole(cable_length: F64) -> Model {
   var rig = Rig([pole_between(up * 5.0, up * 7.0)], [up * 8.0])
   rig.tie(Cable { from: :stake(0), to: :tip(0, :head), wound_length: cable_length })
   Model { rig }
+}
+
+pub fn heap_of(design: Design) -> Model {
+  var model = design.blueprint().heap()
+  run(edit model, 2.0)
+  model
+}
+
+pub fn standing(design: Design) -> Model {
+  var model = heap_of(design)
+  for notch in 0..=100 {
+    model.winch = F64(notch) / 100.0
+    run(edit model, 0.04)
+  }
+
+  run(edit model, 6.0)
+  model
 }

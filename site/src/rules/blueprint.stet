@@ -1,0 +1,87 @@
+// A blueprint is a sketch of a standing frame that repeats around an upright axis. It's only used
+// to cut the parts and lay them in a heap. Nothing guides them back up but their cables.
+import ./cable { Cable, Joint, cable_stiffness }
+import ./model { Model }
+import ./pole { Pole, pole_radius }
+import ./rig { Rig }
+import ./space { Vector, distance, up, vector }
+
+// What each cable has to spare when it's lying in the heap.
+const spare_length = 0.2
+
+// The heap starts at this much of the sketch's height, and drops from there.
+const flatness = 0.15
+
+// Cables are tied low on a stake, so that they hold a foot down and don't lift it.
+const knot_height = 0.02
+
+// Evenly spaced joints, of which the first is `degrees` around from the x axis.
+pub data Circle { radius: F64, degrees: F64, height: F64 = knot_height }
+
+// A pole runs from each of the feet to the head that has the same number.
+pub data Tier { feet: Circle, heads: Circle }
+
+pub type Group = feet(tier: Int) | heads(tier: Int) | stakes
+
+// A cable from each joint of one group to the one that's `step` further around in another. It's
+// cut to have this tension in the sketch.
+pub data Lacing { from: Group, to: Group, step: Int, tension: F64, gear: F64 }
+
+pub data Blueprint { sides: Int, tiers: List<Tier>, stakes: Circle, lacings: List<Lacing> }
+
+pub fn Blueprint.heap(self) -> Model {
+  sketch = @sketch()
+  var rig = Rig(sketch.poles.map(laid_down), sketch.stakes)
+  for lacing in @lacings {
+    for side in 0..@sides {
+      (from, to) = (@joint(lacing.from, side), @joint(lacing.to, side + lacing.step))
+      standing = distance(sketch.place(from), sketch.place(to))
+      lying = distance(rig.place(from), rig.place(to))
+      wound_length = standing - lacing.tension / cable_stiffness
+      payout = max(standing, lying) + spare_length - wound_length
+      cable = Cable { from, to, wound_length, payout, gear: lacing.gear }
+      rig.tie(cable) catch _ { panic("a lacing is wrong") }
+    }
+  }
+
+  Model { rig }
+}
+
+pub fn Blueprint.height(self) -> F64 { @tiers.map(tier => tier.heads.height).max() else 0.0 }
+
+fn Blueprint.sketch(self) -> Rig {
+  var poles = List<Pole>()
+  for tier in @tiers {
+    for side in 0..@sides {
+      pole = Pole.between(@place(tier.feet, side), @place(tier.heads, side))
+      poles.push(pole else panic("a tier's poles have no length"))
+    }
+  }
+
+  Rig(poles, List.filled_by(@sides, side => @place(@stakes, side)))
+}
+
+fn Blueprint.place(self, circle: Circle, side: Int) -> Vector {
+  angle = (circle.degrees + 360.0 * F64(side) / F64(@sides)).to_radians()
+  vector(circle.radius * angle.cos(), circle.height, circle.radius * angle.sin())
+}
+
+fn Blueprint.joint(self, group: Group, side: Int) -> Joint {
+  around = side.floor_mod(@sides)
+  match group {
+    :feet(tier) => :tip(tier * @sides + around, :foot)
+    :heads(tier) => :tip(tier * @sides + around, :head)
+    :stakes => :stake(around)
+  }
+}
+
+// Tips a pole over the way that it leans, until it's nearly flat. What's left of its slope keeps it
+// on the right side of the poles that it crosses.
+fn laid_down(pole: Pole) -> Pole {
+  middle = vector(pole.middle.x, pole_radius + pole.middle.y * flatness, pole.middle.z)
+  rise = pole.axis.y * flatness
+  level =
+    vector(pole.axis.x, 0.0, pole.axis.z).normalize() else panic("a sketched pole has to lean")
+  half = (level * (1.0 - rise * rise).sqrt() + up * rise) * (pole.length / 2.0)
+  Pole.between(middle - half, middle + half) else panic("a pole has a length")
+}
