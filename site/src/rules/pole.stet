@@ -49,13 +49,17 @@ pub fn Pole.move(edit self, shift: EndVectors) {
   @axis = direction_of(@axis.times(@length) + shift.head - shift.foot) else @axis
 }
 
-// Adds to the ends' velocities, less any part that would bring them together or apart.
 pub fn Pole.kick(edit self, change: EndVectors) {
   claim identical(self, Pole { ..old self, velocity: @velocity })
 
-  (foot, head) = (@velocity.foot + change.foot, @velocity.head + change.head)
-  stretching = @axis.times((head - foot).dot(@axis.unit()) * 0.5)
-  @velocity = EndVectors { foot: foot + stretching, head: head - stretching }
+  sum = EndVectors { foot: @velocity.foot + change.foot, head: @velocity.head + change.head }
+  @velocity = @without_stretch(sum)
+}
+
+// Takes out the part of some forces or velocities that would bring the ends together or apart.
+pub fn Pole.without_stretch(self, pair: EndVectors) -> EndVectors {
+  stretch = @axis.times((pair.head - pair.foot).dot(@axis.unit()) * 0.5)
+  EndVectors { foot: pair.foot + stretch, head: pair.head - stretch }
 }
 
 // The ends that cables are tied to, and that are drawn, really are a pole's length apart.

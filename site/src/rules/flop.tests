@@ -1,0 +1,43 @@
+import ./cable { Cable }
+import ./designs { Design }
+import ./forces
+import ./rig { Rig }
+import ./samples { hanging_pole, level_pole, run }
+import ./space { Vector, up, vector }
+
+const east = vector(1.0, 0.0, 0.0)
+
+fn sliding(direction: Vector) -> Motion { [EndVectors { foot: direction, head: direction }] }
+
+test "a pole on the ground slides freely, but resists being lifted or buried" {
+  model = level_pole(0.0)
+  expect resistance(model, sliding(east)) == 0.0
+  expect resistance(model, sliding(up)).is_near(9.8, 1e-6)
+  expect try_pushing(model, sliding(east)) == Flop { motion: sliding(east), is_two_way: true }
+  expect try_pushing(model, sliding(up)) is none
+}
+
+test "a push is as long whatever the size of the motion, and standing still isn't a flop" {
+  expect try_pushing(level_pole(0.0), sliding(up * each(0.001, 0.0))) is none
+}
+
+test "a pole at the end of its tether flops only toward the stake" {
+  var rig = Rig(level_pole(0.0).rig.poles, [vector(3.0, 0.055, 0.0)])
+  rig.tie(Cable { from: :stake(0), to: :tip(0, :head), wound_length: 2.0 })
+  model = Model { rig }
+
+  // Stretching the cable by 2 cm takes from 0 to 30 N.
+  expect resistance(model, sliding(-east)).is_near(15.0, 1e-6)
+  flop = try_pushing(model, sliding(east * each(1.0, -1.0)))
+  expect flop == Flop { motion: sliding(east), is_two_way: false }
+  expect not Flop { motion: sliding(east), is_two_way: true }.holds_in(model)
+}
+
+test "a hanging pole resists a swing as a pendulum does" {
+  var model = hanging_pole(1.0)
+  run(edit model, 5.0)
+
+  // The foot's 4.9 N rises by 0.1 mm as it swings 2 cm.
+  expect resistance(model, [EndVectors { foot: east }]).is_near(0.0245, 0.001)
+  expect try_pushing(model, [EndVectors { foot: east }]) is not none
+}

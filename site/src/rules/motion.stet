@@ -1,0 +1,21 @@
+// A motion says how far each end of each pole moves.
+import ./model { Model }
+import ./pole { EndVectors }
+
+pub type Motion = List<EndVectors>
+
+// How far the end that moves most goes.
+pub fn reach(motion: [EndVectors]) -> F64 {
+  motion.map(shift => max(shift.foot.length(), shift.head.length())).max() else 0.0
+}
+
+pub fn scaled(motion: [EndVectors], factor: F64) -> Motion {
+  motion.map(shift => shift.times(factor))
+}
+
+// A copy of the model, moved along `motion` until some end has gone `distance`.
+pub fn displaced(take model: Model, motion: [EndVectors], distance: F64) -> Model {
+  factor = distance / reach(motion)
+  for pole, shift in motion { model.rig.move(pole, shift.times(factor)) }
+  model
+}

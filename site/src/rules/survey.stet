@@ -1,0 +1,116 @@
+// Searches for the ways in which a model can flop.
+//
+// A pole can move in five ways. We measure how a move in each changes the forces on all the others,
+// and then let the stiffest find their own balance, one at a time. That's Gauss-Jordan elimination.
+// Each soft one that's left, with the stiff ones following it, is a motion worth a trial push.
+import ./flop { Flop, try_pushing }
+import ./forces
+import ./model { Model }
+import ./motion { Motion }
+import ./pole { EndVectors }
+import ./space { up, vector }
+
+// In newtons a meter. This is generous, since the trial push has the last word.
+const soft_stiffness = 12.0
+
+// A cable with less tension than this has only just come straight, and stops a flop only one way.
+const faint_tension = 0.1
+
+const measuring_distance = 1e-7
+
+// One of the five ways in which a pole can move.
+data Freedom { pole: Int, shift: EndVectors }
+
+type Matrix = List<List<F64>>
+
+// None of the flops is a blend of the others.
+pub fn find_flops(model: Model) -> List<Flop> {
+  claim every flop in result { flop.holds_in(model) }
+
+  soft_motions(held_still(model)).filter_map(motion => try_pushing(model, motion))
+}
+
+// Takes away drag, the hand, and the cables that aren't doing anything.
+fn held_still(take model: Model) -> Model {
+  model.grip = none
+  for pole in 0..model.rig.poles.size {
+    model.rig.kick(pole, model.rig.poles[pole].velocity.times(-1.0))
+  }
+
+  for index in reverse 0..model.rig.cables.size {
+    if model.tension(model.rig.cables[index]) < faint_tension { model.rig.snip(index) }
+  }
+
+  model
+}
+
+fn soft_motions(model: Model) -> List<Motion> {
+  freedoms = freedoms_of(model)
+  var matrix = stiffness_matrix(model, freedoms)
+  var soft = List.filled_by(freedoms.size, i => i), stiff = List<Int>()
+  loop {
+    stiffest = soft.max_by(i => matrix[i][i]) else break
+    if matrix[stiffest][stiffest] <= soft_stiffness { break }
+    eliminate(edit matrix, stiffest)
+    stiff.push(stiffest)
+    soft.retain(i => i != stiffest)
+  }
+
+  soft.map(leader => {
+    var motion = List.filled(model.rig.poles.size, EndVectors {})
+    add_freedom(edit motion, freedoms[leader], 1.0)
+    for i in stiff { add_freedom(edit motion, freedoms[i], -matrix[i][leader]) }
+    motion
+  })
+}
+
+fn freedoms_of(model: Model) -> List<Freedom> {
+  var freedoms = List<Freedom>()
+  for index, pole in model.rig.poles {
+    along = pole.axis.unit()
+    sideways = along.cross(up).normalize() else vector(1.0, 0.0, 0.0)
+    freedoms.push(Freedom { pole: index, shift: EndVectors { foot: along, head: along } })
+    for across in [sideways, sideways.cross(along)] {
+      freedoms.push(Freedom { pole: index, shift: EndVectors { foot: across } })
+      freedoms.push(Freedom { pole: index, shift: EndVectors { head: across } })
+    }
+  }
+
+  freedoms
+}
+
+fn stiffness_matrix(model: Model, freedoms: [Freedom]) -> Matrix {
+  before = unbalanced_loads(model)
+  freedoms.map(moved => {
+    var trial = copy model
+    trial.rig.move(moved.pole, moved.shift.times(measuring_distance))
+    after = unbalanced_loads(trial)
+    freedoms.map(felt => (felt.share_of(before) - felt.share_of(after)) / measuring_distance)
+  })
+}
+
+// A squeezed pole pushes back along whichever way it has turned, which makes it easier to tip.
+fn unbalanced_loads(model: Model) -> List<EndVectors> {
+  loads = forces.loads(model)
+  List.filled_by(loads.size, pole => model.rig.poles[pole].without_stretch(loads[pole]))
+}
+
+fn Freedom.share_of(self, loads: [EndVectors]) -> F64 {
+  loads[@pole].foot.dot(@shift.foot) + loads[@pole].head.dot(@shift.head)
+}
+
+fn add_freedom(edit motion: Motion, freedom: Freedom, amount: F64) {
+  motion[freedom.pole].foot += freedom.shift.foot * amount
+  motion[freedom.pole].head += freedom.shift.head * amount
+}
+
+// Leaves a 1 in the pivot's column at its own row, and zeros in the other rows.
+fn eliminate(edit matrix: Matrix, pivot: Int) {
+  pivot_row = matrix[pivot].map(entry => entry / matrix[pivot][pivot])
+  for edit row in matrix {
+    factor = row[pivot]
+    for column, entry in pivot_row { row[column] -= factor * entry }
+  }
+
+  matrix[pivot] = pivot_row
+}

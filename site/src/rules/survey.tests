@@ -1,0 +1,65 @@
+import ./designs { Design }
+import ./motion { scaled }
+import ./pole { End }
+import ./samples { hanging_pole, heap_of, level_pole, run, standing }
+
+test "a pole on the ground can slide, and swing either end" {
+  var model = level_pole(0.0)
+  run(edit model, 2.0)
+  flops = find_flops(model)
+  expect flops.size == 3
+  expect flops.all(flop => flop.is_two_way and flop.motion[0].head.y.abs() < 1e-6)
+}
+
+test "a hanging pole can swing in four ways" {
+  var model = hanging_pole(2.0)
+  run(edit model, 9.0)
+  expect find_flops(model).size == 4
+}
+
+test "every heap can flop, and no standing design can" {
+  design = each(Design.all)
+  heap = heap_of(design)
+  expect find_flops(heap).size >= heap.rig.poles.size
+  expect find_flops(standing(design)).is_empty()
+}
+
+test "a frame that's cut from its stakes can only slide two ways and turn" {
+  var model = standing(:ball)
+  for _ in 0..6 { model.rig.snip(0) }
+  run(edit model, 8.0)
+  expect find_flops(model).size == 3
+}
+
+// This feels for resistance with the forces that move the model, and not with its energy.
+test "whatever is snipped, the forces along a flop are faint" (design: Design, snips: List<u8>) {
+  set_time_limit(120s)
+  var model = standing(design)
+  for snip in snips[..min(snips.size, 12)] { model.rig.snip(Int(snip) % model.rig.cables.size) }
+  run(edit model, 5.0)
+  for pole in 0..model.rig.poles.size {
+    model.rig.kick(pole, model.rig.poles[pole].velocity.times(-1.0))
+  }
+
+  for flop in find_flops(model) {
+    expect felt_resistance(model, flop.motion) < 0.15
+    expect not flop.is_two_way or felt_resistance(model, scaled(flop.motion, -1.0)) < 0.15
+  }
+}
+
+fn felt_resistance(model: Model, push: Motion) -> F64 {
+  var work = 0.0
+  for slice in 0..20 {
+    [from, midway, to] = [0.0, 0.5, 1.0].map(part => {
+      motion.displaced(model, push, 0.001 * (F64(slice) + part))
+    }) else panic("there are three")
+
+    for pole, load in forces.loads(midway) {
+      for end in End.all {
+        work -= load.at(end).dot(to.rig.place(:tip(pole, end)) - from.rig.place(:tip(pole, end)))
+      }
+    }
+  }
+
+  work / 0.02
+}
