@@ -12,6 +12,9 @@ pub const step_seconds = 1.0 / 600.0
 // The press is parked up here, out of any frame's reach.
 pub const rafters_height = 12.0
 
+// A cable counts as tight once it carries about as much as one end of a pole weighs, in newtons.
+const tight_tension = 4.0
+
 pub type Fraction = F64 where 0.0 <= it <= 1.0
 
 // A hand that's pulling a joint toward `target`.
@@ -33,6 +36,8 @@ pub fn Model.tension(self, cable: Cable) -> F64 {
   span = line.length()
   tension(span, cable.rest_length(@winch), parting.dot(line) / span)
 }
+
+pub fn Model.is_tight(self, cable: Cable) -> Bool { @tension(cable) >= tight_tension }
 
 pub fn Model.step(edit self) {
   claim has_same_parts(@rig, old @rig)

@@ -1,0 +1,140 @@
+// One frame in the ring, with the machinery that works it and what's known of its flops.
+import ./cable { Cable, Joint, cable_stiffness }
+import ./designs { Design }
+import ./flop { Flop }
+import ./machinery { Controls }
+import ./model { Grip, Model, step_seconds }
+import ./motion { reach }
+import ./pole { EndVectors }
+import ./rig { Refusal, has_same_parts }
+import ./space { Vector, distance }
+import ./survey { find_flops }
+
+// A new cable is tied with this tension, in newtons.
+const snug_tension = 60.0
+
+// These are in meters a second. A frame counts as calm below the first, until it passes the second.
+const calm_speed = 0.25
+const lively_speed = 0.6
+const pluck_speed = 3.0
+const nudge_speed = 2.5
+
+const seconds_between_surveys = 0.4
+
+pub type Verdict = moving | firm | floppy(ways: Int)
+
+pub type Show {
+  pub readonly design: Design,
+  pub readonly full_height: F64,
+  pub readonly model: Model,
+  pub readonly controls: Controls = Controls {},
+  pub readonly flops: List<Flop> = [],
+  is_surveyed: Bool = false,
+  calm_seconds: F64 = 0.0,
+  // Time that has passed, but that's too short for a step.
+  spare_seconds: F64 = 0.0,
+}
+  // Each flop that's marked gives way in the model as it is now.
+  claim every flop in @flops { flop.holds_in(@model) }
+
+pub fn Show.new(design: Design) -> Show {
+  blueprint = design.blueprint()
+  Show { design, full_height: blueprint.height(), model: blueprint.heap() }
+}
+
+pub fn Show.verdict(self) -> Verdict {
+  if not @is_surveyed { return :moving }
+  if @flops.is_empty() { :firm } else { :floppy(@flops.size) }
+}
+
+pub fn Show.set_controls(edit self, controls: Controls) { @controls = controls }
+
+pub fn Show.advance(edit self, seconds: F64) {
+  claim has_same_parts(@model.rig, old @model.rig)
+
+  var model = copy @model
+  @spare_seconds += seconds
+  while @spare_seconds >= step_seconds {
+    invariant has_same_parts(model.rig, @model.rig)
+
+    @controls.drive(edit model, @full_height)
+    model.step()
+    @spare_seconds -= step_seconds
+  }
+
+  still_floppy = @flops.filter(flop => flop.holds_in(model))
+  has_lost_flops = still_floppy.size < @flops.size
+  (@model, @flops) = (model, still_floppy)
+  if not @is_calm() { return @forget_flops() }
+  @calm_seconds += seconds
+  if has_lost_flops or @calm_seconds >= seconds_between_surveys { @survey() }
+}
+
+pub fn Show.hold(edit self, grip: Grip?) {
+  @forget_flops()
+  @model.grip = grip
+}
+
+// The new cable is snug where it's tied, and isn't on the winch.
+pub fn Show.tie(edit self, from: Joint, to: Joint) {
+  if not @model.rig.has(from) or not @model.rig.has(to) { fail Refusal.no_such_joint }
+  span = distance(@model.rig.place(from), @model.rig.place(to))
+  wound_length = max(span - snug_tension / cable_stiffness, span / 2.0)
+  @forget_flops()
+  @model.rig.tie(Cable { from, to, wound_length })
+}
+
+pub fn Show.snip(edit self, index: Int) {
+  @forget_flops()
+  @model.rig.snip(index)
+}
+
+// Plucking a cable jerks its ends toward each other, unless it's slack.
+pub fn Show.pluck(edit self, index: Int) {
+  cable = @model.rig.cables[index]
+  if not @model.is_tight(cable) { return }
+  line = @model.rig.place(cable.to) - @model.rig.place(cable.from)
+  jerk = line.normalize_or_zero() * pluck_speed
+  @forget_flops()
+  kick_joint(edit @model, cable.from, jerk)
+  kick_joint(edit @model, cable.to, -jerk)
+}
+
+// Sets the frame moving along one of its flops.
+pub fn Show.nudge(edit self, index: Int) {
+  push = copy @flops[index].motion
+  @forget_flops()
+  for pole, shift in push {
+    @model.rig.kick(pole, shift.times(nudge_speed / reach(push)))
+  }
+}
+
+fn kick_joint(edit model: Model, joint: Joint, velocity: Vector) {
+  :tip(pole, end) = joint else return
+  var change = EndVectors {}
+  change.add(end, velocity)
+  model.rig.kick(pole, change)
+}
+
+fn Show.is_calm(self) -> Bool {
+  top_speed = reach(@model.rig.poles.map(pole => pole.velocity))
+  @model.grip is none
+    and @controls.are_met_by(@model, @full_height)
+    and top_speed < (if @is_surveyed { lively_speed } else { calm_speed })
+}
+
+// Flops that still hold are kept unless more are found, so that the arrows don't jump about.
+fn Show.survey(edit self) {
+  claim identical(@model, old @model)
+
+  found = find_flops(@model)
+  if found.size > @flops.size { @flops = found }
+  @is_surveyed = true
+  @calm_seconds = 0.0
+}
+
+fn Show.forget_flops(edit self) {
+  @flops = []
+  @is_surveyed = false
+  @calm_seconds = 0.0
+}

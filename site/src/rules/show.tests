@@ -1,0 +1,140 @@
+import ./contact { narrowest_gap, ring_radius }
+import ./model { Fraction }
+import ./space { vector }
+
+fn play(edit show: Show, seconds: Int) {
+  for _ in 0..seconds * 10 { show.advance(0.1) }
+}
+
+fn work(edit show: Show, winch: Fraction, press: Fraction, seconds: Int) {
+  show.set_controls(Controls { winch, press })
+  play(edit show, seconds)
+}
+
+fn raised(design: Design) -> Show {
+  var show = Show(design)
+  work(edit show, 1.0, 0.0, 12)
+  show
+}
+
+fn expect_standing(show: Show) {
+  expect show.model.rig.height().is_near(show.full_height, 0.05)
+  expect show.model.rig.cables.all(cable => show.model.is_tight(cable))
+  expect (narrowest_gap(show.model.rig.poles) else 0.0) > 0.2
+  expect show.verdict() == :firm
+}
+
+test "a frame rises however long its heap has lain, and again after it's let down" {
+  var show = Show(each(Design.all))
+  play(edit show, each(0, 3, 60))
+  for _ in 0..3 {
+    work(edit show, 1.0, 0.0, 12)
+    expect_standing(show)
+    show.pluck(7)
+    work(edit show, 0.0, 0.0, 15)
+    expect show.model.rig.height() < 0.8
+    expect show.verdict() is :floppy(_)
+  }
+}
+
+test "a frame that's pressed flat springs back" {
+  var show = raised(each(Design.all))
+  show.pluck(each(7, 14))
+  work(edit show, 1.0, 1.0, each(3, 20))
+  expect show.model.rig.height() < 0.45
+  work(edit show, 1.0, 0.0, 9)
+  expect_standing(show)
+}
+
+test "snipping a tripod's leg cable makes it fall and flop" {
+  var show = raised(:tripod)
+  show.snip(9)
+  expect show.verdict() == :moving
+  play(edit show, 10)
+  expect show.model.rig.height() < 3.0 and show.verdict() is :floppy(_)
+}
+
+test "a new cable is snug" {
+  var show = raised(:tripod)
+  show.tie(:stake(0), :tip(0, :head))
+  expect show.model.tension(show.model.rig.cables[15]).is_near(60.0, 1.0)
+  expect show.tie(:stake(9), :stake(0)) fails Refusal.no_such_joint
+}
+
+test "a pluck at the top of the tower is felt at the bottom, a moment later" {
+  var plucked = raised(:tower)
+  var quiet = copy plucked
+  plucked.pluck(44)
+  low = plucked.model.rig.cables[9]
+  var differences = List<F64>()
+  for _ in 0..40 {
+    plucked.advance(0.005)
+    quiet.advance(0.005)
+    differences.push((plucked.model.tension(low) - quiet.model.tension(low)).abs())
+  }
+
+  expect differences[0] < 0.01 and differences.any(difference => difference > 3.0)
+}
+
+test "plucking a slack cable does nothing" {
+  var show = Show(:ball)
+  show.pluck(9)
+  expect show == Show(:ball)
+}
+
+type Prank = wind(u8) | press(u8) | snip(u8) | pluck(u8) | tie(u8, u8) | haul(u8, i8, i8) | let_go
+
+fn pull(edit show: Show, prank: Prank) {
+  joints = show.model.rig.joints()
+  cable_count = show.model.rig.cables.size
+  match prank {
+    :wind(to) => show.set_controls(Controls { ..show.controls, winch: F64(to) / 255.0 })
+    :press(to) => show.set_controls(Controls { ..show.controls, press: F64(to) / 255.0 })
+    :snip(cable) => if cable_count > 0 { show.snip(Int(cable) % cable_count) }
+    :pluck(cable) => if cable_count > 0 { show.pluck(Int(cable) % cable_count) }
+    :tie(a, b) => show.tie(joints[Int(a) % joints.size], joints[Int(b) % joints.size]) catch _ {}
+    :haul(joint, x, y) => show.hold(Grip {
+      joint: joints[Int(joint) % joints.size],
+      target: vector(F64(x), F64(y), 0.0),
+    })
+    :let_go => show.hold(none)
+  }
+}
+
+fn expect_in_one_piece(show: Show) {
+  fresh = Show(show.design).model.rig
+  for index, pole in show.model.rig.poles {
+    expect distance(pole.place(:foot), pole.place(:head)).is_near(fresh.poles[index].length, 1e-9)
+    expect pole.middle.xz().length() < ring_radius + 0.1 and -0.2 < pole.middle.y < 12.0
+  }
+}
+
+test "no rough play stretches a pole or throws it out of the ring" (
+  design: Design,
+  pranks: List<Prank>,
+) {
+  set_time_limit(120s)
+  var show = Show(design)
+  for prank in pranks {
+    pull(edit show, prank)
+    show.advance(0.5)
+    expect_in_one_piece(show)
+  }
+}
+
+test "a frame with every possible cable can be squashed, and calms down" {
+  var show = raised(:dome)
+  joints = show.model.rig.joints()
+  for a in joints {
+    for b in joints {
+      show.tie(a, b) catch _ {}
+    }
+  }
+
+  expect show.model.rig.cables.size == 30 * 29 / 2
+  work(edit show, 1.0, 1.0, 3)
+  expect_in_one_piece(show)
+  work(edit show, 1.0, 0.0, 12)
+  expect_in_one_piece(show)
+  expect show.verdict() == :firm
+}
