@@ -4,7 +4,7 @@ import ./cable { Cable, Joint, cable_stiffness }
 import ./model { Model }
 import ./pole { Pole, pole_radius }
 import ./rig { Rig }
-import ./space { Vector, distance, up, vector }
+import ./space { Vector, around, distance, up, vector }
 
 // What each cable has to spare when it's lying in the heap.
 const spare_length = 0.2
@@ -62,8 +62,7 @@ fn Blueprint.sketch(self) -> Rig {
 }
 
 fn Blueprint.place(self, circle: Circle, side: Int) -> Vector {
-  angle = (circle.degrees + 360.0 * F64(side) / F64(@sides)).to_radians()
-  vector(circle.radius * angle.cos(), circle.height, circle.radius * angle.sin())
+  around(circle.radius, circle.degrees + 360.0 * F64(side) / F64(@sides), circle.height)
 }
 
 fn Blueprint.joint(self, group: Group, side: Int) -> Joint {

@@ -1,6 +1,4 @@
 import ./cable { Cable }
-import ./designs { Design }
-import ./forces
 import ./rig { Rig }
 import ./samples { hanging_pole, level_pole, run }
 import ./space { Vector, up, vector }

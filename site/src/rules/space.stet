@@ -10,6 +10,16 @@ pub fn vector(x: F64, y: F64, z: F64) -> Vector { Vec3 { x, y, z } }
 
 pub fn distance(a: Vector, b: Vector) -> F64 { (b - a).length() }
 
+// The place that's `degrees` around the upright axis from x.
+pub fn around(radius: F64, degrees: F64, height: F64) -> Vector {
+  vector(radius * degrees.to_radians().cos(), height, radius * degrees.to_radians().sin())
+}
+
+// Enough places to draw a level circle, ending where they began.
+pub fn circle_of(radius: F64, height: F64) -> List<Vector> {
+  List.filled_by(73, step => around(radius, F64(step) * 5.0, height))
+}
+
 // A vector whose length is 1, apart from rounding.
 pub type Direction { pub readonly x: F64, pub readonly y: F64, pub readonly z: F64 }
   claim (@x * @x + @y * @y + @z * @z - 1.0).abs() <= 1e-14

@@ -1,0 +1,30 @@
+// The state of the page: the show that's on, and the camera that watches it.
+import ./rules/designs { Design }
+import ./rules/machinery { Controls }
+import ./rules/show { Show }
+import ./scene/camera { Camera }
+
+// A hidden tab gets no frames, so a long gap counts as this many milliseconds.
+const longest_frame = 100.0
+
+pub var show = Show(:dome)
+pub var camera = Camera {}
+
+task run_show {
+  var last_frame = await Window.next_frame()
+  loop {
+    now = await Window.next_frame()
+    @show.advance(min(now - last_frame, longest_frame) / 1000.0)
+    last_frame = now
+  }
+}
+
+pub fn start(design: Design) { @show = Show(design) }
+
+pub fn set_winch(to: F64) {
+  @show.set_controls(Controls { ..@show.controls, winch: to.clamp(0.0, 1.0) })
+}
+
+pub fn resize(width: F64, height: F64) {
+  if width > 0.0 and height > 0.0 { @camera = Camera { ..@camera, width, height } }
+}

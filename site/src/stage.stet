@@ -1,0 +1,55 @@
+// The two canvases: one for the scenery, and one over it for all that moves.
+import browser
+import ./circus
+import ./paint/brush { Brush }
+import ./paint/frame { paint_frame }
+import ./paint/scenery { paint_scenery }
+import ./scene/camera { Camera }
+
+pub view Stage() {
+  <canvas
+    class="scenery"
+    aria-hidden="true"
+    on.mount={await keep_scenery_painted(element)}
+  ></canvas>
+  <canvas
+    id="ring"
+    role="img"
+    aria-label="The ring"
+    on.mount={await keep_frame_painted(element)}
+  ></canvas>
+}
+
+fn keep_scenery_painted(canvas: HTMLCanvasElement) {
+  var painted: Camera? = none
+  loop {
+    _ = await Window.next_frame()
+    circus.resize(F64(canvas.client_width), F64(canvas.client_height))
+    if painted == circus.camera { continue }
+    paint_scenery(fresh_brush(canvas) else return, circus.camera)
+    painted = circus.camera
+  }
+}
+
+fn keep_frame_painted(canvas: HTMLCanvasElement) {
+  loop {
+    _ = await Window.next_frame()
+    paint_frame(fresh_brush(canvas) else return, circus.show.model)
+  }
+}
+
+// Wipes the canvas, and gives it a pixel for each of the screen's.
+fn fresh_brush(canvas: HTMLCanvasElement) -> Brush? {
+  pen = try canvas.get_context("2d")
+  camera = circus.camera
+  ratio = min(window.device_pixel_ratio, 2.0)
+  (width, height) =
+    ((camera.width * ratio).to_int_clamped(), (camera.height * ratio).to_int_clamped())
+  if canvas.width != width { canvas.width = width }
+  if canvas.height != height { canvas.height = height }
+  pen.set_transform(ratio, 0, 0, ratio, 0, 0)
+  pen.clear_rect(0, 0, camera.width, camera.height)
+  pen.line_cap = :round
+  pen.line_join = :round
+  Brush { pen, lens: camera.lens() }
+}
