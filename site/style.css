@@ -109,3 +109,63 @@ button.primary {
   background: var(--red);
   color: white;
 }
+
+aside section, .gauges {
+  margin: 0;
+  padding-top: 0.8rem;
+  border-top: 1px solid var(--rule);
+}
+
+aside h2 {
+  display: flex;
+  justify-content: space-between;
+  align-items: baseline;
+  margin: 0 0 0.3rem;
+  color: var(--gold);
+  font-size: 1.1rem;
+}
+
+aside h2 span, .gauges dd {
+  margin: 0;
+  color: var(--cream);
+  font: 600 1rem var(--font-sans);
+  font-variant-numeric: tabular-nums;
+}
+
+input[type="range"] {
+  width: 100%;
+  min-width: 0;
+  accent-color: var(--gold);
+}
+
+.winch, .beside {
+  display: flex;
+  align-items: center;
+  gap: 0.9rem;
+}
+
+.winch > div {
+  display: grid;
+  flex: 1;
+  gap: 0.2rem;
+}
+
+.beside button { flex: 0 0 6.2rem }
+
+.crank {
+  width: 6.2rem;
+  cursor: grab;
+  touch-action: none;
+  user-select: none;
+}
+
+.gauges {
+  display: grid;
+  grid-template-columns: 1fr 1fr;
+  gap: 0.5rem;
+}
+
+.gauges dt {
+  color: var(--faint);
+  font-size: 0.78rem;
+}

@@ -1,4 +1,7 @@
 import ./circus
+import ./panel/gauges { Gauges }
+import ./panel/press { Press }
+import ./panel/winch { Winch }
 import ./rules/designs { Design }
 import ./stage { Stage }
 
@@ -13,7 +16,9 @@ view Page() {
     </div>
     <aside aria-label="Controls">
       <Bill/>
-      <button class="primary" on.click={circus.set_winch(1.0)}>"Wind it up"</button>
+      <Winch/>
+      <Press/>
+      <Gauges/>
     </aside>
   </main>
 }

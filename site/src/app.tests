@@ -1,4 +1,5 @@
-import test_tabs { css, open_tab, wait }
+import test_tabs { BrowserTab, css, open_tab, wait }
+import ./visitor { figure, open_heap, open_standing, reading }
 
 with test_tabs
 
@@ -6,7 +7,61 @@ test "the page opens on the Big Top, and another frame can be chosen" {
   tab = open_tab("/")
   chosen = css("[aria-label=Frame] [aria-pressed=true]")
   expect tab.texts(chosen) == ["Big Top"]
+  expect reading(tab, "tight") == "0 of 72"
   tab.click("Tower")
-  wait(1s)
   expect tab.texts(chosen) == ["Tower"]
+  expect reading(tab, "tight") == "0 of 45"
+}
+
+// The standing figures are those of the tripod's sketch, in designs.stet.
+test "the winch raises a heap, and lets it down again" {
+  tab = open_heap("Tripod")
+  expect tab.texts(css(".gauges dd"))[..3] == ["0.2 m", "Touching", "0 of 15"]
+  tab.click("Wind it up")
+  wait(12s)
+  expect reading(tab, "wound") == "100%"
+  expect tab.texts(css(".gauges dd")) == ["3.6 m", "60 cm apart", "15 of 15", "279 N"]
+  tab.click("Let it down")
+  wait(8s)
+  expect reading(tab, "wound") == "0%" and figure(tab, "height") < 0.5
+}
+
+test "the slider stops the winch partway" {
+  tab = open_heap("Tripod")
+  tab.type("Winch", "50")
+  wait(6s)
+  expect reading(tab, "wound") == "50%" and 1.0 < figure(tab, "height") < 3.0
+}
+
+fn circle_the_crank(tab: BrowserTab, side: F64) {
+  for (x, y) in [(side, 0.0), (0.0, 36.0), (-side, 0.0), (0.0, -36.0)] {
+    tab.point_at(css(".crank"), x, y)
+  }
+
+  wait(2s)
+}
+
+test "a turn of the crank winds a fifth, while it's held" {
+  tab = open_heap("Tripod")
+  tab.point_at(css(".crank"), 0.0, -36.0)
+  tab.pointer_down()
+  circle_the_crank(tab, 36.0)
+  circle_the_crank(tab, 36.0)
+  expect reading(tab, "wound") == "40%"
+  circle_the_crank(tab, -36.0)
+  tab.pointer_up()
+  circle_the_crank(tab, 36.0)
+  expect reading(tab, "wound") == "20%" and tab.value("Winch") == "20"
+}
+
+test "the press flattens a frame, which springs back when it's let go" {
+  tab = open_standing("Tripod")
+  expect reading(tab, "load") == "0 kg"
+  tab.click("Squash it")
+  wait(6s)
+  expect reading(tab, "height") == "0.4 m"
+  expect figure(tab, "tightest") > 1500.0 and 50.0 < figure(tab, "load") < 90.0
+  tab.click("Let go")
+  wait(6s)
+  expect reading(tab, "height") == "3.6 m" and reading(tab, "load") == "0 kg"
 }

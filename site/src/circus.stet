@@ -25,6 +25,18 @@ pub fn set_winch(to: F64) {
   @show.set_controls(Controls { ..@show.controls, winch: to.clamp(0.0, 1.0) })
 }
 
+pub fn set_press(to: F64) {
+  @show.set_controls(Controls { ..@show.controls, press: to.clamp(0.0, 1.0) })
+}
+
+pub fn toggle_winch() {
+  set_winch(if @show.controls.winch < 1.0 { 1.0 } else { 0.0 })
+}
+
+pub fn toggle_press() {
+  set_press(if @show.controls.press > 0.0 { 0.0 } else { 1.0 })
+}
+
 pub fn resize(width: F64, height: F64) {
   if width > 0.0 and height > 0.0 { @camera = Camera { ..@camera, width, height } }
 }

@@ -3,6 +3,7 @@ import browser
 import ./circus
 import ./paint/brush { Brush }
 import ./paint/frame { paint_frame }
+import ./paint/press { paint_press }
 import ./paint/scenery { paint_scenery }
 import ./scene/camera { Camera }
 
@@ -34,7 +35,9 @@ fn keep_scenery_painted(canvas: HTMLCanvasElement) {
 fn keep_frame_painted(canvas: HTMLCanvasElement) {
   loop {
     _ = await Window.next_frame()
-    paint_frame(fresh_brush(canvas) else return, circus.show.model)
+    brush = fresh_brush(canvas) else return
+    paint_frame(brush, circus.show.model)
+    paint_press(brush, circus.show.model.press_height)
   }
 }
 
