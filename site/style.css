@@ -169,3 +169,24 @@ input[type="range"] {
   color: var(--faint);
   font-size: 0.78rem;
 }
+
+aside h2 .floppy { color: var(--mint) }
+
+.flops p {
+  min-height: 2lh;
+  margin: 0 0 0.5rem;
+  color: var(--faint);
+  font-size: 0.82rem;
+  line-height: 1.35;
+}
+
+.buttons {
+  display: flex;
+  gap: 0.4rem;
+}
+
+.buttons button {
+  flex: 1;
+  padding-inline: 0.4rem;
+  white-space: nowrap;
+}

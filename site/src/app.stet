@@ -1,4 +1,5 @@
 import ./circus
+import ./panel/flops { Flops }
 import ./panel/gauges { Gauges }
 import ./panel/press { Press }
 import ./panel/winch { Winch }
@@ -18,6 +19,7 @@ view Page() {
       <Bill/>
       <Winch/>
       <Press/>
+      <Flops/>
       <Gauges/>
     </aside>
   </main>

@@ -65,3 +65,35 @@ test "the press flattens a frame, which springs back when it's let go" {
   wait(6s)
   expect reading(tab, "height") == "3.6 m" and reading(tab, "load") == "0 kg"
 }
+
+test "a heap can flop, and a standing frame can't" {
+  tab = open_heap("Tripod")
+  expect reading(tab, "verdict") == "3 ways to flop"
+  tab.click("Wind it up")
+  wait(1s)
+  expect reading(tab, "verdict") == "Settling…"
+  wait(11s)
+  expect reading(tab, "verdict") == "No flops found" and tab.is_disabled("Show one")
+}
+
+test "flops can be shown one at a time, and nudged" {
+  tab = open_heap("Tripod")
+  for number in [1, 2, 3, 1] {
+    tab.click(css(".flops button:first-child"))
+    expect tab.has_text(css(".flops p"), "Way {number} of 3.")
+  }
+
+  tab.click("Show all")
+  expect tab.is_disabled("Nudge it")
+  tab.click("Show one")
+  tab.click("Nudge it")
+  expect reading(tab, "verdict") == "Settling…" and tab.is_disabled("Nudge it")
+}
+
+test "a flop that's singled out is dropped when the frame moves or is replaced" {
+  tab = open_heap("Tripod")
+  tab.click("Show one")
+  tab.click(each("Wind it up", "Ball"))
+  wait(200ms)
+  expect tab.is_disabled("Nudge it")
+}

@@ -10,11 +10,16 @@ const longest_frame = 100.0
 pub var show = Show(:dome)
 pub var camera = Camera {}
 
+// A choice lapses once the frame no longer has that flop.
+var chosen_flop: Int? = none
+pub live singled_flop = if (@chosen_flop else 0) < @show.flops.size { @chosen_flop } else { none }
+
 task run_show {
   var last_frame = await Window.next_frame()
   loop {
     now = await Window.next_frame()
     @show.advance(min(now - last_frame, longest_frame) / 1000.0)
+    @chosen_flop = @singled_flop
     last_frame = now
   }
 }
@@ -36,6 +41,15 @@ pub fn toggle_winch() {
 pub fn toggle_press() {
   set_press(if @show.controls.press > 0.0 { 0.0 } else { 1.0 })
 }
+
+pub fn single_out_next_flop() {
+  next = (@singled_flop else -1) + 1
+  @chosen_flop = if next < @show.flops.size { next } else { 0 }
+}
+
+pub fn show_all_flops() { @chosen_flop = none }
+
+pub fn nudge() { @show.nudge(@singled_flop else return) }
 
 pub fn resize(width: F64, height: F64) {
   if width > 0.0 and height > 0.0 { @camera = Camera { ..@camera, width, height } }

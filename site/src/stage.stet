@@ -2,6 +2,7 @@
 import browser
 import ./circus
 import ./paint/brush { Brush }
+import ./paint/flops { paint_all_flops, paint_one_flop }
 import ./paint/frame { paint_frame }
 import ./paint/press { paint_press }
 import ./paint/scenery { paint_scenery }
@@ -34,10 +35,19 @@ fn keep_scenery_painted(canvas: HTMLCanvasElement) {
 
 fn keep_frame_painted(canvas: HTMLCanvasElement) {
   loop {
-    _ = await Window.next_frame()
-    brush = fresh_brush(canvas) else return
-    paint_frame(brush, circus.show.model)
-    paint_press(brush, circus.show.model.press_height)
+    now = await Window.next_frame()
+    paint_show(fresh_brush(canvas) else return, now / 1000.0)
+  }
+}
+
+fn paint_show(brush: Brush, seconds: F64) {
+  show = circus.show
+  paint_frame(brush, show.model)
+  paint_press(brush, show.model.press_height)
+  if circus.singled_flop is some(index) {
+    paint_one_flop(brush, show.model, show.flops[index], (seconds * 3.0).sin())
+  } else {
+    paint_all_flops(brush, show.model, show.flops)
   }
 }
 

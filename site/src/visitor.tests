@@ -6,7 +6,7 @@ pub fn open_heap(frame: Str) -> BrowserTab {
   tab.resize(1136, 800)
   tab.set_frame_rate(10)
   tab.click(frame)
-  wait(4s)
+  wait(6s)
   tab
 }
 
