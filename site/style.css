@@ -37,6 +37,10 @@ canvas {
   touch-action: none;
 }
 
+#ring { cursor: grab }
+
+#ring.aiming { cursor: pointer }
+
 hgroup {
   position: absolute;
   inset: 1.4rem auto auto 1.6rem;

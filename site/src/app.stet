@@ -1,4 +1,5 @@
 import ./circus
+import ./hand
 import ./panel/flops { Flops }
 import ./panel/gauges { Gauges }
 import ./panel/press { Press }
@@ -28,7 +29,13 @@ view Page() {
 view Bill() {
   <div class="segmented" role="group" aria-label="Frame">
     for design in Design.all {
-      <button aria-pressed={circus.show.design == design} on.click={circus.start(design)}>
+      <button
+        aria-pressed={circus.show.design == design}
+        on.click={
+          hand.drop_everything()
+          circus.start(design)
+        }
+      >
         {design.title}
       </button>
     }

@@ -1,6 +1,7 @@
 // The state of the page: the show that's on, and the camera that watches it.
 import ./rules/designs { Design }
 import ./rules/machinery { Controls }
+import ./rules/model { Grip }
 import ./rules/show { Show }
 import ./scene/camera { Camera }
 
@@ -50,6 +51,13 @@ pub fn single_out_next_flop() {
 pub fn show_all_flops() { @chosen_flop = none }
 
 pub fn nudge() { @show.nudge(@singled_flop else return) }
+
+pub fn hold(grip: Grip?) { @show.hold(grip) }
+
+pub fn move_camera(dx: F64, dy: F64, zoom: F64) {
+  @camera.turn(dx, dy)
+  @camera.zoom_by(zoom)
+}
 
 pub fn resize(width: F64, height: F64) {
   if width > 0.0 and height > 0.0 { @camera = Camera { ..@camera, width, height } }

@@ -1,6 +1,8 @@
 // The two canvases: one for the scenery, and one over it for all that moves.
 import browser
 import ./circus
+import ./hand
+import ./paint/marks { mark_joint, mark_reach }
 import ./paint/brush { Brush }
 import ./paint/flops { paint_all_flops, paint_one_flop }
 import ./paint/frame { paint_frame }
@@ -18,6 +20,14 @@ pub view Stage() {
     id="ring"
     role="img"
     aria-label="The ring"
+    class.aiming={hand.aimed_joint is not none}
+    on.pointerdown={hand.press(event)}
+    on.pointermove={hand.move(event)}
+    on.pointerup={hand.lift(event)}
+    on.pointercancel={hand.drop_everything()}
+    on.pointerleave={hand.leave()}
+    on.wheel={hand.scroll(event)}
+    on.contextmenu={event.prevent_default()}
     on.mount={await keep_frame_painted(element)}
   ></canvas>
 }
@@ -49,6 +59,14 @@ fn paint_show(brush: Brush, seconds: F64) {
   } else {
     paint_all_flops(brush, show.model, show.flops)
   }
+
+  paint_hand(brush)
+}
+
+fn paint_hand(brush: Brush) {
+  model = circus.show.model
+  if model.grip is some(grip) { mark_reach(brush, model.rig.place(grip.joint), grip.target) }
+  if hand.aimed_joint is some(joint) { mark_joint(brush, model.rig.place(joint)) }
 }
 
 // Wipes the canvas, and gives it a pixel for each of the screen's.

@@ -1,5 +1,9 @@
 // What a visitor does and sees, for the page tests to share.
 import test_tabs { BrowserTab, css, open_tab, wait }
+import ./rules/space { Vector, around }
+import ./scene/camera { Camera, Pixel }
+
+pub const ring = css("#ring")
 
 pub fn open_heap(frame: Str) -> BrowserTab {
   tab = open_tab("/")
@@ -23,3 +27,16 @@ pub fn reading(tab: BrowserTab, id: Str) -> Text { tab.texts(css("#{id}")).join(
 pub fn figure(tab: BrowserTab, id: Str) -> F64 {
   reading(tab, id).cut(' ').0.to_float() else panic("that reading isn't a number")
 }
+
+// The window is sized so that the stage is 800 pixels square.
+pub fn pixel_of(place: Vector) -> Pixel {
+  Camera { width: 800.0, height: 800.0 }.lens().project(place)
+}
+
+pub fn point_at(tab: BrowserTab, place: Vector) {
+  tab.point_at(ring, pixel_of(place).x, pixel_of(place).y)
+}
+
+// These are where the tripod's sketch puts its joints.
+pub fn tripod_head(side: Int) -> Vector { around(1.58, 150.3 + 120.0 * F64(side), 3.61) }
+pub fn tripod_stake(side: Int) -> Vector { around(4.6, 60.0 + 120.0 * F64(side), 0.02) }
