@@ -176,7 +176,7 @@ input[type="range"] {
 
 aside h2 .floppy { color: var(--mint) }
 
-.flops p {
+aside p {
   min-height: 2lh;
   margin: 0 0 0.5rem;
   color: var(--faint);
@@ -194,3 +194,23 @@ aside h2 .floppy { color: var(--mint) }
   padding-inline: 0.4rem;
   white-space: nowrap;
 }
+
+.tools .segmented button {
+  flex: 1;
+  flex-direction: column;
+  gap: 0.15rem;
+  height: auto;
+  padding: 0.5rem 0 0.35rem;
+}
+
+.tools svg {
+  width: 1.3rem;
+  height: 1.3rem;
+}
+
+.tools p { margin: 0.5rem 0 0 }
+
+aside footer { margin-top: auto }
+
+/* In its usual corner, a toast would cover Undo. */
+.toasts { --toasts-inset: 1rem 22rem auto auto }

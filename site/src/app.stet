@@ -1,5 +1,8 @@
+import icons { Icon }
+import widgets/toasts
 import ./circus
-import ./hand
+import ./commands
+import ./panel/tools { Tools }
 import ./panel/flops { Flops }
 import ./panel/gauges { Gauges }
 import ./panel/press { Press }
@@ -20,22 +23,26 @@ view Page() {
       <Bill/>
       <Winch/>
       <Press/>
+      <Tools/>
       <Flops/>
       <Gauges/>
+      <footer class="buttons">
+        <button disabled={not circus.can_undo} on.click={commands.undo()}>
+          <Icon name={icons.undo_2}/>"Undo"
+        </button>
+        <button on.click={commands.start(circus.show.design)}>
+          <Icon name={icons.rotate_ccw}/>"Fresh heap"
+        </button>
+      </footer>
     </aside>
+    <toasts.ToastList/>
   </main>
 }
 
 view Bill() {
   <div class="segmented" role="group" aria-label="Frame">
     for design in Design.all {
-      <button
-        aria-pressed={circus.show.design == design}
-        on.click={
-          hand.drop_everything()
-          circus.start(design)
-        }
-      >
+      <button aria-pressed={circus.show.design == design} on.click={commands.start(design)}>
         {design.title}
       </button>
     }

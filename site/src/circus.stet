@@ -1,15 +1,21 @@
 // The state of the page: the show that's on, and the camera that watches it.
+import extra/undo
 import ./rules/designs { Design }
 import ./rules/machinery { Controls }
 import ./rules/model { Grip }
 import ./rules/show { Show }
 import ./scene/camera { Camera }
+import ./rules/cable { Joint }
 
 // A hidden tab gets no frames, so a long gap counts as this many milliseconds.
 const longest_frame = 100.0
 
 pub var show = Show(:dome)
 pub var camera = Camera {}
+
+// Each step is a whole show, so undoing a snip also undoes the fall.
+var history = undo.History<Show>.new(max_steps: 200)
+pub live can_undo = @history.can_undo()
 
 // A choice lapses once the frame no longer has that flop.
 var chosen_flop: Int? = none
@@ -25,7 +31,23 @@ task run_show {
   }
 }
 
-pub fn start(design: Design) { @show = Show(design) }
+pub fn start(design: Design) {
+  @history.record(@show)
+  @show = Show(design)
+}
+
+pub fn tie(from: Joint, to: Joint) {
+  before = copy @show
+  @show.tie(from, to)
+  @history.record(before)
+}
+
+pub fn snip(index: Int) {
+  @history.record(@show)
+  @show.snip(index)
+}
+
+pub fn go_back() { @history.undo(edit @show) }
 
 pub fn set_winch(to: F64) {
   @show.set_controls(Controls { ..@show.controls, winch: to.clamp(0.0, 1.0) })

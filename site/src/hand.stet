@@ -1,19 +1,32 @@
 // What the pointer does on the stage.
 import vectors { vec2 }
 import extra/gestures
+import widgets/toasts
 import ./circus
 import ./rules/cable { Joint }
 import ./rules/model { Grip }
 import ./scene/camera { Pixel }
-import ./scene/picking { joint_at }
+import ./scene/picking { cable_at, joint_at }
 
-type Drag = turning | pulling
+pub table Tool | title: Str | hint: Str {
+  pull         | "Pull"     | "Drag a brass knob to haul on it. Drag anywhere else to walk round the ring."
+  tie          | "Tie"      | "Drag from one knob or stake to another to tie a new cable."
+  snip         | "Snip"     | "Click a cable to cut it. How many can go before the frame flops?"
+}
+
+type Drag = turning | pulling | tying
+
+pub var tool = Tool.pull
+pub var pointer: Pixel? = none
+
+// The first joint of a cable that's being tied. There's no cable until it has a second.
+pub var loose_end: Joint? = none
 
 var pointers = gestures.Pointers.new()
 var drag = Drag.turning
-pub var pointer: Pixel? = none
 
 pub live aimed_joint = find_aimed_joint()
+pub live aimed_cable = find_aimed_cable()
 
 // A button that's let go in another window is never reported.
 task let_go_on_leaving {
@@ -26,8 +39,19 @@ task let_go_on_leaving {
 fn find_aimed_joint() -> Joint? {
   model = circus.show.model
   if model.grip is some(grip) { return grip.joint }
-  usable = model.rig.joints().filter(joint => joint is :tip(_, _))
+  if @tool is not (:pull | :tie) { return none }
+  usable = model.rig.joints().filter(joint => @tool == :tie or joint is :tip(_, _))
   joint_at(circus.camera.lens(), model.rig, usable, try @pointer)
+}
+
+fn find_aimed_cable() -> Int? {
+  if @tool != :snip { return none }
+  cable_at(circus.camera.lens(), circus.show.model, try @pointer)
+}
+
+pub fn choose(next: Tool) {
+  drop_everything()
+  @tool = next
 }
 
 pub fn press(event: PointerEvent) {
@@ -38,8 +62,13 @@ pub fn press(event: PointerEvent) {
   // A second finger or another button always turns the ring.
   if @pointers.count() > 1 or event.button != 0 { return }
   joint = @aimed_joint else return
-  circus.hold(Grip { joint, target: circus.show.model.rig.place(joint) })
-  @drag = :pulling
+  if @tool == :pull {
+    circus.hold(Grip { joint, target: circus.show.model.rig.place(joint) })
+    @drag = :pulling
+  } else if @loose_end is none {
+    @loose_end = joint
+    @drag = :tying
+  }
 }
 
 pub fn move(event: PointerEvent) {
@@ -49,11 +78,16 @@ pub fn move(event: PointerEvent) {
   match @drag {
     :turning => circus.move_camera(motion.dx, motion.dy, motion.scale)
     :pulling => pull_toward(pixel)
+    :tying => {}
   }
 }
 
 pub fn lift(event: PointerEvent) {
-  @pointers.lift(event)
+  is_click = @pointers.lift(event)
+  if @drag == :turning and is_click and event.button == 0 { use_tool() }
+
+  // Letting go on the first joint leaves the end loose, for a second click to place.
+  if @drag == :tying and @aimed_joint != @loose_end { use_tool() }
   end_drag()
 }
 
@@ -67,7 +101,23 @@ pub fn scroll(event: PointerEvent) {
 // Abandons whatever gesture is under way.
 pub fn drop_everything() {
   @pointers = gestures.Pointers.new()
+  @loose_end = none
   end_drag()
+}
+
+fn use_tool() {
+  match @tool {
+    :pull => {}
+    :tie => finish_tying()
+    :snip => circus.snip(@aimed_cable else return)
+  }
+}
+
+fn finish_tying() {
+  from = @loose_end.take() else return
+  circus.tie(from, @aimed_joint else return) catch refusal {
+    if refusal == :already_joined { toasts.show("Those two are already joined.") }
+  }
 }
 
 fn end_drag() {

@@ -1,10 +1,15 @@
 import test_tabs { BrowserTab, wait }
 import ./visitor {
-  figure, open_heap, open_standing, pixel_of, point_at, reading, ring, tripod_head, tripod_stake,
+  color_near, figure, open_heap, open_standing, pixel_of, point_at, reading, ring, tripod_foot,
+  tripod_head, tripod_stake,
 }
-import ./rules/space { up }
+import ./rules/space { Vector, up }
 
 with test_tabs
+
+const open_sky = up * 6.0
+
+fn leg_cable() -> Vector { tripod_head(0).mix(tripod_foot(1), 0.5) }
 
 fn is_stake_in_its_first_place(tab: BrowserTab) -> Bool {
   wait(200ms)
@@ -55,4 +60,100 @@ test "a pull ends when the touch is canceled or a second finger lands" {
 
   wait(8s)
   expect reading(tab, "tightest") == "279 N"
+}
+
+fn click_at(tab: BrowserTab, place: Vector) {
+  point_at(tab, place)
+  tab.pointer_down()
+  tab.pointer_up()
+}
+
+fn drag_between(tab: BrowserTab, from: Vector, to: Vector) {
+  point_at(tab, from)
+  tab.pointer_down()
+  point_at(tab, to)
+  tab.pointer_up()
+}
+
+fn is_painted(tab: BrowserTab, place: Vector) -> Bool {
+  point_at(tab, open_sky)
+  wait(200ms)
+  color_near(tab, place).a > 100
+}
+
+fn is_tying(tab: BrowserTab) -> Bool {
+  reading(tab, "hint") == "Now choose where the other end goes."
+}
+
+test "a cable is tied by a drag or by two clicks, and is drawn between its joints" {
+  tab = open_standing("Tripod")
+  (stake, head) = (tripod_stake(1), tripod_head(0))
+  tab.click("Tie")
+  expect not is_painted(tab, stake.mix(head, 0.15))
+  if each(true, false) {
+    drag_between(tab, stake, head)
+  } else {
+    click_at(tab, stake)
+    click_at(tab, head)
+  }
+
+  wait(4s)
+  expect reading(tab, "tight") == "16 of 16" and not is_tying(tab)
+  expect is_painted(tab, stake.mix(head, 0.15))
+  tab.click("Undo")
+  expect reading(tab, "tight") == "15 of 15"
+}
+
+test "a cable that isn't given a second joint is never tied" {
+  tab = open_standing("Tripod")
+  tab.click("Tie")
+  drag_between(tab, tripod_head(0), open_sky)
+  expect not is_tying(tab)
+  for second in [open_sky, tripod_head(0)] {
+    click_at(tab, tripod_head(0))
+    expect is_tying(tab)
+    click_at(tab, second)
+    expect not is_tying(tab)
+  }
+
+  expect reading(tab, "tight") == "15 of 15"
+}
+
+test "a loose end is dropped when the tool or the frame changes" {
+  tab = open_heap("Tripod")
+  tab.click("Tie")
+  click_at(tab, tripod_stake(1))
+  expect is_tying(tab)
+  tab.click(each("Snip", "Ball", "Undo"))
+  expect not is_tying(tab)
+}
+
+test "a second cable between the same joints is refused, and isn't a step to undo" {
+  tab = open_standing("Tripod")
+  tab.click("Tie")
+  drag_between(tab, tripod_head(1), tripod_head(0))
+  expect tab.is_visible("Those two are already joined.") and reading(tab, "tight") == "15 of 15"
+  tab.click("Undo")
+  expect reading(tab, "tight") == "0 of 72" and tab.is_disabled("Undo")
+}
+
+test "a snip brings the tripod down, and Undo stands it up as it was" {
+  tab = open_standing("Tripod")
+  tab.click("Snip")
+  click_at(tab, open_sky)
+  expect is_painted(tab, leg_cable())
+  click_at(tab, leg_cable())
+  expect reading(tab, "tight") == "14 of 14"
+  wait(5s)
+  expect figure(tab, "height") < 3.0
+  tab.click("Undo")
+  expect reading(tab, "height") == "3.6 m" and reading(tab, "tight") == "15 of 15"
+}
+
+test "a fresh heap has all of its cables again" {
+  tab = open_standing("Tripod")
+  tab.click("Snip")
+  click_at(tab, leg_cable())
+  tab.click("Fresh heap")
+  expect reading(tab, "tight") == "0 of 15" and tab.value("Winch") == "0"
 }

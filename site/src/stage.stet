@@ -2,7 +2,7 @@
 import browser
 import ./circus
 import ./hand
-import ./paint/marks { mark_joint, mark_reach }
+import ./paint/marks { mark_cable, mark_joint, mark_reach }
 import ./paint/brush { Brush }
 import ./paint/flops { paint_all_flops, paint_one_flop }
 import ./paint/frame { paint_frame }
@@ -20,7 +20,7 @@ pub view Stage() {
     id="ring"
     role="img"
     aria-label="The ring"
-    class.aiming={hand.aimed_joint is not none}
+    class.aiming={hand.aimed_joint is not none or hand.aimed_cable is not none}
     on.pointerdown={hand.press(event)}
     on.pointermove={hand.move(event)}
     on.pointerup={hand.lift(event)}
@@ -67,6 +67,10 @@ fn paint_hand(brush: Brush) {
   model = circus.show.model
   if model.grip is some(grip) { mark_reach(brush, model.rig.place(grip.joint), grip.target) }
   if hand.aimed_joint is some(joint) { mark_joint(brush, model.rig.place(joint)) }
+  if hand.aimed_cable is some(index) { mark_cable(brush, model, model.rig.cables[index]) }
+  tied = model.rig.place(hand.loose_end else return)
+  held = hand.pointer.map(pixel => brush.lens.place_at(pixel, tied)) else tied
+  mark_reach(brush, tied, hand.aimed_joint.map(joint => model.rig.place(joint)) else held)
 }
 
 // Wipes the canvas, and gives it a pixel for each of the screen's.

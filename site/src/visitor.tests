@@ -1,5 +1,5 @@
 // What a visitor does and sees, for the page tests to share.
-import test_tabs { BrowserTab, css, open_tab, wait }
+import test_tabs { BrowserTab, TestColor, css, open_tab, wait }
 import ./rules/space { Vector, around }
 import ./scene/camera { Camera, Pixel }
 
@@ -37,6 +37,14 @@ pub fn point_at(tab: BrowserTab, place: Vector) {
   tab.point_at(ring, pixel_of(place).x, pixel_of(place).y)
 }
 
+// A thin line is smeared over two pixels, so this takes the most solid one nearby.
+pub fn color_near(tab: BrowserTab, place: Vector) -> TestColor {
+  pixel = pixel_of(place)
+  colors = [-1.0, 0.0, 1.0].map(dx => tab.color_at(ring, pixel.x + dx, pixel.y))
+  colors.max_by(color => color.a) else panic("there are three")
+}
+
 // These are where the tripod's sketch puts its joints.
+pub fn tripod_foot(side: Int) -> Vector { around(2.02, 120.0 * F64(side), 0.055) }
 pub fn tripod_head(side: Int) -> Vector { around(1.58, 150.3 + 120.0 * F64(side), 3.61) }
 pub fn tripod_stake(side: Int) -> Vector { around(4.6, 60.0 + 120.0 * F64(side), 0.02) }

@@ -1,5 +1,8 @@
 // Shows what the hand is doing, or is about to.
 import browser
+import ../rules/cable { Cable }
+import ../rules/model { Model }
+import ../scene/droop { path_of }
 import ../rules/space { Vector }
 import ./brush { Brush }
 
@@ -13,4 +16,22 @@ pub fn mark_reach(brush: Brush, from: Vector, to: Vector) {
   brush.line([from, to], "white", 0.035)
   brush.pen.set_line_dash(List<F64>())
   mark_joint(brush, from)
+}
+
+pub fn mark_cable(brush: Brush, model: Model, cable: Cable) {
+  path = path_of(model, cable)
+  brush.line(path, "rgb(255 255 255 / 0.25)", 0.16)
+  brush.line(path, "white", 0.045)
+  words = if model.is_tight(cable) { "{model.tension(cable).to_fixed(0)} N" } else { "slack" }
+  label(brush, path[(path.size - 1) / 2].mix(path[path.size / 2], 0.5), words)
+}
+
+fn label(brush: Brush, place: Vector, words: Str) {
+  (pen, at) = (brush.pen, brush.lens.project(place))
+  pen.font = "600 14px system-ui, sans-serif"
+  pen.line_width = 6
+  pen.stroke_style = "#0c0820"
+  pen.stroke_text(words, at.x + 12.0, at.y - 12.0)
+  pen.fill_style = "white"
+  pen.fill_text(words, at.x + 12.0, at.y - 12.0)
 }

@@ -1,14 +1,37 @@
 // Finds what's under the pointer.
-import ../rules/cable { Joint }
+import ../rules/cable { Cable, Joint }
+import ./droop { path_of }
+import ../rules/model { Model }
 import ../rules/rig { Rig }
 import ./camera { Lens, Pixel }
 
 // In pixels.
 const joint_reach = 22.0
+const cable_reach = 12.0
 
 pub fn joint_at(lens: Lens, rig: Rig, among: [Joint], pixel: Pixel) -> Joint? {
   misses = among.map(joint => (lens.project(rig.place(joint)) - pixel).length())
   among[try nearest(misses, joint_reach)]
+}
+
+pub fn cable_at(lens: Lens, model: Model, pixel: Pixel) -> Int? {
+  misses = model.rig.cables.map(cable => {
+    lines_of(lens, model, cable).map(((a, b)) => distance_to_line(pixel, a, b)).min()
+      else panic("a path has two ends")
+  })
+
+  nearest(misses, cable_reach)
+}
+
+// The straight lines on the screen that a cable is drawn with.
+fn lines_of(lens: Lens, model: Model, cable: Cable) -> List<(Pixel, Pixel)> {
+  path = path_of(model, cable).map(place => lens.project(place))
+  List.filled_by(path.size - 1, i => (path[i], path[i + 1]))
+}
+
+fn distance_to_line(pixel: Pixel, a: Pixel, b: Pixel) -> F64 {
+  along = (pixel - a).dot(b - a) / max((b - a).length_squared(), 1e-9)
+  (pixel - a.mix(b, along.clamp(0.0, 1.0))).length()
 }
 
 fn nearest(misses: [F64], reach: F64) -> Int? {

@@ -1,0 +1,23 @@
+import icons { Icon }
+import ../hand { Tool }
+
+table icon_of(tool: Tool) -> icons.Drawing {
+  :pull => icons.hand
+  :tie  => icons.spline
+  :snip => icons.scissors
+}
+
+pub view Tools() {
+  <section class="tools">
+    <div class="segmented" role="group" aria-label="Tool">
+      for tool in Tool.all {
+        <button aria-pressed={hand.tool == tool} on.click={hand.choose(tool)}>
+          <Icon name={icon_of(tool)}/>{tool.title}
+        </button>
+      }
+    </div>
+    <p id="hint" role="status">
+      if hand.loose_end is none { {hand.tool.hint} } else { "Now choose where the other end goes." }
+    </p>
+  </section>
+}
