@@ -37,6 +37,13 @@ canvas {
   touch-action: none;
 }
 
+.corner {
+  position: absolute;
+  inset: 1rem 1rem auto auto;
+  display: flex;
+  gap: 0.4rem;
+}
+
 #ring { cursor: grab }
 
 #ring.aiming { cursor: pointer }
@@ -109,7 +116,7 @@ button.primary {
   color: #2a1505;
 }
 
-.segmented button[aria-pressed="true"] {
+main button[aria-pressed="true"] {
   background: var(--red);
   color: white;
 }
@@ -213,4 +220,4 @@ aside p {
 aside footer { margin-top: auto }
 
 /* In its usual corner, a toast would cover Undo. */
-.toasts { --toasts-inset: 1rem 22rem auto auto }
+.toasts { --toasts-inset: 4rem 22rem auto auto }

@@ -1,5 +1,6 @@
 import icons { Icon }
 import widgets/toasts
+import widgets/tooltips
 import ./circus
 import ./commands
 import ./panel/tools { Tools }
@@ -18,6 +19,17 @@ view Page() {
         <h1><small>"The Floating"</small>" Big Top"</h1>
         <p>"A circus frame whose poles never touch"</p>
       </hgroup>
+      <div class="corner">
+        <button
+          class="icon"
+          aria-label="Slow motion"
+          data-tip="Slow motion"
+          aria-pressed={circus.is_slow}
+          on.click={circus.toggle_slow_motion()}
+        >
+          <Icon name={icons.snail}/>
+        </button>
+      </div>
     </div>
     <aside aria-label="Controls">
       <Bill/>
@@ -36,6 +48,7 @@ view Page() {
       </footer>
     </aside>
     <toasts.ToastList/>
+    <tooltips.Tooltips/>
   </main>
 }
 

@@ -97,3 +97,11 @@ test "a flop that's singled out is dropped when the frame moves or is replaced" 
   wait(200ms)
   expect tab.is_disabled("Nudge it")
 }
+
+test "slow motion runs at a fifth of the speed" {
+  tab = open_heap("Tripod")
+  tab.click("Slow motion")
+  tab.click("Wind it up")
+  wait(5s)
+  expect reading(tab, "wound") == "20%"
+}

@@ -5,13 +5,18 @@ import ./rules/machinery { Controls }
 import ./rules/model { Grip }
 import ./rules/show { Show }
 import ./scene/camera { Camera }
+import ./scene/shimmer { Shimmers }
 import ./rules/cable { Joint }
 
 // A hidden tab gets no frames, so a long gap counts as this many milliseconds.
 const longest_frame = 100.0
 
+const slow_pace = 0.2
+
 pub var show = Show(:dome)
 pub var camera = Camera {}
+pub var shimmers = Shimmers {}
+pub var is_slow = false
 
 // Each step is a whole show, so undoing a snip also undoes the fall.
 var history = undo.History<Show>.new(max_steps: 200)
@@ -25,7 +30,10 @@ task run_show {
   var last_frame = await Window.next_frame()
   loop {
     now = await Window.next_frame()
-    @show.advance(min(now - last_frame, longest_frame) / 1000.0)
+    pace = if @is_slow { slow_pace } else { 1.0 }
+    seconds = pace * min(now - last_frame, longest_frame) / 1000.0
+    @show.advance(seconds)
+    @shimmers.advance(@show.model, seconds)
     @chosen_flop = @singled_flop
     last_frame = now
   }
@@ -75,6 +83,8 @@ pub fn show_all_flops() { @chosen_flop = none }
 pub fn nudge() { @show.nudge(@singled_flop else return) }
 
 pub fn hold(grip: Grip?) { @show.hold(grip) }
+
+pub fn toggle_slow_motion() { @is_slow = not @is_slow }
 
 pub fn move_camera(dx: F64, dy: F64, zoom: F64) {
   @camera.turn(dx, dy)

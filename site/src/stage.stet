@@ -1,9 +1,10 @@
-// The two canvases: one for the scenery, and one over it for all that moves.
+// Three canvases lie on top of each other: the scenery, the glow of the cables, and the frame.
 import browser
 import ./circus
 import ./hand
 import ./paint/marks { mark_cable, mark_joint, mark_reach }
 import ./paint/brush { Brush }
+import ./paint/cables { paint_glow }
 import ./paint/flops { paint_all_flops, paint_one_flop }
 import ./paint/frame { paint_frame }
 import ./paint/press { paint_press }
@@ -16,6 +17,7 @@ pub view Stage() {
     aria-hidden="true"
     on.mount={await keep_scenery_painted(element)}
   ></canvas>
+  <canvas id="glow" aria-hidden="true" on.mount={await keep_glow_painted(element)}></canvas>
   <canvas
     id="ring"
     role="img"
@@ -43,6 +45,13 @@ fn keep_scenery_painted(canvas: HTMLCanvasElement) {
   }
 }
 
+fn keep_glow_painted(canvas: HTMLCanvasElement) {
+  loop {
+    _ = await Window.next_frame()
+    paint_glow(fresh_brush(canvas, finest: 0.25) else return, circus.show.model, circus.shimmers)
+  }
+}
+
 fn keep_frame_painted(canvas: HTMLCanvasElement) {
   loop {
     now = await Window.next_frame()
@@ -52,7 +61,7 @@ fn keep_frame_painted(canvas: HTMLCanvasElement) {
 
 fn paint_show(brush: Brush, seconds: F64) {
   show = circus.show
-  paint_frame(brush, show.model)
+  paint_frame(brush, show.model, circus.shimmers)
   paint_press(brush, show.model.press_height)
   if circus.singled_flop is some(index) {
     paint_one_flop(brush, show.model, show.flops[index], (seconds * 3.0).sin())
@@ -73,11 +82,11 @@ fn paint_hand(brush: Brush) {
   mark_reach(brush, tied, hand.aimed_joint.map(joint => model.rig.place(joint)) else held)
 }
 
-// Wipes the canvas, and gives it a pixel for each of the screen's.
-fn fresh_brush(canvas: HTMLCanvasElement) -> Brush? {
+// Wipes the canvas, and gives it a pixel for each of the screen's, up to `finest` to a CSS pixel.
+fn fresh_brush(canvas: HTMLCanvasElement, finest: F64 = 2.0) -> Brush? {
   pen = try canvas.get_context("2d")
   camera = circus.camera
-  ratio = min(window.device_pixel_ratio, 2.0)
+  ratio = min(window.device_pixel_ratio, finest)
   (width, height) =
     ((camera.width * ratio).to_int_clamped(), (camera.height * ratio).to_int_clamped())
   if canvas.width != width { canvas.width = width }

@@ -4,22 +4,22 @@ import ../rules/cable { Cable }
 import ../rules/model { Model }
 import ../rules/pole { Pole, pole_radius }
 import ../rules/space { Vector, up, vector }
-import ../scene/droop { path_of }
-import ../scene/heat { heat, heat_color }
+import ../scene/shimmer { Shimmers }
 import ./brush { Brush }
+import ./cables { paint_cable }
 
 // A pole is painted a stripe at a time, so that it can pass in front of one thing and behind
 // another.
 const stripes = 9
 
-type Piece = stripe(pole: Int, number: Int) | cable(Int) | stake(Int)
+type Piece = stripe(pole: Int, number: Int) | cable(Cable) | stake(Int)
 
-pub fn paint_frame(brush: Brush, model: Model) {
+pub fn paint_frame(brush: Brush, model: Model, shimmers: Shimmers) {
   paint_shadows(brush, model)
   for (piece, _) in pieces_of(model).sorted_by(((_, place)) => -brush.lens.depth(place)) {
     match piece {
       :stripe(pole, number) => paint_stripe(brush, model.rig.poles[pole], number)
-      :cable(index) => paint_cable(brush, model, model.rig.cables[index])
+      :cable(cable) => paint_cable(brush, model, cable, shimmers.of(cable))
       :stake(index) => paint_stake(brush, model.rig.stakes[index])
     }
   }
@@ -34,8 +34,8 @@ fn pieces_of(model: Model) -> List<(Piece, Vector)> {
     }
   }
 
-  for index, cable in rig.cables {
-    pieces.push((:cable(index), rig.place(cable.from).mix(rig.place(cable.to), 0.5)))
+  for cable in rig.cables {
+    pieces.push((:cable(cable), rig.place(cable.from).mix(rig.place(cable.to), 0.5)))
   }
 
   for index, stake in rig.stakes { pieces.push((:stake(index), stake)) }
@@ -78,14 +78,4 @@ fn paint_stake(brush: Brush, place: Vector) {
   top = place * 1.02 + up * 0.3
   brush.line([place, top], "#77809f", 0.08)
   brush.disc(top, "#c5cde6", 0.075)
-}
-
-fn paint_cable(brush: Brush, model: Model, cable: Cable) {
-  path = path_of(model, cable)
-  if not model.is_tight(cable) { return brush.line(path, "#8d8fbd", 0.024) }
-  tension = model.tension(cable)
-  (rgb, glow) = (heat_color(tension), heat(tension))
-  brush.line(path, "rgb({rgb} / {0.14 * glow})", 0.08 + 0.24 * glow)
-  brush.line(path, "rgb({rgb} / {0.4 * glow})", 0.04 + 0.08 * glow)
-  brush.line(path, "rgb({rgb})", 0.018 + 0.02 * glow)
 }

@@ -33,8 +33,8 @@ fn paint_stars(pen: CanvasRenderingContext2D, camera: Camera) {
 // The pool of light is built up from faint discs, so that it lies flat in perspective.
 fn paint_floor(brush: Brush) {
   brush.polygon(circle_of(ring_radius, 0.0), "#21122a")
-  for step in 1..=40 {
-    brush.polygon(circle_of(ring_radius * F64(step) / 40.0, 0.0), "rgb(150 80 70 / 0.016)")
+  for step in 1..=24 {
+    brush.polygon(circle_of(ring_radius * F64(step) / 24.0, 0.0), "rgb(140 70 84 / 0.028)")
   }
 
   star = List.filled_by(12, i => around(if i % 2 == 0 { 4.6 } else { 2.1 }, F64(i) * 30.0, 0.0))

@@ -29,7 +29,7 @@ pub fn Camera.turn(edit self, dx: F64, dy: F64) {
 pub fn Camera.zoom_by(edit self, factor: F64) { @zoom = (@zoom * factor).clamp(0.7, 2.5) }
 
 // A camera with its sines and cosines worked out, ready to project many places.
-pub type Lens { middle: Pixel, scale: F64, right: Vector, above: Vector, backward: Vector }
+pub type Lens { middle: Pixel, scale: F64, right: Vector, above: Vector, pub backward: Vector }
 
 pub fn Camera.lens(self) -> Lens {
   right = vector(@yaw.cos(), 0.0, -@yaw.sin())
