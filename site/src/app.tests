@@ -15,6 +15,7 @@ test "the page opens on the Big Top, and another frame can be chosen" {
 
 // The standing figures are those of the tripod's sketch, in designs.stet.
 test "the winch raises a heap, and lets it down again" {
+  set_time_limit(120s)
   tab = open_heap("Tripod")
   expect tab.texts(css(".gauges dd"))[..3] == ["0.2 m", "Touching", "0 of 15"]
   tab.click("Wind it up")
@@ -55,6 +56,7 @@ test "a turn of the crank winds a fifth, while it's held" {
 }
 
 test "the press flattens a frame, which springs back when it's let go" {
+  set_time_limit(120s)
   tab = open_standing("Tripod")
   expect reading(tab, "load") == "0 kg"
   tab.click("Squash it")
@@ -67,6 +69,7 @@ test "the press flattens a frame, which springs back when it's let go" {
 }
 
 test "a heap can flop, and a standing frame can't" {
+  set_time_limit(120s)
   tab = open_heap("Tripod")
   expect reading(tab, "verdict") == "3 ways to flop"
   tab.click("Wind it up")

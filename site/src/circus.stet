@@ -5,6 +5,8 @@ import ./rules/machinery { Controls }
 import ./rules/model { Grip }
 import ./rules/show { Show }
 import ./scene/camera { Camera }
+import ./scene/pitch { pitch }
+import ./sound
 import ./scene/shimmer { Shimmers }
 import ./rules/cable { Joint }
 
@@ -53,6 +55,14 @@ pub fn tie(from: Joint, to: Joint) {
 pub fn snip(index: Int) {
   @history.record(@show)
   @show.snip(index)
+}
+
+pub fn pluck(index: Int) {
+  cable = @show.model.rig.cables[index]
+  if not @show.model.is_tight(cable) { return }
+  sound.play_note(pitch(@show.model.tension(cable), @show.model.rig.span(cable)))
+  @shimmers.twang(cable)
+  @show.pluck(index)
 }
 
 pub fn go_back() { @history.undo(edit @show) }

@@ -6,15 +6,16 @@ import ./circus
 import ./rules/cable { Joint }
 import ./rules/model { Grip }
 import ./scene/camera { Pixel }
-import ./scene/picking { cable_at, joint_at }
+import ./scene/picking { cable_at, cables_crossed, joint_at }
 
 pub table Tool | title: Str | hint: Str {
   pull         | "Pull"     | "Drag a brass knob to haul on it. Drag anywhere else to walk round the ring."
+  strum        | "Strum"    | "Sweep across the cables, or click one. Tighter ones sing higher."
   tie          | "Tie"      | "Drag from one knob or stake to another to tie a new cable."
   snip         | "Snip"     | "Click a cable to cut it. How many can go before the frame flops?"
 }
 
-type Drag = turning | pulling | tying
+type Drag = turning | pulling | strumming | tying
 
 pub var tool = Tool.pull
 pub var pointer: Pixel? = none
@@ -45,7 +46,7 @@ fn find_aimed_joint() -> Joint? {
 }
 
 fn find_aimed_cable() -> Int? {
-  if @tool != :snip { return none }
+  if @tool is not (:strum | :snip) { return none }
   cable_at(circus.camera.lens(), circus.show.model, try @pointer)
 }
 
@@ -61,6 +62,7 @@ pub fn press(event: PointerEvent) {
 
   // A second finger or another button always turns the ring.
   if @pointers.count() > 1 or event.button != 0 { return }
+  if @tool == :strum { @drag = :strumming }
   joint = @aimed_joint else return
   if @tool == :pull {
     circus.hold(Grip { joint, target: circus.show.model.rig.place(joint) })
@@ -78,13 +80,14 @@ pub fn move(event: PointerEvent) {
   match @drag {
     :turning => circus.move_camera(motion.dx, motion.dy, motion.scale)
     :pulling => pull_toward(pixel)
+    :strumming => strum(pixel - vec2(motion.dx, motion.dy), pixel)
     :tying => {}
   }
 }
 
 pub fn lift(event: PointerEvent) {
   is_click = @pointers.lift(event)
-  if @drag == :turning and is_click and event.button == 0 { use_tool() }
+  if @drag != :tying and is_click and event.button == 0 { use_tool() }
 
   // Letting go on the first joint leaves the end loose, for a second click to place.
   if @drag == :tying and @aimed_joint != @loose_end { use_tool() }
@@ -108,6 +111,7 @@ pub fn drop_everything() {
 fn use_tool() {
   match @tool {
     :pull => {}
+    :strum => circus.pluck(@aimed_cable else return)
     :tie => finish_tying()
     :snip => circus.snip(@aimed_cable else return)
   }
@@ -128,4 +132,10 @@ fn end_drag() {
 fn pull_toward(pixel: Pixel) {
   grip = circus.show.model.grip else return
   circus.hold(Grip { ..grip, target: circus.camera.lens().place_at(pixel, grip.target) })
+}
+
+fn strum(from: Pixel, to: Pixel) {
+  for index in cables_crossed(circus.camera.lens(), circus.show.model, from, to) {
+    circus.pluck(index)
+  }
 }

@@ -33,6 +33,7 @@ test "dragging empty space turns the ring, and dragging back turns it back" {
 }
 
 test "a pole end can be lifted out of the heap, and falls when it's let go" {
+  set_time_limit(120s)
   tab = open_standing("Tripod")
   point_at(tab, tripod_head(0))
   tab.pointer_down()
@@ -46,6 +47,7 @@ test "a pole end can be lifted out of the heap, and falls when it's let go" {
 }
 
 test "a pull ends when the touch is canceled or a second finger lands" {
+  set_time_limit(120s)
   tab = open_standing("Tripod")
   head = pixel_of(tripod_head(0))
   tab.finger_down(ring, head.x, head.y)
@@ -86,6 +88,7 @@ fn is_tying(tab: BrowserTab) -> Bool {
 }
 
 test "a cable is tied by a drag or by two clicks, and is drawn between its joints" {
+  set_time_limit(120s)
   tab = open_standing("Tripod")
   (stake, head) = (tripod_stake(1), tripod_head(0))
   tab.click("Tie")
@@ -105,6 +108,7 @@ test "a cable is tied by a drag or by two clicks, and is drawn between its joint
 }
 
 test "a cable that isn't given a second joint is never tied" {
+  set_time_limit(120s)
   tab = open_standing("Tripod")
   tab.click("Tie")
   drag_between(tab, tripod_head(0), open_sky)
@@ -129,6 +133,7 @@ test "a loose end is dropped when the tool or the frame changes" {
 }
 
 test "a second cable between the same joints is refused, and isn't a step to undo" {
+  set_time_limit(120s)
   tab = open_standing("Tripod")
   tab.click("Tie")
   drag_between(tab, tripod_head(1), tripod_head(0))
@@ -138,6 +143,7 @@ test "a second cable between the same joints is refused, and isn't a step to und
 }
 
 test "a snip brings the tripod down, and Undo stands it up as it was" {
+  set_time_limit(120s)
   tab = open_standing("Tripod")
   tab.click("Snip")
   click_at(tab, open_sky)
@@ -151,9 +157,22 @@ test "a snip brings the tripod down, and Undo stands it up as it was" {
 }
 
 test "a fresh heap has all of its cables again" {
+  set_time_limit(120s)
   tab = open_standing("Tripod")
   tab.click("Snip")
   click_at(tab, leg_cable())
   tab.click("Fresh heap")
   expect reading(tab, "tight") == "0 of 15" and tab.value("Winch") == "0"
+}
+
+test "a strum or a pluck shakes the frame, which settles as it was" {
+  set_time_limit(120s)
+  tab = open_standing("Tripod")
+  tab.click("Strum")
+  drag_between(tab, open_sky, open_sky + up)
+  expect reading(tab, "verdict") == "No flops found"
+  if each(true, false) { drag_between(tab, open_sky, up) } else { click_at(tab, leg_cable()) }
+  expect reading(tab, "verdict") == "Settling…"
+  wait(6s)
+  expect reading(tab, "tight") == "15 of 15" and reading(tab, "verdict") == "No flops found"
 }

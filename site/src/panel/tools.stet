@@ -2,9 +2,10 @@ import icons { Icon }
 import ../hand { Tool }
 
 table icon_of(tool: Tool) -> icons.Drawing {
-  :pull => icons.hand
-  :tie  => icons.spline
-  :snip => icons.scissors
+  :pull  => icons.hand
+  :strum => icons.music
+  :tie   => icons.spline
+  :snip  => icons.scissors
 }
 
 pub view Tools() {

@@ -23,6 +23,24 @@ pub fn cable_at(lens: Lens, model: Model, pixel: Pixel) -> Int? {
   nearest(misses, cable_reach)
 }
 
+// The cables that a stroke of the pointer passes over.
+pub fn cables_crossed(lens: Lens, model: Model, from: Pixel, to: Pixel) -> List<Int> {
+  var crossed = List<Int>()
+  for index, cable in model.rig.cables {
+    if lines_of(lens, model, cable)
+        .any(((a, b)) => parts(a, b, from, to) and parts(from, to, a, b)) {
+      crossed.push(index)
+    }
+  }
+
+  crossed
+}
+
+// Whether the line through `a` and `b` has the other two on opposite sides.
+fn parts(a: Pixel, b: Pixel, one: Pixel, other: Pixel) -> Bool {
+  ((b - a).cross(one - a) > 0.0) != ((b - a).cross(other - a) > 0.0)
+}
+
 // The straight lines on the screen that a cable is drawn with.
 fn lines_of(lens: Lens, model: Model, cable: Cable) -> List<(Pixel, Pixel)> {
   path = path_of(model, cable).map(place => lens.project(place))
