@@ -176,7 +176,7 @@ input[type="range"] {
   gap: 0.5rem;
 }
 
-.gauges dt {
+.gauges dt, .harp figcaption {
   color: var(--faint);
   font-size: 0.78rem;
 }
@@ -221,3 +221,19 @@ aside footer { margin-top: auto }
 
 /* In its usual corner, a toast would cover Undo. */
 .toasts { --toasts-inset: 4rem 22rem auto auto }
+
+.harp {
+  display: flex;
+  flex: 1 0 3.2rem;
+  flex-direction: column;
+  max-height: 9rem;
+  margin: 0;
+}
+
+.harp svg {
+  flex: 1 1 0;
+  width: 100%;
+  min-height: 0;
+}
+
+.harp .slack { fill: #8d8fbd }

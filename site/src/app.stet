@@ -6,6 +6,7 @@ import ./commands
 import ./panel/tools { Tools }
 import ./panel/flops { Flops }
 import ./panel/gauges { Gauges }
+import ./panel/harp { Harp }
 import ./panel/press { Press }
 import ./panel/winch { Winch }
 import ./rules/designs { Design }
@@ -38,6 +39,7 @@ view Page() {
       <Tools/>
       <Flops/>
       <Gauges/>
+      <Harp/>
       <footer class="buttons">
         <button disabled={not circus.can_undo} on.click={commands.undo()}>
           <Icon name={icons.undo_2}/>"Undo"

@@ -108,3 +108,12 @@ test "slow motion runs at a fifth of the speed" {
   wait(5s)
   expect reading(tab, "wound") == "20%"
 }
+
+// A bar's height is 100 times the square root of its share of 1,200 N.
+test "there's a bar for each cable, which grows with its tension" {
+  set_time_limit(120s)
+  tab = open_standing("Tripod")
+  expect tab.count(css(".harp rect")) == 15
+  heights = [1, 7, 10, 13].map(n => tab.attribute(css(".harp rect:nth-of-type({n})"), "height"))
+  expect heights == [some("32"), some("33"), some("48"), some("36")]
+}

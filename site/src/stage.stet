@@ -5,6 +5,7 @@ import ./hand
 import ./paint/marks { mark_cable, mark_joint, mark_reach }
 import ./paint/brush { Brush }
 import ./paint/cables { paint_glow }
+import ./paint/dressing { paint_dressing }
 import ./paint/flops { paint_all_flops, paint_one_flop }
 import ./paint/frame { paint_frame }
 import ./paint/press { paint_press }
@@ -61,6 +62,7 @@ fn keep_frame_painted(canvas: HTMLCanvasElement) {
 
 fn paint_show(brush: Brush, seconds: F64) {
   show = circus.show
+  paint_dressing(brush, show, seconds)
   paint_frame(brush, show.model, circus.shimmers)
   paint_press(brush, show.model.press_height)
   if circus.singled_flop is some(index) {

@@ -65,7 +65,7 @@ fn Blueprint.place(self, circle: Circle, side: Int) -> Vector {
   around(circle.radius, circle.degrees + 360.0 * F64(side) / F64(@sides), circle.height)
 }
 
-fn Blueprint.joint(self, group: Group, side: Int) -> Joint {
+pub fn Blueprint.joint(self, group: Group, side: Int) -> Joint {
   around = side.floor_mod(@sides)
   match group {
     :feet(tier) => :tip(tier * @sides + around, :foot)

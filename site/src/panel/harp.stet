@@ -1,0 +1,32 @@
+// A bar for each cable, so that tension can be seen passing from one to another.
+import ../circus
+import ../hand
+import ../scene/heat { heat, heat_rgb }
+
+pub view Harp() {
+  live model = circus.show.model
+
+  <figure class="harp">
+    <svg
+      viewBox="0 0 {max(@model.rig.cables.size, 1)} 100"
+      preserveAspectRatio="none"
+      aria-hidden="true"
+    >
+      for index, cable in @model.rig.cables key index {
+        tension = @model.tension(cable)
+        height = max(100.0 * heat(tension), 4.0).round()
+        rgb = heat_rgb(tension)
+        <rect
+          x={index}
+          y={100.0 - height}
+          width="0.7"
+          height={height}
+          fill="rgb({rgb.x} {rgb.y} {rgb.z})"
+          class.slack={not @model.is_tight(cable)}
+          opacity={if (hand.aimed_cable else index) == index { 1.0 } else { 0.35 }}
+        />
+      }
+    </svg>
+    <figcaption>"The pull in each cable"</figcaption>
+  </figure>
+}
