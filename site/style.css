@@ -237,3 +237,24 @@ aside footer { margin-top: auto }
 }
 
 .harp .slack { fill: #8d8fbd }
+
+/* The help */
+
+dialog.help {
+  width: min(38rem, 92vw);
+  max-width: none;
+  border: 1px solid var(--rule);
+  background: #1d1331;
+  color: var(--cream);
+  user-select: text;
+}
+
+.help h2 {
+  color: var(--gold);
+  font-size: 1.5rem;
+  outline: none;
+}
+
+.help p { margin: 0.6rem 0 }
+
+.help dl.shortcuts { margin: 1rem 0 }

@@ -1,9 +1,11 @@
 import icons { Icon }
+import widgets/shortcuts
 import widgets/toasts
 import widgets/tooltips
 import ./circus
 import ./commands
 import ./panel/tools { Tools }
+import ./panel/corner { Corner }
 import ./panel/flops { Flops }
 import ./panel/gauges { Gauges }
 import ./panel/harp { Harp }
@@ -13,24 +15,16 @@ import ./rules/designs { Design }
 import ./stage { Stage }
 
 view Page() {
-  <main class="dark">
+  var listener = shortcuts.Listener()
+
+  <main class="dark" on.keydown={commands.run(@listener.press(event, commands.keys) else return)}>
     <div class="stage">
       <Stage/>
       <hgroup>
         <h1><small>"The Floating"</small>" Big Top"</h1>
         <p>"A circus frame whose poles never touch"</p>
       </hgroup>
-      <div class="corner">
-        <button
-          class="icon"
-          aria-label="Slow motion"
-          data-tip="Slow motion"
-          aria-pressed={circus.is_slow}
-          on.click={circus.toggle_slow_motion()}
-        >
-          <Icon name={icons.snail}/>
-        </button>
-      </div>
+      <Corner/>
     </div>
     <aside aria-label="Controls">
       <Bill/>

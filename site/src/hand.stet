@@ -1,10 +1,11 @@
-// What the pointer does on the stage.
+// The tool that's in hand, and what the pointer and the keys do with it.
 import vectors { vec2 }
 import extra/gestures
 import widgets/toasts
 import ./circus
 import ./rules/cable { Joint }
 import ./rules/model { Grip }
+import ./rules/space { Vector, up, zero }
 import ./scene/camera { Pixel }
 import ./scene/picking { cable_at, cables_crossed, joint_at }
 
@@ -26,6 +27,9 @@ pub var loose_end: Joint? = none
 var pointers = gestures.Pointers.new()
 var drag = Drag.turning
 
+// How far the keyboard has stepped through the joints or the cables. It wraps round.
+var key_position: Int? = none
+
 pub live aimed_joint = find_aimed_joint()
 pub live aimed_cable = find_aimed_cable()
 
@@ -42,11 +46,14 @@ fn find_aimed_joint() -> Joint? {
   if model.grip is some(grip) { return grip.joint }
   if @tool is not (:pull | :tie) { return none }
   usable = model.rig.joints().filter(joint => @tool == :tie or joint is :tip(_, _))
+  if @key_position is some(position) { return usable[position.floor_mod(usable.size)] }
   joint_at(circus.camera.lens(), model.rig, usable, try @pointer)
 }
 
 fn find_aimed_cable() -> Int? {
-  if @tool is not (:strum | :snip) { return none }
+  count = circus.show.model.rig.cables.size
+  if @tool is not (:strum | :snip) or count == 0 { return none }
+  if @key_position is some(position) { return position.floor_mod(count) }
   cable_at(circus.camera.lens(), circus.show.model, try @pointer)
 }
 
@@ -55,27 +62,29 @@ pub fn choose(next: Tool) {
   @tool = next
 }
 
+pub fn aim_by_key(step: Int) {
+  @key_position = @key_position.map(position => position + step) else min(step, 0)
+}
+
+// A key can't drag, so one press takes hold of a joint and the next finishes the job.
+pub fn use_by_key() {
+  if @drag == :pulling { return end_drag() }
+  if @aimed_joint is some(joint) and @loose_end is none { take_hold(joint, up) } else { use_tool() }
+}
+
 pub fn press(event: PointerEvent) {
   @pointers.press(event)
-  @pointer = vec2(event.x, event.y)
+  track(event)
   end_drag()
 
   // A second finger or another button always turns the ring.
   if @pointers.count() > 1 or event.button != 0 { return }
   if @tool == :strum { @drag = :strumming }
-  joint = @aimed_joint else return
-  if @tool == :pull {
-    circus.hold(Grip { joint, target: circus.show.model.rig.place(joint) })
-    @drag = :pulling
-  } else if @loose_end is none {
-    @loose_end = joint
-    @drag = :tying
-  }
+  if @aimed_joint is some(joint) and @loose_end is none { take_hold(joint, zero) }
 }
 
 pub fn move(event: PointerEvent) {
-  pixel = vec2(event.x, event.y)
-  @pointer = pixel
+  pixel = track(event)
   motion = @pointers.move(event) else return
   match @drag {
     :turning => circus.move_camera(motion.dx, motion.dy, motion.scale)
@@ -106,6 +115,23 @@ pub fn drop_everything() {
   @pointers = gestures.Pointers.new()
   @loose_end = none
   end_drag()
+}
+
+fn track(event: PointerEvent) -> ignorable Pixel {
+  pixel = vec2(event.x, event.y)
+  @pointer = pixel
+  @key_position = none
+  pixel
+}
+
+fn take_hold(joint: Joint, first_tug: Vector) {
+  if @tool == :tie {
+    @loose_end = joint
+    @drag = :tying
+  } else {
+    circus.hold(Grip { joint, target: circus.show.model.rig.place(joint) + first_tug })
+    @drag = :pulling
+  }
 }
 
 fn use_tool() {

@@ -1,0 +1,51 @@
+import test_tabs { BrowserTab, open_tab, wait }
+import ./visitor { figure, open_heap, reading }
+
+with test_tabs
+
+fn press_each(tab: BrowserTab, names: Str) {
+  for name in names.split(' ') { tab.press(name) }
+}
+
+test "the winch and the press work from the keyboard" {
+  tab = open_tab("/")
+  press_each(tab, "w s s")
+  expect tab.value("Winch") == "100" and tab.value("Press") == "0"
+}
+
+test "cables can be tied, dropped and undone from the keyboard" {
+  tab = open_heap("Tripod")
+  press_each(tab, "3 b x b x")
+  expect reading(tab, "tight") == "1 of 16"
+  press_each(tab, "b x escape b x")
+  expect reading(tab, "tight") == "1 of 16"
+  tab.press("ctrl+z")
+  expect reading(tab, "tight") == "0 of 15"
+}
+
+test "every cable can be snipped, which leaves each pole three ways to slide" {
+  tab = open_heap("Tripod")
+  press_each(tab, "4 b")
+  for _ in 0..16 { press_each(tab, "x n") }
+  expect reading(tab, "tight") == "0 of 0" and reading(tab, "tightest") == "0 N"
+  wait(10s)
+  expect reading(tab, "verdict") == "9 ways to flop"
+}
+
+test "a key lifts a pole end by a meter, and then lets it fall" {
+  tab = open_heap("Tripod")
+  press_each(tab, "n x")
+  wait(3s)
+  expect figure(tab, "height") == 1.0
+  tab.press("x")
+  wait(3s)
+  expect figure(tab, "height") < 0.4
+}
+
+test "the help opens and closes" {
+  tab = open_tab("/")
+  tab.click("How it works")
+  expect tab.is_visible("How does it stay up?") and tab.is_visible("Squash, or let go")
+  tab.click("Back to the ring")
+  expect not tab.is_visible("How does it stay up?")
+}
