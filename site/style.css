@@ -78,6 +78,16 @@ hgroup p {
   font: italic 0.95rem var(--font-heading);
 }
 
+#patter {
+  position: absolute;
+  inset: auto 1rem 1rem;
+  margin: 0;
+  font: italic 1.2rem/1.2 var(--font-heading);
+  text-align: center;
+  text-shadow: 0 1px 6px #0c0820, 0 0 2px #0c0820;
+  pointer-events: none;
+}
+
 /* The controls */
 
 aside {
@@ -215,9 +225,7 @@ aside p {
   height: 1.3rem;
 }
 
-.tools p { margin: 0.5rem 0 0 }
-
-aside footer { margin-top: auto }
+.tools p { margin-top: 0.5rem }
 
 /* In its usual corner, a toast would cover Undo. */
 .toasts { --toasts-inset: 4rem 22rem auto auto }
@@ -255,6 +263,42 @@ dialog.help {
   outline: none;
 }
 
-.help p { margin: 0.6rem 0 }
+.help p {
+  margin: 0.6rem 0;
+  color: inherit;
+}
 
-.help dl.shortcuts { margin: 1rem 0 }
+.help dl.shortcuts {
+  display: block;
+  columns: 14rem;
+  column-gap: 2rem;
+  margin: 1rem 0;
+}
+
+/* On a small screen, the stage stays in view while the controls scroll. */
+
+@media (max-width: 46rem) and (orientation: portrait) {
+  main { grid-template: min(100vw, 52dvh) minmax(0, 1fr) / minmax(0, 1fr) }
+
+  aside {
+    border-top: 1px solid var(--rule);
+    border-left: none;
+  }
+
+  .toasts { --toasts-inset: 4rem 1rem auto auto }
+}
+
+@media (max-width: 52rem), (max-height: 32rem) {
+  hgroup { inset: 0.8rem auto auto 1rem }
+
+  h1 { font-size: 1.6rem }
+
+  hgroup p { display: none }
+
+  .corner { inset: 0.6rem 0.6rem auto auto }
+
+  #patter {
+    bottom: 0.4rem;
+    font-size: 0.85rem;
+  }
+}

@@ -1,4 +1,3 @@
-import icons { Icon }
 import widgets/shortcuts
 import widgets/toasts
 import widgets/tooltips
@@ -12,6 +11,7 @@ import ./panel/harp { Harp }
 import ./panel/press { Press }
 import ./panel/winch { Winch }
 import ./rules/designs { Design }
+import ./scene/patter { patter }
 import ./stage { Stage }
 
 view Page() {
@@ -25,6 +25,7 @@ view Page() {
         <p>"A circus frame whose poles never touch"</p>
       </hgroup>
       <Corner/>
+      <p id="patter">{patter(circus.show)}</p>
     </div>
     <aside aria-label="Controls">
       <Bill/>
@@ -34,14 +35,6 @@ view Page() {
       <Flops/>
       <Gauges/>
       <Harp/>
-      <footer class="buttons">
-        <button disabled={not circus.can_undo} on.click={commands.undo()}>
-          <Icon name={icons.undo_2}/>"Undo"
-        </button>
-        <button on.click={commands.start(circus.show.design)}>
-          <Icon name={icons.rotate_ccw}/>"Fresh heap"
-        </button>
-      </footer>
     </aside>
     <toasts.ToastList/>
     <tooltips.Tooltips/>

@@ -117,3 +117,18 @@ test "there's a bar for each cable, which grows with its tension" {
   heights = [1, 7, 10, 13].map(n => tab.attribute(css(".harp rect:nth-of-type({n})"), "height"))
   expect heights == [some("32"), some("33"), some("48"), some("36")]
 }
+
+test "on a phone, the stage and the winch fit on the first screen" {
+  tab = open_tab("/")
+  tab.resize(360, 700)
+  expect not tab.overflows_horizontally(css("html"))
+    and not tab.overflows_horizontally(css("aside"))
+  expect tab.bounding_box(css("#ring")).width == 360.0
+  expect tab.bounding_box("Wind it up").y < 600.0
+  expect reading(tab, "patter") == "Nothing but poles and string. Now wind the winch!"
+}
+
+test "random use doesn't break the page" {
+  set_time_limit(240s)
+  open_heap("Tripod").run_random_steps(40)
+}

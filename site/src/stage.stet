@@ -22,7 +22,8 @@ pub view Stage() {
   <canvas
     id="ring"
     role="img"
-    aria-label="The ring"
+    aria-label="The {circus.show.design.title}, in a circus ring"
+    aria-describedby="patter"
     class.aiming={hand.aimed_joint is not none or hand.aimed_cable is not none}
     on.pointerdown={hand.press(event)}
     on.pointermove={hand.move(event)}

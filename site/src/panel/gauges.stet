@@ -1,5 +1,5 @@
 import ../circus
-import ../rules/contact { narrowest_gap }
+import ../rules/contact { are_any_touching, narrowest_gap }
 
 pub view Gauges() {
   live rig = circus.show.model.rig
@@ -12,7 +12,7 @@ pub view Gauges() {
     <div>
       <dt>"Closest poles"</dt>
       <dd id="gap">
-        if @gap < 0.005 { "Touching" } else { "{(@gap * 100.0).to_fixed(0)} cm apart" }
+        if are_any_touching(@rig.poles) { "Touching" } else { "{(@gap * 100.0).to_fixed(0)} cm apart" }
       </dd>
     </div>
     <div><dt>"Tight cables"</dt><dd id="tight">"{@tight_count} of {@rig.cables.size}"</dd></div>

@@ -1,4 +1,6 @@
 import icons { Icon }
+import ../circus
+import ../commands
 import ../hand { Tool }
 
 table icon_of(tool: Tool) -> icons.Drawing {
@@ -20,5 +22,17 @@ pub view Tools() {
     <p id="hint" role="status">
       if hand.loose_end is none { {hand.tool.hint} } else { "Now choose where the other end goes." }
     </p>
+    <SecondChances/>
   </section>
+}
+
+view SecondChances() {
+  <div class="buttons">
+    <button disabled={not circus.can_undo} on.click={commands.undo()}>
+      <Icon name={icons.undo_2}/>"Undo"
+    </button>
+    <button on.click={commands.start(circus.show.design)}>
+      <Icon name={icons.rotate_ccw}/>"Fresh heap"
+    </button>
+  </div>
 }

@@ -55,3 +55,6 @@ pub fn narrowest_gap(poles: [Pole]) -> F64? {
 
   narrowest
 }
+
+// Poles with under half a centimeter between them count as touching.
+pub fn are_any_touching(poles: [Pole]) -> Bool { narrowest_gap(poles) is some(gap) and gap < 0.005 }

@@ -16,7 +16,7 @@ const snug_tension = 60.0
 // These are in meters a second. A frame counts as calm below the first, until it passes the second.
 const calm_speed = 0.25
 const lively_speed = 0.6
-const pluck_speed = 3.0
+const pluck_speed = 5.0
 const nudge_speed = 2.5
 
 const seconds_between_surveys = 0.4

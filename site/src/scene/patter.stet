@@ -1,0 +1,24 @@
+// What the ringmaster has to say about the show, which is also a hint at what to try next.
+import ../rules/contact { are_any_touching }
+import ../rules/show { Show }
+
+pub fn patter(show: Show) -> Text {
+  (controls, rig) = (show.controls, show.model.rig)
+  if rig.cables.is_empty() {
+    return "Not a cable left! Tie your own, or fetch a fresh heap."
+  }
+
+  if controls.press > 0.0 {
+    return "Watch where the load goes. Then let go, and stand back!"
+  }
+
+  if controls.winch == 0.0 { return "Nothing but poles and string. Now wind the winch!" }
+  if show.model.winch < 1.0 { return "Every turn takes in a little more cable…" }
+  match show.verdict() {
+    :moving => "Steady, now…"
+    :floppy(_) => "It can still flop. Try tying a cable that pulls against the arrows."
+    :firm if not are_any_touching(rig.poles) and rig.height() > 0.9 * show.full_height =>
+      "Ta-da! {rig.poles.size} poles, and not one touches another. Now squash it, or strum it."
+    :firm => "It's come to rest out of shape. Pull it about, undo, or fetch a fresh heap."
+  }
+}
