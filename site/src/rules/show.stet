@@ -17,7 +17,7 @@ const snug_tension = 60.0
 const calm_speed = 0.25
 const lively_speed = 0.6
 const pluck_speed = 5.0
-const nudge_speed = 2.5
+const nudge_speed = 4.0
 
 const seconds_between_surveys = 0.4
 

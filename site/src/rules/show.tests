@@ -82,6 +82,18 @@ test "plucking a slack cable does nothing" {
   expect show == Show(:ball)
 }
 
+test "a nudge sends the frame along the flop that was chosen" {
+  var show = Show(:dome)
+  play(edit show, 10)
+  before = copy show
+
+  // The first three flops are the first mast's. This one slides the second mast along its length.
+  show.nudge(3)
+  play(edit show, 1)
+  moved = List.filled_by(2, i => show.model.rig.poles[i].middle - before.model.rig.poles[i].middle)
+  expect moved[0].length() < 1e-6 and moved[1].dot(before.flops[3].motion[1].head) > 0.1
+}
+
 type Prank = wind(u8) | press(u8) | snip(u8) | pluck(u8) | tie(u8, u8) | haul(u8, i8, i8) | let_go
 
 fn pull(edit show: Show, prank: Prank) {

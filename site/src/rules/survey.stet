@@ -10,7 +10,7 @@ import ./motion { Motion }
 import ./pole { EndVectors }
 import ./space { up, vector }
 
-// In newtons a meter. This is generous, since the trial push has the last word.
+// In newtons a meter. A spring this soft would only just pass the trial push.
 const soft_stiffness = 12.0
 
 // A cable with less tension than this has only just come straight, and stops a flop only one way.
