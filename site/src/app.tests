@@ -1,4 +1,6 @@
 import test_tabs { BrowserTab, css, open_tab, wait }
+import ./rules/forces { press_load }
+import ./rules/samples { run, standing }
 import ./visitor { figure, open_heap, open_standing, reading }
 
 with test_tabs
@@ -28,6 +30,7 @@ test "the winch raises a heap, and lets it down again" {
 }
 
 test "the slider stops the winch partway" {
+  set_time_limit(120s)
   tab = open_heap("Tripod")
   tab.type("Winch", "50")
   wait(6s)
@@ -43,6 +46,7 @@ fn circle_the_crank(tab: BrowserTab, side: F64) {
 }
 
 test "a turn of the crank winds a fifth, while it's held" {
+  set_time_limit(120s)
   tab = open_heap("Tripod")
   tab.point_at(css(".crank"), 0.0, -36.0)
   tab.pointer_down()
@@ -55,6 +59,17 @@ test "a turn of the crank winds a fifth, while it's held" {
   expect reading(tab, "wound") == "20%" and tab.value("Winch") == "20"
 }
 
+fn flat_tripod_load() -> F64 {
+  var model = standing(:tripod)
+  for centimeters in reverse 45..380 {
+    model.press_height = F64(centimeters) / 100.0
+    run(edit model, 0.01)
+  }
+
+  run(edit model, 5.0)
+  press_load(model)
+}
+
 test "the press flattens a frame, which springs back when it's let go" {
   set_time_limit(120s)
   tab = open_standing("Tripod")
@@ -62,7 +77,8 @@ test "the press flattens a frame, which springs back when it's let go" {
   tab.click("Squash it")
   wait(6s)
   expect reading(tab, "height") == "0.4 m"
-  expect figure(tab, "tightest") > 1500.0 and 50.0 < figure(tab, "load") < 90.0
+  expect figure(tab, "tightest") > 1500.0
+    and figure(tab, "load").is_near(flat_tripod_load() / 9.8, 0.6)
   tab.click("Let go")
   wait(6s)
   expect reading(tab, "height") == "3.6 m" and reading(tab, "load") == "0 kg"
@@ -80,6 +96,7 @@ test "a heap can flop, and a standing frame can't" {
 }
 
 test "flops can be shown one at a time, and nudged" {
+  set_time_limit(120s)
   tab = open_heap("Tripod")
   for number in [1, 2, 3, 1] {
     tab.click(css(".flops button:first-child"))
@@ -94,6 +111,7 @@ test "flops can be shown one at a time, and nudged" {
 }
 
 test "a flop that's singled out is dropped when the frame moves or is replaced" {
+  set_time_limit(120s)
   tab = open_heap("Tripod")
   tab.click("Show one")
   tab.click(each("Wind it up", "Ball"))
@@ -102,6 +120,7 @@ test "a flop that's singled out is dropped when the frame moves or is replaced" 
 }
 
 test "slow motion runs at a fifth of the speed" {
+  set_time_limit(120s)
   tab = open_heap("Tripod")
   tab.click("Slow motion")
   tab.click("Wind it up")

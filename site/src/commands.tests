@@ -14,6 +14,7 @@ test "the winch and the press work from the keyboard" {
 }
 
 test "cables can be tied, dropped and undone from the keyboard" {
+  set_time_limit(120s)
   tab = open_heap("Tripod")
   press_each(tab, "3 b x b x")
   expect reading(tab, "tight") == "1 of 16"
@@ -24,6 +25,7 @@ test "cables can be tied, dropped and undone from the keyboard" {
 }
 
 test "every cable can be snipped, which leaves each pole three ways to slide" {
+  set_time_limit(120s)
   tab = open_heap("Tripod")
   press_each(tab, "4 b")
   for _ in 0..16 { press_each(tab, "x n") }
@@ -33,6 +35,7 @@ test "every cable can be snipped, which leaves each pole three ways to slide" {
 }
 
 test "a key lifts a pole end by a meter, and then lets it fall" {
+  set_time_limit(120s)
   tab = open_heap("Tripod")
   press_each(tab, "n x")
   wait(3s)

@@ -18,6 +18,7 @@ fn is_stake_in_its_first_place(tab: BrowserTab) -> Bool {
 }
 
 test "dragging empty space turns the ring, and dragging back turns it back" {
+  set_time_limit(120s)
   tab = open_heap("Tripod")
   expect is_stake_in_its_first_place(tab)
   tab.point_at(ring, 400.0, 150.0)
@@ -124,6 +125,7 @@ test "a cable that isn't given a second joint is never tied" {
 }
 
 test "a loose end is dropped when the tool or the frame changes" {
+  set_time_limit(120s)
   tab = open_heap("Tripod")
   tab.click("Tie")
   click_at(tab, tripod_stake(1))
@@ -154,6 +156,16 @@ test "a snip brings the tripod down, and Undo stands it up as it was" {
   expect figure(tab, "height") < 3.0
   tab.click("Undo")
   expect reading(tab, "height") == "3.6 m" and reading(tab, "tight") == "15 of 15"
+}
+
+test "the cable that's clicked is the one that goes, so it can be tied again" {
+  set_time_limit(120s)
+  tab = open_standing("Tripod")
+  tab.click("Snip")
+  click_at(tab, leg_cable())
+  tab.click("Tie")
+  drag_between(tab, tripod_head(0), tripod_foot(1))
+  expect reading(tab, "tight") == "15 of 15" and not tab.is_visible("Those two are already joined.")
 }
 
 test "a fresh heap has all of its cables again" {

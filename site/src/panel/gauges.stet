@@ -12,7 +12,11 @@ pub view Gauges() {
     <div>
       <dt>"Closest poles"</dt>
       <dd id="gap">
-        if are_any_touching(@rig.poles) { "Touching" } else { "{(@gap * 100.0).to_fixed(0)} cm apart" }
+        if are_any_touching(@rig.poles) {
+          "Touching"
+        } else {
+          "{(@gap * 100.0).to_fixed(0)} cm apart"
+        }
       </dd>
     </div>
     <div><dt>"Tight cables"</dt><dd id="tight">"{@tight_count} of {@rig.cables.size}"</dd></div>
