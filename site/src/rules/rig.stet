@@ -16,6 +16,10 @@ pub type Rig {
       and is_among(cable.from, @poles.size, @stakes.size)
       and is_among(cable.to, @poles.size, @stakes.size)
   }
+  // Two joints share at most one cable.
+  claim every later, cable in @cables {
+    every earlier in 0..later { not @cables[earlier].joins(cable.from, cable.to) }
+  }
 
 fn is_among(joint: Joint, pole_count: Int, stake_count: Int) -> Bool {
   match joint {
@@ -73,8 +77,11 @@ pub fn Rig.snip(edit self, index: Int) {
 
 // Whether two rigs are made of the same parts, wherever their poles may be.
 pub spec fn has_same_parts(a: Rig, b: Rig) -> Bool {
-  identical(a.cables, b.cables)
-    and identical(a.stakes, b.stakes)
+  identical(a.cables, b.cables) and has_same_poles_and_stakes(a, b)
+}
+
+pub spec fn has_same_poles_and_stakes(a: Rig, b: Rig) -> Bool {
+  identical(a.stakes, b.stakes)
     and a.poles.size == b.poles.size
     and (every i in 0..a.poles.size { identical(a.poles[i].length, b.poles[i].length) })
 }

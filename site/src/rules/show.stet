@@ -6,7 +6,7 @@ import ./machinery { Controls }
 import ./model { Grip, Model, step_seconds }
 import ./motion { reach }
 import ./pole { EndVectors }
-import ./rig { Refusal, has_same_parts }
+import ./rig { Refusal, has_same_parts, has_same_poles_and_stakes }
 import ./space { Vector, distance }
 import ./survey { find_flops }
 
@@ -34,6 +34,8 @@ pub type Show {
   // Time that has passed, but that's too short for a step.
   spare_seconds: F64 = 0.0,
 }
+  // Whatever has been done to it, its poles are as long as they were cut, and no stake has moved.
+  claim has_same_poles_and_stakes(@model.rig, @design.blueprint().heap().rig)
   // Each flop that's marked gives way in the model as it is now.
   claim every flop in @flops { flop.holds_in(@model) }
 
@@ -47,7 +49,11 @@ pub fn Show.verdict(self) -> Verdict {
   if @flops.is_empty() { :firm } else { :floppy(@flops.size) }
 }
 
-pub fn Show.set_controls(edit self, controls: Controls) { @controls = controls }
+pub fn Show.set_controls(edit self, controls: Controls) {
+  claim identical(self, Show { ..old self, controls })
+
+  @controls = controls
+}
 
 pub fn Show.advance(edit self, seconds: F64) {
   claim has_same_parts(@model.rig, old @model.rig)
@@ -71,26 +77,51 @@ pub fn Show.advance(edit self, seconds: F64) {
 }
 
 pub fn Show.hold(edit self, grip: Grip?) {
+  claim identical(@model, Model { ..old @model, grip })
+
   @forget_flops()
   @model.grip = grip
 }
 
 // The new cable is snug where it's tied, and isn't on the winch.
 pub fn Show.tie(edit self, from: Joint, to: Joint) {
+  spec before = old @model.rig
+  spec is_new = not before.cables.any(cable => cable.joins(from, to))
+  claim succeeds == (before.has(from) and before.has(to) and from != to and is_new)
+  claim if fails { identical(self, old self) }
+  claim if succeeds {
+    @model.rig.cables.last() is some(added)
+      and (added.from, added.to, added.payout) == (from, to, 0.0)
+      and identical(@model.rig.cables, before.cables + [added])
+  }
+
+  claim identical(@model.rig.poles, before.poles)
+
   if not @model.rig.has(from) or not @model.rig.has(to) { fail Refusal.no_such_joint }
   span = distance(@model.rig.place(from), @model.rig.place(to))
   wound_length = max(span - snug_tension / cable_stiffness, span / 2.0)
+
+  // It's tried on a copy, so that a refusal leaves the flops marked.
+  var rig = copy @model.rig
+  rig.tie(Cable { from, to, wound_length })
   @forget_flops()
-  @model.rig.tie(Cable { from, to, wound_length })
+  @model.rig = rig
 }
 
 pub fn Show.snip(edit self, index: Int) {
+  require 0 <= index < @model.rig.cables.size
+  spec before = old @model.rig
+  claim identical(@model.rig.cables, before.cables[..index] + before.cables[index + 1..])
+  claim identical(@model.rig.poles, before.poles)
+
   @forget_flops()
   @model.rig.snip(index)
 }
 
 // Plucking a cable jerks its ends toward each other, unless it's slack.
 pub fn Show.pluck(edit self, index: Int) {
+  claim has_same_parts(@model.rig, old @model.rig)
+
   cable = @model.rig.cables[index]
   if not @model.is_tight(cable) { return }
   line = @model.rig.place(cable.to) - @model.rig.place(cable.from)
@@ -102,9 +133,13 @@ pub fn Show.pluck(edit self, index: Int) {
 
 // Sets the frame moving along one of its flops.
 pub fn Show.nudge(edit self, index: Int) {
+  claim has_same_parts(@model.rig, old @model.rig)
+
   push = copy @flops[index].motion
   @forget_flops()
   for pole, shift in push {
+    invariant has_same_parts(@model.rig, old @model.rig)
+
     @model.rig.kick(pole, shift.times(nudge_speed / reach(push)))
   }
 }

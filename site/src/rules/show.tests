@@ -61,6 +61,14 @@ test "a new cable is snug" {
   expect show.tie(:stake(9), :stake(0)) fails Refusal.no_such_joint
 }
 
+test "a tie that's refused leaves the flops marked" {
+  var show = Show(:tripod)
+  play(edit show, 6)
+  expect show.tie(:stake(0), :tip(0, :foot)) fails Refusal.already_joined
+  expect show.tie(:stake(0), :stake(0)) fails Refusal.same_joint
+  expect show.verdict() == :floppy(3)
+}
+
 test "a pluck at the top of the tower is felt at the bottom, a moment later" {
   var plucked = raised(:tower)
   var quiet = copy plucked
