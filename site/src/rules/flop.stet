@@ -3,12 +3,27 @@
 import ./energy { energy }
 import ./model { Model }
 import ./motion { Motion, displaced, scaled }
-import ./pole { EndVectors }
+import ./pole { EndVectors, Pole }
+import ./space { distance }
 
 // A small push is 2 cm, and almost no resistance is 0.12 N, or about an eightieth of a pole's
 // weight.
 const push_distance = 0.02
 const faint_resistance = 0.12
+
+// A swinging pole's ends go round an arc, so they don't go exactly as far as they're pushed.
+const shortest_travel = 0.0195
+const longest_travel = 0.0205
+
+// This is the rule, in README.md's figures. When the model is pushed 2 cm along `motion`, the end
+// that moves most really goes that far, to half a millimeter, against at most 0.12 N on average.
+pub spec fn is_floppy(model: Model, motion: [EndVectors]) -> Bool {
+  pushed = displaced(model, motion, 0.02)
+  (from, to) = (model.rig.poles, pushed.rig.poles)
+  (energy(pushed) - energy(model)) / 0.02 <= 0.12
+    and (any i in 0..from.size { travel(from[i], to[i]) >= 0.0195 })
+    and (every i in 0..from.size { travel(from[i], to[i]) <= 0.0205 })
+}
 
 pub type Flop {
   pub readonly motion: Motion,
@@ -22,14 +37,31 @@ pub fn resistance(model: Model, motion: [EndVectors]) -> F64 {
 }
 
 fn gives_way(model: Model, motion: [EndVectors]) -> Bool {
+  claim result == is_floppy(model, motion)
+
   resistance(model, motion) <= faint_resistance
+    and has_gone_the_distance(model, displaced(model, motion, push_distance))
+}
+
+// Poles don't follow a motion that would stretch them, and going nowhere meets no resistance.
+fn has_gone_the_distance(model: Model, pushed: Model) -> Bool {
+  (from, to) = (model.rig.poles, pushed.rig.poles)
+  travels = List.filled_by(from.size, i => travel(from[i], to[i]))
+  travels.any(gone => gone >= shortest_travel) and travels.all(gone => gone <= longest_travel)
+}
+
+// How far a pole has gone, at whichever end has gone further.
+fn travel(from: Pole, to: Pole) -> F64 {
+  max(distance(from.place(:foot), to.place(:foot)), distance(from.place(:head), to.place(:head)))
 }
 
 // Returns a flop along `motion` or against it, or none if the model resists both.
 pub fn try_pushing(model: Model, motion: [EndVectors]) -> Flop? {
   claim if result is some(flop) { flop.holds_in(model) }
-  claim (result is not none)
-    == (resistance(model, motion) <= 0.12 or resistance(model, scaled(motion, -1.0)) <= 0.12)
+  claim (result is not none) == (is_floppy(model, motion) or is_floppy(model, scaled(motion, -1.0)))
+  claim if result is some(flop) {
+    flop.is_two_way == (is_floppy(model, motion) and is_floppy(model, scaled(motion, -1.0)))
+  }
 
   opposite = scaled(motion, -1.0)
   if gives_way(model, motion) {
@@ -42,8 +74,8 @@ pub fn try_pushing(model: Model, motion: [EndVectors]) -> Flop? {
 
 // A flop is found at one moment, so it has to be tried again whenever the model has moved.
 pub fn Flop.holds_in(self, model: Model) -> Bool {
-  claim if result { resistance(model, @motion) <= 0.12 }
-  claim if result and @is_two_way { resistance(model, scaled(@motion, -1.0)) <= 0.12 }
+  claim result
+    == (is_floppy(model, @motion) and (not @is_two_way or is_floppy(model, scaled(@motion, -1.0))))
 
   gives_way(model, @motion) and (not @is_two_way or gives_way(model, scaled(@motion, -1.0)))
 }

@@ -1,6 +1,6 @@
 import ./cable { Cable }
 import ./rig { Rig }
-import ./samples { hanging_pole, level_pole, run }
+import ./samples { hanging_pole, level_pole, pole_between, run }
 import ./space { Vector, up, vector }
 
 const east = vector(1.0, 0.0, 0.0)
@@ -19,10 +19,35 @@ test "a push is as long whatever the size of the motion, and standing still isn'
   expect try_pushing(level_pole(0.0), sliding(up * each(0.001, 0.0))) is none
 }
 
-test "a pole at the end of its tether flops only toward the stake" {
+// A pole can't follow these, so it hardly moves, and that takes hardly any work.
+test "a motion that mostly stretches a pole isn't a flop" {
+  stretching = [EndVectors { foot: -east, head: east + up * each(0.0, 0.01) }]
+  expect try_pushing(level_pole(0.0), stretching) is none
+}
+
+expect try_pushing(level_pole(0.0), []) is none
+
+test "a pole's travel is that of the end that goes further" {
+  (lying, raised) = (pole_between(-east, east), up * 2.0)
+  expect travel(lying, pole_between(-east + up, east + raised)).is_near(2.0, 1e-9)
+  expect travel(lying, pole_between(-east + raised, east + up)).is_near(2.0, 1e-9)
+}
+
+// A level pole that can slide this far west before its tether comes straight.
+fn tethered_pole(slack: F64) -> Model {
   var rig = Rig(level_pole(0.0).rig.poles, [vector(3.0, 0.055, 0.0)])
-  rig.tie(Cable { from: :stake(0), to: :tip(0, :head), wound_length: 2.0 })
-  model = Model { rig }
+  rig.tie(Cable { from: :stake(0), to: :tip(0, :head), wound_length: 2.0 + slack })
+  Model { rig }
+}
+
+// 0.12 N over 2 cm is 2.4 mJ, which stretches a cable by 1.79 mm.
+test "a tether stops a flop once it has under 18.21 mm of slack" {
+  expect try_pushing(tethered_pole(0.0183), sliding(east))?.is_two_way == true
+  expect try_pushing(tethered_pole(0.0181), sliding(east))?.is_two_way == false
+}
+
+test "a pole at the end of its tether flops only toward the stake" {
+  model = tethered_pole(0.0)
 
   // Stretching the cable by 2 cm takes from 0 to 30 N.
   expect resistance(model, sliding(-east)).is_near(15.0, 1e-6)

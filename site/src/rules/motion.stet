@@ -1,6 +1,7 @@
 // A motion says how far each end of each pole moves.
 import ./model { Model }
 import ./pole { EndVectors }
+import ./rig { has_same_parts }
 
 pub type Motion = List<EndVectors>
 
@@ -15,6 +16,9 @@ pub fn scaled(motion: [EndVectors], factor: F64) -> Motion {
 
 // A copy of the model, moved along `motion` until some end has gone `distance`.
 pub fn displaced(take model: Model, motion: [EndVectors], distance: F64) -> Model {
+  claim has_same_parts(result.rig, model.rig)
+  claim identical(result, Model { ..model, rig: result.rig })
+
   factor = distance / reach(motion)
   for pole, shift in motion { model.rig.move(pole, shift.times(factor)) }
   model
