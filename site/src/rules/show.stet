@@ -38,13 +38,21 @@ pub type Show {
   claim has_same_poles_and_stakes(@model.rig, @design.blueprint().heap().rig)
   // Each flop that's marked gives way in the model as it is now.
   claim every flop in @flops { flop.holds_in(@model) }
+  claim @is_surveyed or @flops.is_empty()
 
 pub fn Show.new(design: Design) -> Show {
+  claim result.design == design and result.verdict() == :moving
+
   blueprint = design.blueprint()
   Show { design, full_height: blueprint.height(), model: blueprint.heap() }
 }
 
 pub fn Show.verdict(self) -> Verdict {
+  claim match result {
+    :floppy(ways) => ways == @flops.size and ways > 0
+    :moving | :firm => @flops.is_empty()
+  }
+
   if not @is_surveyed { return :moving }
   if @flops.is_empty() { :firm } else { :floppy(@flops.size) }
 }
@@ -57,6 +65,15 @@ pub fn Show.set_controls(edit self, controls: Controls) {
 
 pub fn Show.advance(edit self, seconds: F64) {
   claim has_same_parts(@model.rig, old @model.rig)
+
+  // A frame only comes to be called firm when a search of it, as it is now, finds nothing.
+  claim if @verdict() == :firm and old @verdict() != :firm { find_flops(@model).is_empty() }
+
+  // A calm frame is searched every 0.4 s, and then has at least as many flops as were found.
+  claim if @is_calm() and old @calm_seconds + seconds >= 0.4 { @is_just_surveyed() }
+  claim if @is_calm() {
+    @is_just_surveyed() or identical(@calm_seconds, old @calm_seconds + seconds)
+  }
 
   var model = copy @model
   @spare_seconds += seconds
@@ -78,6 +95,7 @@ pub fn Show.advance(edit self, seconds: F64) {
 
 pub fn Show.hold(edit self, grip: Grip?) {
   claim identical(@model, Model { ..old @model, grip })
+  claim @verdict() == :moving
 
   @forget_flops()
   @model.grip = grip
@@ -96,6 +114,7 @@ pub fn Show.tie(edit self, from: Joint, to: Joint) {
   }
 
   claim identical(@model.rig.poles, before.poles)
+  claim if succeeds { @verdict() == :moving }
 
   if not @model.rig.has(from) or not @model.rig.has(to) { fail Refusal.no_such_joint }
   span = distance(@model.rig.place(from), @model.rig.place(to))
@@ -113,6 +132,7 @@ pub fn Show.snip(edit self, index: Int) {
   spec before = old @model.rig
   claim identical(@model.rig.cables, before.cables[..index] + before.cables[index + 1..])
   claim identical(@model.rig.poles, before.poles)
+  claim @verdict() == :moving
 
   @forget_flops()
   @model.rig.snip(index)
@@ -156,6 +176,10 @@ fn Show.is_calm(self) -> Bool {
   @model.grip is none
     and @controls.are_met_by(@model, @full_height)
     and top_speed < (if @is_surveyed { lively_speed } else { calm_speed })
+}
+
+spec fn Show.is_just_surveyed(self) -> Bool {
+  @calm_seconds == 0.0 and @verdict() != :moving and @flops.size >= find_flops(@model).size
 }
 
 // Flops that still hold are kept unless more are found, so that the arrows don't jump about.

@@ -27,6 +27,13 @@ type Matrix = List<List<F64>>
 pub fn find_flops(model: Model) -> List<Flop> {
   claim every flop in result { flop.holds_in(model) }
 
+  // No soft motion is left out if it gives way, in either direction.
+  claim every motion in soft_motions(held_still(model)) {
+    if try_pushing(model, motion) is some(flop) {
+      any kept in result { identical(kept, flop) }
+    }
+  }
+
   soft_motions(held_still(model)).filter_map(motion => try_pushing(model, motion))
 }
 
