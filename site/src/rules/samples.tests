@@ -43,3 +43,10 @@ pub fn standing(design: Design) -> Model {
   run(edit model, 6.0)
   model
 }
+
+// The model after half a minute without these cables, which are listed in rising order.
+pub fn without(take model: Model, cables: [Int]) -> Model {
+  for cable in reverse cables { model.rig.snip(cable) }
+  run(edit model, 30.0)
+  model
+}

@@ -6,7 +6,7 @@
 import ./flop { Flop, try_pushing }
 import ./forces
 import ./model { Model }
-import ./motion { Motion }
+import ./motion { Motion, apart_from, reach }
 import ./pole { EndVectors }
 import ./space { up, vector }
 
@@ -17,6 +17,7 @@ const soft_stiffness = 12.0
 const faint_tension = 0.1
 
 const measuring_distance = 1e-7
+const freedoms_per_pole = 5
 
 // One of the five ways in which a pole can move.
 data Freedom { pole: Int, shift: EndVectors }
@@ -54,21 +55,39 @@ fn held_still(take model: Model) -> Model {
 fn soft_motions(model: Model) -> List<Motion> {
   freedoms = freedoms_of(model)
   var matrix = stiffness_matrix(model, freedoms)
-  var soft = List.filled_by(freedoms.size, i => i), stiff = List<Int>()
+  var soft = List.filled_by(freedoms.size, i => i), stiff = List<Int>(), levers = List<Motion>()
   loop {
     stiffest = soft.max_by(i => matrix[i][i]) else break
-    if matrix[stiffest][stiffest] <= soft_stiffness { break }
+    stiffness = matrix[stiffest][stiffest]
+    if stiffness <= soft_stiffness { break }
+
+    // The trial push is measured at the end that moves most. If that goes further than the leader,
+    // it acts as a lever, and the motion is softer there.
+    led = motion_led_by(stiffest, stiff, freedoms, matrix)
+    if stiffness <= soft_stiffness * reach(led) * reach(led) { levers.push(led) }
     eliminate(edit matrix, stiffest)
     stiff.push(stiffest)
     soft.retain(i => i != stiffest)
   }
 
-  soft.map(leader => {
-    var motion = List.filled(model.rig.poles.size, EndVectors {})
-    add_freedom(edit motion, freedoms[leader], 1.0)
-    for i in stiff { add_freedom(edit motion, freedoms[i], -matrix[i][leader]) }
-    motion
-  })
+  var motions = soft.map(leader => motion_led_by(leader, stiff, freedoms, matrix))
+
+  // A lever may only seem soft because it has a softer motion in it, which mustn't count twice.
+  for lever in reverse levers {
+    var rest = lever
+    for softer in motions { rest = apart_from(rest, softer) }
+    motions.push(rest)
+  }
+
+  motions
+}
+
+// One freedom moves by 1, and the stiff ones follow it to where they balance.
+fn motion_led_by(leader: Int, stiff: [Int], freedoms: [Freedom], matrix: Matrix) -> Motion {
+  var motion = List.filled(freedoms.size / freedoms_per_pole, EndVectors {})
+  add_freedom(edit motion, freedoms[leader], 1.0)
+  for i in stiff { add_freedom(edit motion, freedoms[i], -matrix[i][leader]) }
+  motion
 }
 
 fn freedoms_of(model: Model) -> List<Freedom> {

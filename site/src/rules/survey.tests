@@ -1,7 +1,9 @@
 import ./designs { Design }
-import ./motion { scaled }
+import ./flop { resistance }
+import ./modes { modes_of }
+import ./motion { overlap, scaled }
 import ./pole { End }
-import ./samples { hanging_pole, heap_of, level_pole, run, standing }
+import ./samples { hanging_pole, heap_of, level_pole, run, standing, without }
 
 test "a pole on the ground can slide, and swing either end" {
   var model = level_pole(0.0)
@@ -29,6 +31,57 @@ test "a frame that's cut from its stakes can only slide two ways and turn" {
   for _ in 0..6 { model.rig.snip(0) }
   run(edit model, 8.0)
   expect find_flops(model).size == 3
+}
+
+fn expect_only_the_softest_mode_flops(model: Model) {
+  flops = find_flops(model)
+  expect flops.size == 1
+  (found, softest) = (flops[0].motion, modes_of(model)[0])
+  cosine = overlap(found, softest) / (overlap(found, found) * overlap(softest, softest)).sqrt()
+  expect cosine.abs() > 0.95
+}
+
+test "a tower that has lost a cable can stand with one flop" {
+  model = without(standing(:tower), [each(9, 15)])
+  expect model.rig.height() > 5.0
+  expect_only_the_softest_mode_flops(model)
+}
+
+// The first takes 0.09 N, but is too stiff at the end that leads the search. In the second, a stiff
+// motion has enough of the flop in it to pass for another.
+test "a flop is found, just once, when its followers move further than its leader" {
+  expect_only_the_softest_mode_flops(without(standing(:ball), [3, 22, 27]))
+  expect_only_the_softest_mode_flops(without(standing(:ball), [22, 27]))
+}
+
+// The search may miss a flop that's one-way or within 0.01 N of the limit, as README.md says.
+fn expect_no_clear_flop_missed(model: Model) {
+  clear = modes_of(model).count(mode => {
+    max(resistance(model, mode), resistance(model, scaled(mode, -1.0))) <= 0.11
+  })
+
+  expect find_flops(model).size >= clear
+}
+
+// A frame is the same all round, so the first cable of each lacing stands for the rest.
+test "whichever cable is snipped, the search finds as many flops as a slow one does" {
+  set_time_limit(240s)
+  design = each(Design.all)
+  whole = standing(design)
+  for cable in 0..whole.rig.cables.size by design.blueprint().sides {
+    expect_no_clear_flop_missed(without(whole, [cable]))
+  }
+}
+
+test "whichever two cables a small frame loses, the search finds as many flops as a slow one does" {
+  set_time_limit(240s)
+  design = each(Design.tripod, Design.ball)
+  whole = standing(design)
+  for first in 0..whole.rig.cables.size by design.blueprint().sides {
+    for second in first + 1..whole.rig.cables.size {
+      expect_no_clear_flop_missed(without(whole, [first, second]))
+    }
+  }
 }
 
 // This feels for resistance with the forces that move the model, and not with its energy.
