@@ -1,7 +1,14 @@
 // These read pixels back from the canvases, at places that are worked out from the sketches.
 import test_tabs { BrowserTab, TestColor, css, wait }
+import ./rules/model { Model }
+import ./rules/modes { modes_of }
+import ./rules/motion { Motion, reach, scaled }
+import ./rules/pole { End }
+import ./rules/samples { standing, without }
 import ./rules/space { Vector, up, vector }
-import ./visitor { color_near, open_heap, open_standing, pixel_of, tripod_foot, tripod_head }
+import ./visitor {
+  color_near, figure, open_heap, open_standing, pixel_of, reading, ring, tripod_foot, tripod_head,
+}
 
 with test_tabs
 
@@ -48,4 +55,63 @@ test "a mast in the heap has an arrow along it, and its slack cables don't glow"
   tab.click("Wind it up")
   wait(200ms)
   expect not is_about(color_near(tab, foot + outward * 0.5), 95, 242, 208)
+}
+
+fn open_snipped_tower(cable: Int) -> BrowserTab {
+  tab = open_standing("Tower")
+  tab.click("Snip")
+  for _ in 0..=cable { tab.press("n") }
+  tab.press("x")
+
+  // This takes the aim off the next cable, which would be drawn over the arrows.
+  tab.point_at(ring, 50.0, 400.0)
+  wait(30s)
+  tab
+}
+
+// A shaft is too thin to have a solid pixel, so this looks in the middle of the arrowhead.
+fn has_arrow(tab: BrowserTab, tail: Vector, shaft: Vector) -> Bool {
+  point = pixel_of(tail + shaft)
+  in_head = point + (pixel_of(tail) - point).normalize_or_zero() * 6.0
+  is_about(tab.color_at(ring, in_head.x, in_head.y), 95, 242, 208)
+}
+
+type Arrows = on_all | on_some(List<Bool>) | on_no_end
+
+// Looks for an arrow along `motion`, at each end whose share of it is in this range.
+fn arrows_along(tab: BrowserTab, model: Model, motion: Motion, least: F64, most: F64) -> Arrows {
+  var seen = List<Bool>()
+  for pole, shift in motion {
+    for end in End.all {
+      share = shift.at(end).length() / reach(motion)
+      if not (least <= share <= most) { continue }
+      shaft = shift.at(end).normalize_or_zero() * (0.3 + 0.32 * share)
+      seen.push(has_arrow(tab, model.rig.place(:tip(pole, end)), shaft))
+    }
+  }
+
+  expect not seen.is_empty()
+  if not seen.has(false) { :on_all } else if seen.has(true) { :on_some(seen) } else { :on_no_end }
+}
+
+// The slow search says where the arrows belong.
+test "a snipped tower that still stands has arrows both ways along its flop" {
+  set_time_limit(240s)
+  cable = each(9, 15)
+  (tab, model) = (open_snipped_tower(cable), without(standing(:tower), [cable]))
+  expect reading(tab, "verdict") == "1 way to flop" and figure(tab, "height") > 5.0
+  sway = modes_of(model)[0]
+  for way in [sway, scaled(sway, -1.0)] {
+    expect arrows_along(tab, model, way, 0.45, 1.0) == :on_all
+    expect arrows_along(tab, model, way, 0.0, 0.1) == :on_no_end
+  }
+
+  // A flop that's singled out also has arrows on the ends that move less.
+  tab.click("Show one")
+  wait(200ms)
+  expect arrows_along(tab, model, sway, 0.2, 1.0) == :on_all
+  tab.click("Undo")
+  wait(200ms)
+  expect reading(tab, "verdict") == "No flops found"
+  expect arrows_along(tab, model, sway, 0.0, 1.0) == :on_no_end
 }

@@ -79,3 +79,16 @@ pub fn Flop.holds_in(self, model: Model) -> Bool {
 
   gives_way(model, @motion) and (not @is_two_way or gives_way(model, scaled(@motion, -1.0)))
 }
+
+// A frame that's still swaying resists one way more than it will at rest. So this tries the way
+// back again.
+pub fn Flop.retried(self, model: Model) -> Flop {
+  claim if @holds_in(model) { result.holds_in(model) }
+  claim identical(result.motion, @motion) and result.is_fully_marked_in(model)
+
+  Flop { motion: @motion, is_two_way: gives_way(model, scaled(@motion, -1.0)) }
+}
+
+pub spec fn Flop.is_fully_marked_in(self, model: Model) -> Bool {
+  @is_two_way == is_floppy(model, scaled(@motion, -1.0))
+}

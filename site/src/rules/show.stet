@@ -70,6 +70,7 @@ pub fn Show.advance(edit self, seconds: F64) {
   claim if @verdict() == :firm and old @verdict() != :firm { find_flops(@model).is_empty() }
 
   // A calm frame is searched every 0.4 s, and then has at least as many flops as were found.
+  // Each is then marked both ways just if it gives both ways.
   claim if @is_calm() and old @calm_seconds + seconds >= 0.4 { @is_just_surveyed() }
   claim if @is_calm() {
     @is_just_surveyed() or identical(@calm_seconds, old @calm_seconds + seconds)
@@ -179,7 +180,10 @@ fn Show.is_calm(self) -> Bool {
 }
 
 spec fn Show.is_just_surveyed(self) -> Bool {
-  @calm_seconds == 0.0 and @verdict() != :moving and @flops.size >= find_flops(@model).size
+  @calm_seconds == 0.0
+    and @verdict() != :moving
+    and @flops.size >= find_flops(@model).size
+    and (every flop in @flops { flop.is_fully_marked_in(@model) })
 }
 
 // Flops that still hold are kept unless more are found, so that the arrows don't jump about.
@@ -188,6 +192,7 @@ fn Show.survey(edit self) {
 
   found = find_flops(@model)
   if found.size > @flops.size { @flops = found }
+  @flops = @flops.map(flop => flop.retried(@model))
   @is_surveyed = true
   @calm_seconds = 0.0
 }

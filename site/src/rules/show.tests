@@ -54,6 +54,15 @@ test "snipping a tripod's leg cable makes it fall and flop" {
   expect show.model.rig.height() < 3.0 and show.verdict() is :floppy(_)
 }
 
+test "a flop that's found one-way while the frame sways is marked both ways at rest" {
+  var show = raised(:tower)
+  show.snip(15)
+  while show.flops.is_empty() { show.advance(0.1) }
+  expect show.flops.map(flop => flop.is_two_way) == [false]
+  play(edit show, 30)
+  expect show.flops.map(flop => flop.is_two_way) == [true]
+}
+
 test "a new cable is snug" {
   var show = raised(:tripod)
   show.tie(:stake(0), :tip(0, :head))
