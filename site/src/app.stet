@@ -12,7 +12,13 @@ import ./panel/press { Press }
 import ./panel/winch { Winch }
 import ./rules/designs { Design }
 import ./scene/patter { patter }
+import ./sound { BrowserSpeaker, Speaker }
 import ./stage { Stage }
+
+with Speaker = BrowserSpeaker {}
+
+// No note gets round the mute button.
+claim never uses Speaker except [sound.play_note]
 
 view Page() {
   var listener = shortcuts.Listener()

@@ -10,9 +10,23 @@ var output: (AudioContext, DynamicsCompressorNode)? = none
 
 pub fn toggle_mute() { @is_muted = not @is_muted }
 
-// A plucked string starts bright, and loses its overtones before it fades.
 pub fn play_note(frequency: F64) {
-  if @is_muted { return }
+  if not @is_muted { Speaker.play(frequency) }
+}
+
+// Notes go out through a port, so that a test can hear them.
+pub port Speaker {
+  play(frequency: F64)
+}
+
+pub data BrowserSpeaker {}
+
+pub BrowserSpeaker is Speaker {
+  fn play(self, frequency: F64) { sound_string(frequency) }
+}
+
+// A plucked string starts bright, and loses its overtones before it fades.
+fn sound_string(frequency: F64) {
   if @output is none and window.supports("AudioContext") { switch_on() }
   (context, compressor) = @output else return
   now = context.current_time
