@@ -60,12 +60,46 @@ fn push_back(dent: Dent, velocity: Vector) -> Vector {
 }
 
 fn add_cable(edit loads: List<EndVectors>, model: Model, cable: Cable) {
+  // A cable only acts on its own two joints, and never drives one away from the other.
+  spec toward_to = model.rig.place(cable.to) - model.rig.place(cable.from)
+  claim before add_at(_, joint, force) {
+    (joint == cable.from and is_never_against(force, toward_to))
+      or (joint == cable.to and is_never_against(force, -toward_to))
+  }
+
+  claim if model.rig.span(cable) <= cable.rest_length(model.winch) { identical(loads, old loads) }
+
   tension = model.tension(cable)
   if tension == 0.0 { return }
   line = model.rig.place(cable.to) - model.rig.place(cable.from)
-  pull = line * (tension / line.length())
+  span = line.length()
+
+  // Ends that are in the same place have no direction to be pulled in.
+  if span <= 0.0 { return }
+  per_meter = tension / span
+  proof quotient_is_not_negative(tension, span)
+  proof scaling_keeps_sign(line.x, per_meter)
+  proof scaling_keeps_sign(line.y, per_meter)
+  proof scaling_keeps_sign(line.z, per_meter)
+  pull = line * per_meter
   add_at(edit loads, cable.from, pull)
   add_at(edit loads, cable.to, -pull)
+}
+
+spec fn is_never_against(force: Vector, way: Vector) -> Bool {
+  not (are_opposed(force.x, way.x) or are_opposed(force.y, way.y) or are_opposed(force.z, way.z))
+}
+
+spec fn are_opposed(a: F64, b: F64) -> Bool { a < 0.0 < b or b < 0.0 < a }
+
+proof fn quotient_is_not_negative(x: F64, divisor: F64) {
+  require x >= 0.0, not (divisor <= 0.0)
+  claim not (x / divisor < 0.0)
+}
+
+proof fn scaling_keeps_sign(x: F64, factor: F64) {
+  require not (factor < 0.0)
+  claim not are_opposed(x * factor, x)
 }
 
 fn add_collisions(edit loads: List<EndVectors>, poles: [Pole]) {

@@ -93,6 +93,15 @@ test "a pluck at the top of the tower is felt at the bottom, a moment later" {
   expect differences[0] < 0.01 and differences.any(difference => difference > 3.0)
 }
 
+test "a pluck jerks a cable's ends toward each other" {
+  var show = raised(:tripod)
+  cable = show.model.rig.cables[12]
+  show.pluck(12)
+  rig = show.model.rig
+  along = (rig.place(cable.to) - rig.place(cable.from)).normalize_or_zero()
+  expect rig.velocity(cable.from).dot(along) > 2.5 and rig.velocity(cable.to).dot(along) < -2.5
+}
+
 test "plucking a slack cable does nothing" {
   var show = Show(:ball)
   show.pluck(9)
