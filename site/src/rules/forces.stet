@@ -77,6 +77,8 @@ fn add_cable(edit loads: List<EndVectors>, model: Model, cable: Cable) {
   // Ends that are in the same place have no direction to be pulled in.
   if span <= 0.0 { return }
   per_meter = tension / span
+
+  // per_meter isn't negative, so each part of the pull has the sign of that part of the line.
   proof quotient_is_not_negative(tension, span)
   proof scaling_keeps_sign(line.x, per_meter)
   proof scaling_keeps_sign(line.y, per_meter)

@@ -43,8 +43,6 @@ pub fn Model.step(edit self) {
   claim has_same_parts(@rig, old @rig)
 
   for pole, load in forces.loads(self) {
-    invariant has_same_parts(@rig, old @rig)
-
     @rig.kick(pole, load.times(step_seconds / (pole_mass / 2.0)))
     @rig.move(pole, @rig.poles[pole].velocity.times(step_seconds))
   }

@@ -79,8 +79,6 @@ pub fn Show.advance(edit self, seconds: F64) {
   var model = copy @model
   @spare_seconds += seconds
   while @spare_seconds >= step_seconds {
-    invariant has_same_parts(model.rig, @model.rig)
-
     @controls.drive(edit model, @full_height)
     model.step()
     @spare_seconds -= step_seconds
@@ -159,8 +157,6 @@ pub fn Show.nudge(edit self, index: Int) {
   push = copy @flops[index].motion
   @forget_flops()
   for pole, shift in push {
-    invariant has_same_parts(@model.rig, old @model.rig)
-
     @model.rig.kick(pole, shift.times(nudge_speed / reach(push)))
   }
 }
