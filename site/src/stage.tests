@@ -5,7 +5,8 @@ import ./rules/modes { modes_of }
 import ./rules/motion { Motion, reach, scaled }
 import ./rules/pole { End }
 import ./rules/samples { standing, without }
-import ./rules/space { Vector, up, vector }
+import ./rules/space { Vector, around, up, vector }
+import ./scene/droop { path_of }
 import ./visitor {
   color_near, figure, open_heap, open_standing, pixel_of, reading, ring, tripod_foot, tripod_head,
 }
@@ -55,6 +56,36 @@ test "a mast in the heap has an arrow along it, and its slack cables don't glow"
   tab.click("Wind it up")
   wait(200ms)
   expect not is_about(color_near(tab, foot + outward * 0.5), 95, 242, 208)
+}
+
+// A place on the line of a mast that's lying in the Big Top's heap, this far beyond its foot.
+fn beyond_mast(mast: Int, meters: F64) -> Vector {
+  first = vector(4.67, 0.0, 0.04) + vector(1.0, 0.0, 0.043) * meters
+  around(first.length(), first.z.atan2(first.x).to_degrees() + 60.0 * F64(mast), 0.055)
+}
+
+fn masts_with_arrows(tab: BrowserTab) -> List<Int> {
+  wait(200ms)
+  [0, 1, 2, 3, 4, 5].filter(mast => {
+    foot = beyond_mast(mast, 0.0)
+    has_arrow(tab, foot, beyond_mast(mast, 0.62) - foot)
+  })
+}
+
+test "every mast's flop is drawn, and the one that's singled out is the one that's nudged" {
+  set_time_limit(120s)
+  tab = open_heap("Big Top")
+  expect masts_with_arrows(tab) == [0, 1, 2, 3, 4, 5]
+
+  // Each mast has three flops, and the first slides it along its length.
+  tab.click("Show one")
+  for _ in 0..3 { tab.click("Next one") }
+  expect masts_with_arrows(tab) == [1]
+  tab.click("Nudge it")
+  wait(5s)
+
+  // That mast has slid away, and taken its arrows with it.
+  expect masts_with_arrows(tab) == [0, 2, 3, 4, 5]
 }
 
 fn open_snipped_tower(cable: Int) -> BrowserTab {
@@ -114,4 +145,13 @@ test "a snipped tower that still stands has arrows both ways along its flop" {
   wait(200ms)
   expect reading(tab, "verdict") == "No flops found"
   expect arrows_along(tab, model, sway, 0.0, 1.0) == :on_no_end
+}
+
+test "a cable that a snip leaves slack is drawn gray, and drooping" {
+  set_time_limit(240s)
+  (tab, model) = (open_snipped_tower(15), without(standing(:tower), [15]))
+  slack = model.rig.cables.first_where(cable => not model.is_tight(cable)) else panic("one is")
+  path = path_of(model, slack)
+  expect path[10].y < path[0].mix(path[20], 0.5).y - 0.5
+  expect is_about(color_near(tab, path[10]), 141, 143, 189)
 }

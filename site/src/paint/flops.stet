@@ -18,6 +18,9 @@ pub fn paint_all_flops(brush: Brush, model: Model, flops: [Flop]) {
 
 // A single flop is also acted out, by a ghost of the frame. `sway` goes from -1 to 1.
 pub fn paint_one_flop(brush: Brush, model: Model, flop: Flop, sway: F64) {
+  // The ghost never goes the way that a one-way flop can't.
+  claim before displaced(_, _, distance) { flop.is_two_way or not (distance < 0.0) }
+
   ghost = displaced(model, flop.motion, 0.5 * (if flop.is_two_way { sway } else { sway.abs() }))
   for index, pole in ghost.rig.poles {
     if reach([flop.motion[index]]) < 0.15 * reach(flop.motion) { continue }

@@ -4,6 +4,11 @@ import ./samples { heap_of, standing }
 expect Design.all.map(design => design.blueprint().heap().rig.poles.size) == [12, 9, 6, 3]
 expect Design.all.map(design => design.blueprint().heap().rig.cables.size) == [72, 45, 30, 15]
 
+// The proof that a pole's ends are its length apart only covers these lengths.
+test "every pole is under 10 m long" {
+  expect each(Design.all).blueprint().heap().rig.poles.all(pole => 0.0 < pole.length < 10.0)
+}
+
 test "each design starts as a low heap in which nothing is pulled tight" {
   model = heap_of(each(Design.all))
   expect model.rig.height() < 0.5
