@@ -1,10 +1,11 @@
 // These read pixels back from the canvases, at places that are worked out from the sketches.
 import test_tabs { BrowserTab, TestColor, css, wait }
+import ./rules/designs { Design }
 import ./rules/model { Model }
 import ./rules/modes { modes_of }
 import ./rules/motion { Motion, reach, scaled }
-import ./rules/pole { End }
-import ./rules/samples { standing, without }
+import ./rules/pole { End, EndVectors }
+import ./rules/samples { run, standing, without }
 import ./rules/space { Vector, around, up, vector }
 import ./scene/droop { path_of }
 import ./visitor {
@@ -145,6 +146,24 @@ test "a snipped tower that still stands has arrows both ways along its flop" {
   wait(200ms)
   expect reading(tab, "verdict") == "No flops found"
   expect arrows_along(tab, model, sway, 0.0, 1.0) == :on_no_end
+}
+
+test "the tower's heap has arrows that slide all of it, however long it has lain" {
+  set_time_limit(240s)
+  tab = open_heap("Tower")
+  var model = Design.tower.blueprint().heap(), age = 6
+  run(edit model, F64(age))
+  for seconds in [15, 30, 120] {
+    wait(1s * (seconds - age))
+    run(edit model, F64(seconds - age))
+    age = seconds
+    expect reading(tab, "verdict").ends_with("ways to flop") and figure(tab, "verdict") >= 3.0
+    for degrees in [0.0, 90.0, 180.0, 270.0] {
+      way = around(1.0, degrees, 0.0)
+      slide = List.filled(9, EndVectors { foot: way, head: way })
+      expect arrows_along(tab, model, slide, 0.0, 1.0) == :on_all
+    }
+  }
 }
 
 test "a cable that a snip leaves slack is drawn gray, and drooping" {

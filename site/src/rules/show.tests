@@ -63,6 +63,44 @@ test "a flop that's found one-way while the frame sways is marked both ways at r
   expect show.flops.map(flop => flop.is_two_way) == [true]
 }
 
+fn expect_at_least_three_ways(show: Show) { expect show.verdict() is :floppy(ways) and ways >= 3 }
+
+test "the tower's heap can flop however long it has lain" {
+  var show = Show(:tower)
+  play(edit show, each(15, 30, 120))
+  expect_at_least_three_ways(show)
+}
+
+test "the tower's heap can flop with a cable snipped" {
+  var show = Show(:tower)
+  show.snip(each(0, 7, 14))
+  play(edit show, 30)
+  expect_at_least_three_ways(show)
+}
+
+test "the tower's heap can flop when it's cut from its stakes" {
+  var show = Show(:tower)
+  for _ in 0..6 { show.snip(0) }
+  expect show.model.rig.cables.all(cable => cable.to is not :stake(_))
+  play(edit show, 30)
+  expect_at_least_three_ways(show)
+}
+
+test "the ball's heap isn't called firm for even a moment" {
+  var show = Show(:ball)
+  for _ in 0..20 * 60 {
+    show.advance(1.0 / 60.0)
+    expect show.verdict() != :firm
+  }
+}
+
+test "a heap's slides and its turn don't count twice" {
+  (design, ways) = each((Design.tripod, 3), (Design.dome, 24))
+  var show = Show(design)
+  play(edit show, 30)
+  expect show.verdict() == :floppy(ways)
+}
+
 test "a new cable is snug" {
   var show = raised(:tripod)
   show.tie(:stake(0), :tip(0, :head))
