@@ -1,7 +1,8 @@
 // One frame in the ring, with the machinery that works it and what's known of its flops.
 import ./cable { Cable, Joint, cable_stiffness }
 import ./designs { Design }
-import ./flop { Flop }
+import ./flop { Flop, try_pushing }
+import ./glide { gliding, plain_glides }
 import ./machinery { Controls }
 import ./model { Grip, Model, step_seconds }
 import ./motion { reach }
@@ -39,6 +40,19 @@ pub type Show {
   // Each flop that's marked gives way in the model as it is now.
   claim every flop in @flops { flop.holds_in(@model) }
   claim @is_surveyed or @flops.is_empty()
+  // A frame that can slide or turn as a whole is never called firm.
+  claim if @is_surveyed and can_glide(@model) { not @flops.is_empty() }
+  claim if @is_surveyed and can_glide_every_way(@model) { @flops.size >= 3 }
+
+spec fn can_glide(model: Model) -> Bool {
+  any glide in plain_glides { try_pushing(model, gliding(model.rig, glide)) is not none }
+}
+
+spec fn can_glide_every_way(model: Model) -> Bool {
+  every glide in plain_glides {
+    try_pushing(model, gliding(model.rig, glide)) is some(flop) and flop.is_two_way
+  }
+}
 
 pub fn Show.new(design: Design) -> Show {
   claim result.design == design and result.verdict() == :moving

@@ -1,6 +1,7 @@
 import ./contact { narrowest_gap, ring_radius }
 import ./model { Fraction }
 import ./space { vector }
+import ./sweep { expect_glides_marked_once }
 
 fn play(edit show: Show, seconds: Int) {
   for _ in 0..seconds * 10 { show.advance(0.1) }
@@ -195,6 +196,48 @@ test "no rough play stretches a pole or throws it out of the ring" (
     pull(edit show, prank)
     show.advance(0.5)
     expect_in_one_piece(show)
+  }
+}
+
+// Each half second of calm ends with a search.
+fn expect_glides_marked_while_calm(edit show: Show, seconds: Int) {
+  for _ in 0..seconds * 2 {
+    show.advance(0.5)
+    if show.verdict() != :moving { expect_glides_marked_once(show.model, show.flops) }
+  }
+}
+
+test "whichever cable a heap loses, its slides and its turn are marked, and only once" {
+  set_time_limit(240s)
+  fresh = Show(each(Design.all))
+  for cable in 0..fresh.model.rig.cables.size {
+    var show = copy fresh
+    show.snip(cable)
+    play(edit show, 30)
+    show.advance(0.5)
+    expect_at_least_three_ways(show)
+    expect_glides_marked_once(show.model, show.flops)
+  }
+}
+
+type FewPranks = List<Prank> where it.size <= 6
+
+test "whatever is done to a frame, the slides and turns that it has left are marked, and only once" (
+  design: Design,
+  cut_tethers: u32,
+  pranks: FewPranks,
+) {
+  set_time_limit(240s)
+  var show = Show(design)
+  for index, cable in reverse Show(design).model.rig.cables {
+    if cable.to is :stake(_) and (cut_tethers >> index) % 2 == 1 { show.snip(index) }
+  }
+
+  for prank in pranks {
+    pull(edit show, prank)
+    play(edit show, 2)
+    show.hold(none)
+    expect_glides_marked_while_calm(edit show, 6)
   }
 }
 
