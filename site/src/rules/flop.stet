@@ -8,7 +8,7 @@ import ./space { distance }
 
 // A small push is 2 cm, and almost no resistance is 0.12 N, or about an eightieth of a pole's
 // weight.
-const push_distance = 0.02
+pub const push_distance = 0.02
 const faint_resistance = 0.12
 
 // A swinging pole's ends go round an arc, so they don't go exactly as far as they're pushed.
@@ -29,6 +29,10 @@ pub type Flop {
   pub readonly motion: Motion,
   // Whether the opposite motion is floppy too. It isn't if it would pull a cable tight.
   pub readonly is_two_way: Bool,
+}
+
+pub spec fn is_among(flop: Flop, flops: [Flop]) -> Bool {
+  any other in flops { identical(other, flop) }
 }
 
 // The average force, in newtons, that it takes to push the model a little way along `motion`.

@@ -1,5 +1,7 @@
 // A glide moves a whole frame along the ground, as one piece. The ground doesn't grip, so however
 // the poles lie, only a cable to a stake or the curb can stop one.
+import ./flop { try_pushing }
+import ./model { Model }
 import ./motion { Motion }
 import ./pole { EndVectors }
 import ./rig { Rig }
@@ -11,6 +13,16 @@ pub type Glide = Vector
 // Two slides and a turn on the spot. None has any of another in it, and every glide is their blend.
 pub const plain_glides: List<Glide> = [vector(1.0, 0.0, 0.0), vector(0.0, 0.0, 1.0), up]
 
+pub spec fn can_glide(model: Model) -> Bool {
+  any glide in plain_glides { try_pushing(model, gliding(model.rig, glide)) is not none }
+}
+
+pub spec fn can_glide_every_way(model: Model) -> Bool {
+  every glide in plain_glides {
+    try_pushing(model, gliding(model.rig, glide)) is some(flop) and flop.is_two_way
+  }
+}
+
 pub fn gliding(rig: Rig, glide: Glide) -> Motion {
   middle = middle_of(rig)
   rig.poles.map(pole => EndVectors {
@@ -19,7 +31,7 @@ pub fn gliding(rig: Rig, glide: Glide) -> Motion {
   })
 }
 
-fn middle_of(rig: Rig) -> Vector {
+pub fn middle_of(rig: Rig) -> Vector {
   var total = zero
   for pole in rig.poles { total += pole.middle }
   total / F64(rig.poles.size)

@@ -1,15 +1,15 @@
 // One frame in the ring, with the machinery that works it and what's known of its flops.
 import ./cable { Cable, Joint, cable_stiffness }
 import ./designs { Design }
-import ./flop { Flop, try_pushing }
-import ./glide { gliding, plain_glides }
+import ./flop { Flop }
+import ./glide { can_glide, can_glide_every_way }
 import ./machinery { Controls }
 import ./model { Grip, Model, step_seconds }
 import ./motion { reach }
 import ./pole { EndVectors }
 import ./rig { Refusal, has_same_parts, has_same_poles_and_stakes }
 import ./space { Vector, distance }
-import ./survey { find_flops }
+import ./survey { find_flops, gliding_flops, with_glides }
 
 // A new cable is tied with this tension, in newtons.
 const snug_tension = 60.0
@@ -43,16 +43,7 @@ pub type Show {
   // A frame that can slide or turn as a whole is never called firm.
   claim if @is_surveyed and can_glide(@model) { not @flops.is_empty() }
   claim if @is_surveyed and can_glide_every_way(@model) { @flops.size >= 3 }
-
-spec fn can_glide(model: Model) -> Bool {
-  any glide in plain_glides { try_pushing(model, gliding(model.rig, glide)) is not none }
-}
-
-spec fn can_glide_every_way(model: Model) -> Bool {
-  every glide in plain_glides {
-    try_pushing(model, gliding(model.rig, glide)) is some(flop) and flop.is_two_way
-  }
-}
+  claim if @is_surveyed and @flops.is_empty() { gliding_flops(@model).is_empty() }
 
 pub fn Show.new(design: Design) -> Show {
   claim result.design == design and result.verdict() == :moving
@@ -84,7 +75,7 @@ pub fn Show.advance(edit self, seconds: F64) {
   claim if @verdict() == :firm and old @verdict() != :firm { find_flops(@model).is_empty() }
 
   // A calm frame is searched every 0.4 s, and then has at least as many flops as were found.
-  // Each is then marked both ways just if it gives both ways.
+  // Its glides are then among them, and each is marked both ways just if it gives both ways.
   claim if @is_calm() and old @calm_seconds + seconds >= 0.4 { @is_just_surveyed() }
   claim if @is_calm() {
     @is_just_surveyed() or identical(@calm_seconds, old @calm_seconds + seconds)
@@ -98,12 +89,21 @@ pub fn Show.advance(edit self, seconds: F64) {
     @spare_seconds -= step_seconds
   }
 
+  if not @is_calm_with(model) {
+    @forget_flops()
+    @model = model
+    return
+  }
+
   still_floppy = @flops.filter(flop => flop.holds_in(model))
   has_lost_flops = still_floppy.size < @flops.size
-  (@model, @flops) = (model, still_floppy)
-  if not @is_calm() { return @forget_flops() }
   @calm_seconds += seconds
-  if has_lost_flops or @calm_seconds >= seconds_between_surveys { @survey() }
+  is_due = @calm_seconds >= seconds_between_surveys
+
+  // A frame that has just become free to glide doesn't wait for the next search.
+  has_come_loose = @is_surveyed and @flops.size < 3 and gliding_flops(model).size > @flops.size
+  if is_due or has_lost_flops or has_come_loose { return @survey(model, still_floppy) }
+  (@model, @flops) = (model, still_floppy)
 }
 
 pub fn Show.hold(edit self, grip: Grip?) {
@@ -182,10 +182,12 @@ fn kick_joint(edit model: Model, joint: Joint, velocity: Vector) {
   model.rig.kick(pole, change)
 }
 
-fn Show.is_calm(self) -> Bool {
-  top_speed = reach(@model.rig.poles.map(pole => pole.velocity))
-  @model.grip is none
-    and @controls.are_met_by(@model, @full_height)
+spec fn Show.is_calm(self) -> Bool { @is_calm_with(@model) }
+
+fn Show.is_calm_with(self, model: Model) -> Bool {
+  top_speed = reach(model.rig.poles.map(pole => pole.velocity))
+  model.grip is none
+    and @controls.are_met_by(model, @full_height)
     and top_speed < (if @is_surveyed { lively_speed } else { calm_speed })
 }
 
@@ -194,15 +196,21 @@ spec fn Show.is_just_surveyed(self) -> Bool {
     and @verdict() != :moving
     and @flops.size >= find_flops(@model).size
     and (every flop in @flops { flop.is_fully_marked_in(@model) })
+    and (every glide in gliding_flops(@model) {
+      any flop in @flops { identical(flop.motion, glide.motion) }
+    })
 }
 
 // Flops that still hold are kept unless more are found, so that the arrows don't jump about.
-fn Show.survey(edit self) {
-  claim identical(@model, old @model)
+fn Show.survey(edit self, take model: Model, still_floppy: [Flop]) {
+  proved require has_same_parts(model.rig, @model.rig)
+  proved require every flop in still_floppy { flop.holds_in(model) }
+  claim identical(@model, model) and @is_just_surveyed()
 
-  found = find_flops(@model)
-  if found.size > @flops.size { @flops = found }
-  @flops = @flops.map(flop => flop.retried(@model))
+  (found, kept) = (find_flops(model), with_glides(still_floppy, model))
+  flops = if found.size > kept.size { found } else { kept }
+  @flops = flops.map(flop => flop.retried(model))
+  @model = model
   @is_surveyed = true
   @calm_seconds = 0.0
 }

@@ -3,7 +3,13 @@
 // A pole can move in five ways. We measure how a move in each changes the forces on all the others,
 // and then let the stiffest find their own balance, one at a time. That's Gauss-Jordan elimination.
 // Each soft one that's left, with the stiff ones following it, is a motion worth a trial push.
-import ./flop { Flop, try_pushing }
+//
+// In a heap whose poles lean on each other, those motions can all fail the push, though a blend of
+// them that moves the heap as one piece would pass. So its glides are tried as well.
+import ./blends { new_ways }
+import ./flop { Flop, is_among, try_pushing }
+import ./glide { Glide, can_glide, can_glide_every_way, gliding, plain_glides }
+import ./leeway { open_glides }
 import ./forces
 import ./model { Model }
 import ./motion { Motion, apart_from, reach }
@@ -27,16 +33,64 @@ type Matrix = List<List<F64>>
 // None of the flops is a blend of the others.
 pub fn find_flops(model: Model) -> List<Flop> {
   claim every flop in result { flop.holds_in(model) }
+  claim every glide in gliding_flops(model) { is_among(glide, result) }
 
-  // No soft motion is left out if it gives way, in either direction.
+  // No soft motion is left out if it gives way, in either direction, unless it's for a glide.
   claim every motion in soft_motions(held_still(model)) {
     if try_pushing(model, motion) is some(flop) {
-      any kept in result { identical(kept, flop) }
+      is_among(flop, result) or not gliding_flops(model).is_empty()
     }
   }
 
-  soft_motions(held_still(model)).filter_map(motion => try_pushing(model, motion))
+  soft = soft_motions(held_still(model)).filter_map(motion => try_pushing(model, motion))
+  with_glides(soft, model)
 }
+
+// Adds the model's glides to `flops`, in place of any that they'd make count twice.
+pub fn with_glides(flops: [Flop], model: Model) -> List<Flop> {
+  claim every flop in result { is_among(flop, flops) or flop.holds_in(model) }
+  claim result.size >= gliding_flops(model).size
+  claim every glide in gliding_flops(model) { is_among(glide, result) }
+
+  glides = gliding_flops(model)
+  if glides.is_empty() { return flops }
+  new_ways(flops, glides) + glides
+}
+
+// The ways in which the whole model can slide or turn.
+pub fn gliding_flops(model: Model) -> List<Flop> {
+  claim every flop in result { flop.holds_in(model) }
+  claim if can_glide(model) { not result.is_empty() }
+  claim if can_glide_every_way(model) { result.size == 3 }
+
+  plain = try_gliding(model, plain_glides)
+  prove if can_glide(model) { not plain.is_empty() }
+  prove if can_glide_every_way(model) { plain.size == 3 and plain.all(flop => flop.is_two_way) }
+  var flops = two_way(plain)
+  prove if can_glide_every_way(model) { flops.size == 3 }
+  if flops.size == plain_glides.size { return flops }
+
+  // Something is in the way. Of the glides that are left, the freest and simplest are marked.
+  open = open_glides(model)
+  slides = try_gliding(model, open.filter(glide => glide.y == 0.0))
+  turns = try_gliding(model, open.filter(glide => glide.y != 0.0))
+  flops += new_ways(two_way(slides), flops)
+  flops += new_ways(two_way(turns), flops)
+  flops += new_ways(plain, flops)
+  flops += new_ways(slides, flops)
+  flops + new_ways(turns, flops)
+}
+
+fn try_gliding(model: Model, glides: [Glide]) -> List<Flop> {
+  claim every flop in result { flop.holds_in(model) }
+  claim every glide in glides {
+    try_pushing(model, gliding(model.rig, glide)) is none or not result.is_empty()
+  }
+
+  glides.filter_map(glide => try_pushing(model, gliding(model.rig, glide)))
+}
+
+fn two_way(flops: [Flop]) -> List<Flop> { flops.filter(flop => flop.is_two_way) }
 
 // Takes away drag, the hand, and the cables that aren't doing anything.
 fn held_still(take model: Model) -> Model {

@@ -4,6 +4,7 @@ import ./modes { modes_of }
 import ./motion { overlap, scaled }
 import ./pole { End }
 import ./samples { hanging_pole, heap_of, level_pole, run, standing, without }
+import ./sweep { share_outside }
 
 test "a pole on the ground can slide, and swing either end" {
   var model = level_pole(0.0)
@@ -31,6 +32,16 @@ test "a frame that's cut from its stakes can only slide two ways and turn" {
   for _ in 0..6 { model.rig.snip(0) }
   run(edit model, 8.0)
   expect find_flops(model).size == 3
+}
+
+test "a heap's glides only take the place of flops that are blends of those that are left" {
+  var model = each(Design.all).blueprint().heap()
+  for _ in 0..30 {
+    run(edit model, 1.0)
+    found = find_flops(model).map(flop => flop.motion)
+    soft = soft_motions(held_still(model)).filter(way => try_pushing(model, way) is not none)
+    expect found.size >= soft.size and soft.all(way => share_outside(way, found) < 0.25)
+  }
 }
 
 fn expect_only_the_softest_mode_flops(model: Model) {

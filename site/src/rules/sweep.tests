@@ -1,5 +1,6 @@
 // A slow, plain search for the ways in which a whole frame can slide and turn, to check the flops
 // against. It tries hundreds of them, and looks at what each does to the cables and the curb.
+import ./cable { Cable }
 import ./contact { curb_dent }
 import ./flop { Flop, resistance }
 import ./model { Model }
@@ -14,10 +15,24 @@ const fineness = 5
 pub fn expect_glides_marked_once(model: Model, flops: [Flop]) {
   marked = flops.map(flop => flop.motion)
   whole = marked.filter(motion => moves_as_a_whole(model, motion))
-  expect free_motions(model).count(motion => share_outside(motion, whole) > 0.5) == 0
+  for motion in free_motions(model) {
+    expect share_outside(motion, whole) <= 0.5 or only_bends_a_tether(model, motion, whole)
+  }
+
   for index, motion in marked {
     expect share_outside(motion, marked[..index] + marked[index + 1..]) > 0.01
   }
+}
+
+// Pushing a taut tether sideways is stiff. A little of that passes when it's mixed with a marked
+// motion, but it isn't another way to flop.
+fn only_bends_a_tether(model: Model, motion: Motion, marked: [Motion]) -> Bool {
+  tethers_of(model).any(cable => model.rig.span(cable) > cable.rest_length(model.winch) + 0.0005)
+    and not is_free(model, part_outside(motion, marked))
+}
+
+fn tethers_of(model: Model) -> List<Cable> {
+  model.rig.cables.filter(cable => cable.from is :stake(_) or cable.to is :stake(_))
 }
 
 fn moves_as_a_whole(model: Model, motion: Motion) -> Bool {
@@ -48,39 +63,45 @@ fn whole_motion(model: Model, x: Int, z: Int, turn: Int) -> Motion {
   })
 }
 
-// Over 2 cm it takes next to no force, tightens no cable and doesn't press into the curb.
+// Over 2 cm it takes next to no force, tightens no tether and doesn't press into the curb.
 fn is_free(model: Model, motion: Motion) -> Bool {
-  pushed = displaced(model, motion, 0.02).rig
-  resistance(model, motion) <= 0.02
-    and pushed.cables.all(cable => {
-      pushed.span(cable) < max(model.rig.span(cable), cable.rest_length(model.winch)) + 0.0005
+  (rig, pushed) = (model.rig, displaced(model, motion, 0.02).rig)
+  rig.joints().all(joint => dent(pushed.place(joint)) < dent(rig.place(joint)) + 0.00005)
+    and tethers_of(model).all(cable => {
+      pushed.span(cable) < max(rig.span(cable), cable.rest_length(model.winch)) + 0.0005
     })
-    and pushed.joints().all(joint => dent(pushed.place(joint)) < dent(model.rig.place(joint)) + 5e-5)
+    and resistance(model, motion) <= 0.02
 }
 
 fn dent(place: Vector) -> F64 { max(curb_dent(place).depth, 0.0) }
 
-// How much of `motion` no blend of the others can make, from 0 to 1. This is Gram and Schmidt's way.
-fn share_outside(motion: Motion, others: [Motion]) -> F64 {
-  var rows = (others + [motion]).map(numbers_of)
+// How much of `motion` no blend of the others can make, from 0 to 1.
+pub fn share_outside(motion: Motion, others: [Motion]) -> F64 {
+  rest = part_outside(motion, others)
+  (dot(rest, rest) / dot(motion, motion)).sqrt()
+}
+
+// This is Gram and Schmidt's method.
+fn part_outside(motion: Motion, others: [Motion]) -> Motion {
+  var rows = others + [motion]
   for later in 0..rows.size {
     for earlier in 0..later {
       factor = dot(rows[later], rows[earlier]) / dot(rows[earlier], rows[earlier])
-      for i in 0..rows[later].size { rows[later][i] -= factor * rows[earlier][i] }
+      for pole in 0..motion.size {
+        rows[later][pole].foot -= rows[earlier][pole].foot * factor
+        rows[later][pole].head -= rows[earlier][pole].head * factor
+      }
     }
   }
 
-  (rest, all) = (rows[others.size], numbers_of(motion))
-  (dot(rest, rest) / dot(all, all)).sqrt()
+  rows[others.size]
 }
 
-fn numbers_of(motion: Motion) -> List<F64> {
-  var numbers = List<F64>()
-  for shift in motion {
-    for end in [shift.foot, shift.head] { numbers.extend([end.x, end.y, end.z]) }
+fn dot(a: Motion, b: Motion) -> F64 {
+  var total = 0.0
+  for pole, shift in a {
+    total += shift.foot.dot(b[pole].foot) + shift.head.dot(b[pole].head)
   }
 
-  numbers
+  total
 }
-
-fn dot(a: [F64], b: [F64]) -> F64 { List.filled_by(a.size, i => a[i] * b[i]).sum() }
