@@ -14,20 +14,19 @@ import ./space { Vector, direction_of, up, vector, zero }
 // No trial push passes if it goes this many meters beyond a stop.
 const most_give = 0.002
 
-// It holds back the end that's `offset` from the frame's middle, once a glide's dot product with
-// `facing` comes to `room` meters.
-data Stop { offset: Vector, facing: Vector, room: F64 }
+// It holds an end near an anchor, which is a stake or the ring's center. Both are measured from the
+// frame's middle. A glide reaches it once its dot product with `facing` comes to `room` meters.
+data Stop { end: Vector, anchor: Vector, facing: Vector, room: F64 }
 
 // This stops nothing, but the edge where it meets a real stop is made of pure slides.
-const without_turning = Stop { offset: zero, facing: up, room: 0.0 }
+const without_turning = Stop { end: zero, anchor: zero, facing: up, room: 0.0 }
 
 // The glides that are worth a trial push, in one direction or the other.
 pub fn open_glides(model: Model) -> List<Glide> {
   (stops, radius) = (nearby_stops(model), reach(gliding(model.rig, up)))
   var glides = copy plain_glides
   for index, stop in stops {
-    turn_about_it = up - up.cross(stop.offset)
-    glides.push(turn_about_it)
+    glides.push(turn_about(stop.end))
     for other in [without_turning] + stops[..index] {
       glides.extend(glides_by_edge(model.rig, stop, other))
     }
@@ -50,29 +49,36 @@ fn nearby_stops(model: Model) -> List<Stop> {
     }
 
     slack = cable.rest_length(model.winch) - rig.span(cable)
-    stops.push(Stop(tip - middle, (tip - stake).normalize_or_zero(), slack))
+    stops.push(Stop(tip - middle, stake - middle, slack))
   }
 
   for pole in rig.poles {
     for end in End.all {
-      dent = curb_dent(pole.place(end))
-      stops.push(Stop(pole.place(end) - middle, -dent.normal, -dent.depth))
+      tip = pole.place(end)
+      stops.push(Stop(tip - middle, -middle, -curb_dent(tip).depth))
     }
   }
 
   stops.filter(stop => stop.room < push_distance)
 }
 
-// The end can go `gap` meters along `way`. That's negative if it's already pressing on the stop.
-fn Stop.new(offset: Vector, way: Vector, gap: F64) -> Stop {
-  Stop { offset, facing: vector(way.x, up.cross(offset).dot(way), way.z), room: max(gap, 0.0) }
+// The end can go `gap` meters further out. That's negative if it's already pressing on the stop.
+fn Stop.new(end: Vector, anchor: Vector, gap: F64) -> Stop {
+  out = (end - anchor).normalize_or_zero()
+  Stop { end, anchor, facing: vector(out.x, up.cross(end).dot(out), out.z), room: max(gap, 0.0) }
 }
+
+fn turn_about(pivot: Vector) -> Glide { up - up.cross(pivot) }
 
 // One of these glides runs alongside the edge where two stops meet. The others lead to the places
 // on it that are a whole trial push away.
 fn glides_by_edge(rig: Rig, a: Stop, b: Stop) -> List<Glide> {
   edge = a.facing.cross(b.facing)
-  along = direction_of(edge)?.unit() else return []
+  along = direction_of(edge)?.unit() else {
+    // They're in line, and have no edge. But a frame can still spin on an anchor that they share.
+    return if a.anchor == b.anchor { [turn_about(a.anchor)] } else { [] }
+  }
+
   nearest = (b.facing * a.room - a.facing * b.room).cross(edge) / edge.length_squared()
   if nearest == zero { return [along] }
   (least, most) = within_a_push(gliding(rig, nearest), gliding(rig, along)) else return [along]

@@ -37,6 +37,14 @@ test "a pole whose head is pinned between two taut tethers only turns about it" 
   expect flops.size == 1 and flops[0].is_two_way and flops[0].motion[0].head.length() < 1e-9
 }
 
+test "a pole whose ends are both pulled toward a stake that's between them turns about the stake" {
+  var rig = Rig(level_pole(0.0).rig.poles, [vector(0.5, 0.055, 0.0)])
+  rig.tie(Cable { from: :tip(0, :foot), to: :stake(0), wound_length: 1.4 })
+  rig.tie(Cable { from: :tip(0, :head), to: :stake(0), wound_length: 0.4 })
+  flops = gliding_flops(Model { rig })
+  expect flops.size == 1 and flops[0].motion[0].foot == flops[0].motion[0].head * -3.0
+}
+
 test "a pole with 6 mm of play between two tethers has a third glide, which slants across it" {
   model = tethered_pole([
     Tether { end: :foot, degrees: 0.0 },
