@@ -164,6 +164,13 @@ test "the tower's heap has arrows that slide all of it, however long it has lain
       expect arrows_along(tab, model, slide, 0.0, 1.0) == :on_all
     }
   }
+
+  tab.click("Show one")
+  expect tab.has_text(css(".flops p"), "Way 1 of")
+  tab.click("Nudge it")
+  expect reading(tab, "verdict") == "Settling…"
+  wait(10s)
+  expect reading(tab, "verdict").ends_with("ways to flop")
 }
 
 test "a cable that a snip leaves slack is drawn gray, and drooping" {

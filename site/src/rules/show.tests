@@ -1,6 +1,8 @@
 import ./contact { narrowest_gap, ring_radius }
+import ./flop { try_pushing }
 import ./model { Fraction }
-import ./space { vector }
+import ./pole { End }
+import ./space { up, vector }
 import ./sweep { expect_glides_marked_once }
 
 fn play(edit show: Show, seconds: Int) {
@@ -157,6 +159,42 @@ test "a nudge sends the frame along the flop that was chosen" {
   play(edit show, 1)
   moved = List.filled_by(2, i => show.model.rig.poles[i].middle - before.model.rig.poles[i].middle)
   expect moved[0].length() < 1e-6 and moved[1].dot(before.flops[3].motion[1].head) > 0.1
+}
+
+test "a nudge slides or turns the whole of the tower's heap" {
+  var show = Show(:tower)
+  play(edit show, 30)
+  (way, before) = (each(0, 1, 2), copy show.model.rig)
+  show.nudge(show.flops.size - 3 + way)
+  show.advance(0.1)
+  for index, pole in before.poles {
+    for end in End.all {
+      moved = show.model.rig.poles[index].place(end) - pole.place(end)
+      round_the_ring = up.cross(pole.place(end)).normalize_or_zero()
+      expected = [vector(1.0, 0.0, 0.0), vector(0.0, 0.0, 1.0), round_the_ring][way]
+      expect moved.dot(expected) > max(0.1, 0.9 * moved.length())
+    }
+  }
+}
+
+test "a frame whose winch is eased off isn't called firm for even a moment once it can turn" {
+  set_time_limit(120s)
+  var show = raised(each(Design.tower, Design.ball, Design.tripod))
+  var loose_moments = 0
+  for notch in reverse 7000..10000 {
+    show.set_controls(Controls { winch: F64(notch) / 10000.0 })
+    show.advance(1.0 / 60.0)
+    turn = show.model.rig.poles.map(pole => EndVectors {
+      foot: up.cross(pole.place(:foot)),
+      head: up.cross(pole.place(:head)),
+    })
+
+    if show.verdict() == :moving or try_pushing(show.model, turn) is none { continue }
+    loose_moments += 1
+    expect show.verdict() is :floppy(_)
+  }
+
+  expect loose_moments > 0
 }
 
 type Prank = wind(u8) | press(u8) | snip(u8) | pluck(u8) | tie(u8, u8) | haul(u8, i8, i8) | let_go
