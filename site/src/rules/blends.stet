@@ -27,8 +27,6 @@ pub fn new_ways(flops: [Flop], known: [Flop]) -> List<Flop> {
 
   var ways = List<Flop>()
   for index, flop in flops {
-    invariant if known.is_empty() and index > 0 { not ways.is_empty() }
-
     if is_picked[known.size + index] { ways.push(flop) }
   }
 

@@ -8,9 +8,9 @@
 // them that moves the heap as one piece would pass. So its glides are tried as well.
 import ./blends { new_ways }
 import ./flop { Flop, is_among, try_pushing }
+import ./forces
 import ./glide { Glide, can_glide, can_glide_every_way, gliding, plain_glides }
 import ./leeway { open_glides }
-import ./forces
 import ./model { Model }
 import ./motion { Motion, apart_from, reach }
 import ./pole { EndVectors }
@@ -35,7 +35,7 @@ pub fn find_flops(model: Model) -> List<Flop> {
   claim every flop in result { flop.holds_in(model) }
   claim every glide in gliding_flops(model) { is_among(glide, result) }
 
-  // No soft motion is left out if it gives way, in either direction, unless it's for a glide.
+  // A soft motion that gives way, in either direction, is only ever left out in favor of glides.
   claim every motion in soft_motions(held_still(model)) {
     if try_pushing(model, motion) is some(flop) {
       is_among(flop, result) or not gliding_flops(model).is_empty()
