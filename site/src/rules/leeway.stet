@@ -26,7 +26,7 @@ pub fn open_glides(model: Model) -> List<Glide> {
   (stops, radius) = (nearby_stops(model), reach(gliding(model.rig, up)))
   var glides = copy plain_glides
   for index, stop in stops {
-    glides.push(turn_about(stop.end))
+    glides.extend(stop.grazing_turns())
     for other in [without_turning] + stops[..index] {
       glides.extend(glides_by_edge(model.rig, stop, other))
     }
@@ -67,6 +67,10 @@ fn Stop.new(end: Vector, anchor: Vector, gap: F64) -> Stop {
   out = (end - anchor).normalize_or_zero()
   Stop { end, anchor, facing: vector(out.x, up.cross(end).dot(out), out.z), room: max(gap, 0.0) }
 }
+
+// A turn about the end itself can be much like a slide past the stop, so the second has none of
+// that.
+fn Stop.grazing_turns(self) -> List<Glide> { [turn_about(@end), @facing.cross(up).cross(@facing)] }
 
 fn turn_about(pivot: Vector) -> Glide { up - up.cross(pivot) }
 

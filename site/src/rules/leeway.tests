@@ -86,6 +86,19 @@ test "a pole with both ends on the curb glides round the ring, or away from the 
   expect_glides_marked_once(model, flops)
 }
 
+test "a heap that's between a tether and the curb has the whole of its wide fan of glides marked" {
+  poles = [
+    pole_between(vector(2.1332, 0.055, 0.0025), vector(-1.1138, 0.184, -3.7657)),
+    pole_between(vector(-1.689, 0.055, -0.1932), vector(-0.7451, 0.055, -5.0787)),
+    pole_between(vector(-1.3239, 0.055, -1.5044), vector(1.1205, 0.055, -5.8385)),
+  ]
+
+  var rig = Rig(poles, [vector(2.3, 0.02, -3.9837)])
+  rig.tie(Cable { from: :tip(0, :foot), to: :stake(0), wound_length: 3.9897 })
+  expect gliding_flops(Model { rig }).size == 3
+  expect_glides_marked_once(Model { rig }, gliding_flops(Model { rig }))
+}
+
 test "a standing frame that's only staked by one foot turns about it, which counts once" {
   model = without(standing(:ball), [1, 2, 4, 5])
   flops = find_flops(model)
