@@ -56,6 +56,14 @@ test "a pole at the end of its tether flops only toward the stake" {
   expect not Flop { motion: sliding(east), is_two_way: true }.holds_in(model)
 }
 
+// The slide gives back in its first centimeter just the work that it takes in its second.
+test "a slide that eases one tether and then stretches another by a centimeter isn't a flop" {
+  var rig = Rig(level_pole(0.0).rig.poles, [vector(3.0, 0.055, 0.0), vector(-3.0, 0.055, 0.0)])
+  rig.tie(Cable { from: :stake(0), to: :tip(0, :head), wound_length: 1.99 })
+  rig.tie(Cable { from: :stake(1), to: :tip(0, :foot), wound_length: 2.01 })
+  expect try_pushing(Model { rig }, sliding(east)) is none
+}
+
 test "a hanging pole resists a swing as a pendulum does" {
   var model = hanging_pole(1.0)
   run(edit model, 5.0)

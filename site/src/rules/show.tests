@@ -1,6 +1,8 @@
 import ./contact { narrowest_gap, ring_radius }
+import ./energy { energy }
 import ./flop { try_pushing }
 import ./model { Fraction }
+import ./motion { displaced, scaled }
 import ./pole { End }
 import ./space { up, vector }
 import ./sweep { expect_glides_marked_once }
@@ -64,6 +66,34 @@ test "a flop that's found one-way while the frame sways is marked both ways at r
   expect show.flops.map(flop => flop.is_two_way) == [false]
   play(edit show, 30)
   expect show.flops.map(flop => flop.is_two_way) == [true]
+}
+
+// The average force that opposes a 2 cm push, felt every 2 mm. Being helped along counts as none.
+fn opposition(model: Model, motion: [EndVectors]) -> F64 {
+  levels = List.filled_by(11, slice => energy(displaced(model, motion, 0.002 * F64(slice))))
+  List.filled_by(10, slice => max(levels[slice + 1] - levels[slice], 0.0)).sum() / 0.02
+}
+
+test "no arrow on a swaying frame points into real resistance" {
+  set_time_limit(120s)
+  (design, controls) = each(
+    (Design.dome, Controls { winch: 1.0, press: 0.25 }),
+    (Design.dome, Controls { winch: 1.0, press: 0.4 }),
+    (Design.tower, Controls { winch: 0.6 }),
+  )
+
+  var show = raised(design), marked = 0
+  show.set_controls(controls)
+  for _ in 0..8 * 60 {
+    show.advance(1.0 / 60.0)
+    for flop in show.flops {
+      marked += 1
+      expect opposition(show.model, flop.motion) < 0.15
+      expect not flop.is_two_way or opposition(show.model, scaled(flop.motion, -1.0)) < 0.15
+    }
+  }
+
+  expect marked > 0
 }
 
 fn expect_at_least_three_ways(show: Show) { expect show.verdict() is :floppy(ways) and ways >= 3 }
