@@ -17,10 +17,22 @@ const longest_travel = 0.0205
 
 // This is the rule, in README.md's figures. When the model is pushed 2 cm along `motion`, the end
 // that moves most really goes that far, to half a millimeter, against at most 0.12 N on average.
+// Nor does any part of the push, between marks that are 5 mm apart, take more work than that. So
+// being helped through one part doesn't make up for resistance in another.
 pub spec fn is_floppy(model: Model, motion: [EndVectors]) -> Bool {
   pushed = displaced(model, motion, 0.02)
   (from, to) = (model.rig.poles, pushed.rig.poles)
-  (energy(pushed) - energy(model)) / 0.02 <= 0.12
+  levels = [
+    energy(model),
+    energy(displaced(model, motion, 0.005)),
+    energy(displaced(model, motion, 0.01)),
+    energy(displaced(model, motion, 0.015)),
+    energy(pushed),
+  ]
+
+  (every later in 0..5 {
+    every earlier in 0..later { (levels[later] - levels[earlier]) / 0.02 <= 0.12 }
+  })
     and (any i in 0..from.size { travel(from[i], to[i]) >= 0.0195 })
     and (every i in 0..from.size { travel(from[i], to[i]) <= 0.0205 })
 }
