@@ -47,17 +47,32 @@ pub spec fn is_among(flop: Flop, flops: [Flop]) -> Bool {
   any other in flops { identical(other, flop) }
 }
 
-// The average force, in newtons, that it takes to push the model a little way along `motion`.
-pub fn resistance(model: Model, motion: [EndVectors]) -> F64 {
-  (energy(displaced(model, motion, push_distance)) - energy(model)) / push_distance
-}
-
 fn gives_way(model: Model, motion: [EndVectors]) -> Bool {
   claim result == is_floppy(model, motion)
 
-  resistance(model, motion) <= faint_resistance
-    and has_gone_the_distance(model, displaced(model, motion, push_distance))
+  // Most pushes fail as a whole, and that's quicker to find out.
+  pushed = displaced(model, motion, push_distance)
+  (first, last) = (energy(model), energy(pushed))
+  if not is_faint(last - first) or not has_gone_the_distance(model, pushed) { return false }
+  levels = [
+    first,
+    energy(displaced(model, motion, 0.25 * push_distance)),
+    energy(displaced(model, motion, 0.5 * push_distance)),
+    energy(displaced(model, motion, 0.75 * push_distance)),
+    last,
+  ]
+
+  for later in 0..levels.size {
+    for earlier in 0..later {
+      if not is_faint(levels[later] - levels[earlier]) { return false }
+    }
+  }
+
+  true
 }
+
+// Whether a push may take this many joules.
+fn is_faint(work: F64) -> Bool { work / push_distance <= faint_resistance }
 
 // Poles don't follow a motion that would stretch them, and going nowhere meets no resistance.
 fn has_gone_the_distance(model: Model, pushed: Model) -> Bool {
@@ -106,5 +121,5 @@ pub fn Flop.retried(self, model: Model) -> Flop {
 }
 
 pub spec fn Flop.is_fully_marked_in(self, model: Model) -> Bool {
-  @is_two_way == is_floppy(model, scaled(@motion, -1.0))
+  @is_two_way == gives_way(model, scaled(@motion, -1.0))
 }

@@ -1,6 +1,6 @@
 import ./cable { Cable }
 import ./rig { Rig }
-import ./samples { hanging_pole, level_pole, pole_between, run }
+import ./samples { hanging_pole, level_pole, pole_between, resistance, run }
 import ./space { Vector, up, vector }
 
 const east = vector(1.0, 0.0, 0.0)

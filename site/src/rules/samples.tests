@@ -1,8 +1,10 @@
 // Small models whose behavior can be worked out by hand, for the other tests to share.
 import ./cable { Cable }
 import ./designs { Design }
+import ./energy { energy }
 import ./model { Model, step_seconds }
-import ./pole { Pole, pole_radius }
+import ./motion { displaced }
+import ./pole { EndVectors, Pole, pole_radius }
 import ./rig { Rig }
 import ./space { Vector, up, vector }
 
@@ -12,6 +14,11 @@ pub fn pole_between(foot: Vector, head: Vector) -> Pole {
 
 pub fn run(edit model: Model, seconds: F64) {
   for _ in 0..(seconds / step_seconds).round().to_int_clamped() { model.step() }
+}
+
+// The average force, in newtons, that it takes to push the model 2 cm along `motion`.
+pub fn resistance(model: Model, motion: [EndVectors]) -> F64 {
+  (energy(displaced(model, motion, 0.02)) - energy(model)) / 0.02
 }
 
 // A 2 m pole that lies along the x axis, with its underside at this height.

@@ -1,9 +1,8 @@
 import ./designs { Design }
-import ./flop { resistance }
 import ./modes { modes_of }
 import ./motion { overlap, scaled }
 import ./pole { End }
-import ./samples { hanging_pole, heap_of, level_pole, run, standing, without }
+import ./samples { hanging_pole, heap_of, level_pole, resistance, run, standing, without }
 import ./sweep { share_outside }
 
 test "a pole on the ground can slide, and swing either end" {

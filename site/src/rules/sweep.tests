@@ -2,10 +2,11 @@
 // against. It tries hundreds of them, and looks at what each does to the cables and the curb.
 import ./cable { Cable }
 import ./contact { curb_dent }
-import ./flop { Flop, resistance }
+import ./flop { Flop }
 import ./model { Model }
 import ./motion { Motion, displaced }
 import ./pole { EndVectors }
+import ./samples { resistance }
 import ./space { Vector, vector }
 
 const fineness = 5
