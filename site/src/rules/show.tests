@@ -5,7 +5,7 @@ import ./model { Fraction }
 import ./motion { displaced, scaled }
 import ./pole { End }
 import ./space { up, vector }
-import ./sweep { expect_glides_marked_once }
+import ./sweep { expect_glides_marked_once, expect_loose_poles_marked }
 
 fn play(edit show: Show, seconds: Int) {
   for _ in 0..seconds * 10 { show.advance(0.1) }
@@ -132,6 +132,13 @@ test "a heap's slides and its turn don't count twice" {
   var show = Show(design)
   play(edit show, 30)
   expect show.verdict() == :floppy(ways)
+}
+
+test "a pole that's free to move by itself in a leaning heap is marked" {
+  var show = Show(:tower)
+  show.snip(42)
+  work(edit show, 0.2, 0.0, 30)
+  expect_loose_poles_marked(show.model, show.flops)
 }
 
 test "a new cable is snug" {

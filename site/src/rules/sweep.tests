@@ -1,8 +1,9 @@
 // A slow, plain search for the ways in which a whole frame can slide and turn, to check the flops
-// against. It tries hundreds of them, and looks at what each does to the cables and the curb.
+// against. It tries hundreds of them, and looks at what each does to the cables and the curb. It
+// also tries each pole by itself.
 import ./cable { Cable }
 import ./contact { curb_dent }
-import ./flop { Flop }
+import ./flop { Flop, try_pushing }
 import ./model { Model }
 import ./motion { Motion, displaced }
 import ./pole { EndVectors }
@@ -22,6 +23,25 @@ pub fn expect_glides_marked_once(model: Model, flops: [Flop]) {
 
   for index, motion in marked {
     expect share_outside(motion, marked[..index] + marked[index + 1..]) > 0.01
+  }
+}
+
+// If one pole can slide along its length, or swing either end round the other, while the rest stay
+// still, then that's marked, or is mostly a blend of the motions that are.
+pub fn expect_loose_poles_marked(model: Model, flops: [Flop]) {
+  marked = flops.map(flop => flop.motion)
+  for index, pole in model.rig.poles {
+    span = pole.place(:head) - pole.place(:foot)
+    round = vector(span.z, 0.0, -span.x)
+    for shift in [
+      EndVectors { foot: span, head: span },
+      EndVectors { foot: round },
+      EndVectors { head: round },
+    ] {
+      var motion = List.filled(model.rig.poles.size, EndVectors {})
+      motion[index] = shift
+      expect try_pushing(model, motion) is none or share_outside(motion, marked) <= 0.5
+    }
   }
 }
 
