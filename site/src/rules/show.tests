@@ -274,15 +274,20 @@ test "no rough play stretches a pole or throws it out of the ring" (
   }
 }
 
+fn expect_flops_marked(show: Show) {
+  expect_glides_marked_once(show.model, show.flops)
+  expect_loose_poles_marked(show.model, show.flops)
+}
+
 // Each half second of calm ends with a search.
-fn expect_glides_marked_while_calm(edit show: Show, seconds: Int) {
+fn expect_flops_marked_while_calm(edit show: Show, seconds: Int) {
   for _ in 0..seconds * 2 {
     show.advance(0.5)
-    if show.verdict() != :moving { expect_glides_marked_once(show.model, show.flops) }
+    if show.verdict() != :moving { expect_flops_marked(show) }
   }
 }
 
-test "whichever cable a heap loses, its slides and its turn are marked, and only once" {
+test "whichever cable a heap loses, its glides and its loose poles are marked, and only once" {
   set_time_limit(240s)
   fresh = Show(each(Design.all))
   for cable in 0..fresh.model.rig.cables.size {
@@ -291,13 +296,13 @@ test "whichever cable a heap loses, its slides and its turn are marked, and only
     play(edit show, 30)
     show.advance(0.5)
     expect_at_least_three_ways(show)
-    expect_glides_marked_once(show.model, show.flops)
+    expect_flops_marked(show)
   }
 }
 
 type FewPranks = List<Prank> where it.size <= 6
 
-test "whatever is done to a frame, the slides and turns that it has left are marked, and only once" (
+test "whatever is done to a frame, its glides and its loose poles are marked, and only once" (
   design: Design,
   cut_tethers: u32,
   pranks: FewPranks,
@@ -312,7 +317,7 @@ test "whatever is done to a frame, the slides and turns that it has left are mar
     pull(edit show, prank)
     play(edit show, 2)
     show.hold(none)
-    expect_glides_marked_while_calm(edit show, 6)
+    expect_flops_marked_while_calm(edit show, 6)
   }
 }
 
