@@ -9,7 +9,7 @@ import ./motion { reach }
 import ./pole { EndVectors }
 import ./rig { Refusal, has_same_parts, has_same_poles_and_stakes }
 import ./space { Vector, distance }
-import ./survey { find_flops, gliding_flops, with_glides }
+import ./survey { find_flops, gliding_flops, with_plain_ways }
 
 // A new cable is tied with this tension, in newtons.
 const snug_tension = 60.0
@@ -207,7 +207,7 @@ fn Show.survey(edit self, take model: Model, still_floppy: [Flop]) {
   proved require every flop in still_floppy { flop.holds_in(model) }
   claim identical(@model, model) and @is_just_surveyed()
 
-  (found, kept) = (find_flops(model), with_glides(still_floppy, model))
+  (found, kept) = (find_flops(model), with_plain_ways(still_floppy, model))
   flops = if found.size > kept.size { found } else { kept }
   @flops = flops.map(flop => flop.retried(model))
   @model = model

@@ -289,15 +289,12 @@ fn expect_flops_marked_while_calm(edit show: Show, seconds: Int) {
 
 test "whichever cable a heap loses, its glides and its loose poles are marked, and only once" {
   set_time_limit(240s)
-  fresh = Show(each(Design.all))
-  for cable in 0..fresh.model.rig.cables.size {
-    var show = copy fresh
-    show.snip(cable)
-    play(edit show, 30)
-    show.advance(0.5)
-    expect_at_least_three_ways(show)
-    expect_flops_marked(show)
-  }
+  var show = Show(each(Design.all))
+  show.snip(each(0..show.model.rig.cables.size))
+  play(edit show, 30)
+  show.advance(0.5)
+  expect_at_least_three_ways(show)
+  expect_flops_marked(show)
 }
 
 type FewPranks = List<Prank> where it.size <= 6

@@ -5,7 +5,8 @@
 // Each soft one that's left, with the stiff ones following it, is a motion worth a trial push.
 //
 // In a heap whose poles lean on each other, those motions can all fail the push, though a blend of
-// them that moves the heap as one piece would pass. So its glides are tried as well.
+// them would pass. So the plainest blends are tried as well: those that move just one pole, and the
+// glides, which move the heap as one piece.
 import ./blends { new_ways }
 import ./flop { Flop, is_among, try_pushing }
 import ./forces
@@ -43,18 +44,20 @@ pub fn find_flops(model: Model) -> List<Flop> {
   }
 
   soft = soft_motions(held_still(model)).filter_map(motion => try_pushing(model, motion))
-  with_glides(soft, model)
+  with_plain_ways(soft, model)
 }
 
-// Adds the model's glides to `flops`, in place of any that they'd make count twice.
-pub fn with_glides(flops: [Flop], model: Model) -> List<Flop> {
+// Adds the model's glides to `flops`, in place of any that they'd make count twice, and then any
+// other way in which one pole can move by itself.
+pub fn with_plain_ways(flops: [Flop], model: Model) -> List<Flop> {
   claim every flop in result { is_among(flop, flops) or flop.holds_in(model) }
   claim result.size >= gliding_flops(model).size
   claim every glide in gliding_flops(model) { is_among(glide, result) }
 
   glides = gliding_flops(model)
-  if glides.is_empty() { return flops }
-  new_ways(flops, glides) + glides
+  others = if glides.is_empty() { copy flops } else { new_ways(flops, glides) }
+  lone = lone_motions(model).filter_map(motion => try_pushing(model, motion))
+  others + new_ways(lone, others + glides) + glides
 }
 
 // The ways in which the whole model can slide or turn.
@@ -134,6 +137,15 @@ fn soft_motions(model: Model) -> List<Motion> {
   }
 
   motions
+}
+
+// In each of these one freedom moves, and nothing follows it.
+fn lone_motions(model: Model) -> List<Motion> {
+  freedoms_of(model).map(freedom => {
+    var motion = List.filled(model.rig.poles.size, EndVectors {})
+    add_freedom(edit motion, freedom, 1.0)
+    motion
+  })
 }
 
 // One freedom moves by 1, and the stiff ones follow it to where they balance.
