@@ -5,7 +5,7 @@ import ./model { Fraction }
 import ./motion { displaced, scaled }
 import ./pole { End }
 import ./space { up, vector }
-import ./sweep { expect_glides_marked_once, expect_loose_poles_marked }
+import ./sweep { expect_glides_marked_once, expect_loose_poles_marked, share_outside }
 
 fn play(edit show: Show, seconds: Int) {
   for _ in 0..seconds * 10 { show.advance(0.1) }
@@ -139,6 +139,20 @@ test "a pole that's free to move by itself in a leaning heap is marked" {
   show.snip(42)
   work(edit show, 0.2, 0.0, 30)
   expect_loose_poles_marked(show.model, show.flops)
+}
+
+// Each is marked, or is mostly a blend of those that are.
+fn expect_found_flops_marked(show: Show) {
+  marked = show.flops.map(flop => flop.motion)
+  expect find_flops(show.model).all(flop => share_outside(flop.motion, marked) <= 0.5)
+}
+
+test "a new way to flop is marked, though there are as many old ones" {
+  var show = Show(:ball)
+  show.snip(15)
+  work(edit show, 0.7, 0.0, 30)
+  show.advance(0.5)
+  expect_found_flops_marked(show)
 }
 
 test "a new cable is snug" {
