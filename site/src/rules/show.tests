@@ -291,6 +291,7 @@ test "no rough play stretches a pole or throws it out of the ring" (
 fn expect_flops_marked(show: Show) {
   expect_glides_marked_once(show.model, show.flops)
   expect_loose_poles_marked(show.model, show.flops)
+  expect_found_flops_marked(show)
 }
 
 // Each half second of calm ends with a search.
@@ -301,7 +302,7 @@ fn expect_flops_marked_while_calm(edit show: Show, seconds: Int) {
   }
 }
 
-test "whichever cable a heap loses, its glides and its loose poles are marked, and only once" {
+test "whichever cable a heap loses, its flops are marked, and only once" {
   set_time_limit(240s)
   var show = Show(each(Design.all))
   show.snip(each(0..show.model.rig.cables.size))
@@ -313,7 +314,7 @@ test "whichever cable a heap loses, its glides and its loose poles are marked, a
 
 type FewPranks = List<Prank> where it.size <= 6
 
-test "whatever is done to a frame, its glides and its loose poles are marked, and only once" (
+test "whatever is done to a frame, the flops that it has left are marked, and only once" (
   design: Design,
   cut_tethers: u32,
   pranks: FewPranks,
