@@ -1,4 +1,5 @@
 // One frame in the ring, with the machinery that works it and what's known of its flops.
+import ./blends { new_ways }
 import ./cable { Cable, Joint, cable_stiffness }
 import ./designs { Design }
 import ./flop { Flop }
@@ -201,14 +202,15 @@ spec fn Show.is_just_surveyed(self) -> Bool {
     })
 }
 
-// Flops that still hold are kept unless more are found, so that the arrows don't jump about.
+// Flops that still hold are kept unless something new is found, so that arrows don't jump about.
 fn Show.survey(edit self, take model: Model, still_floppy: [Flop]) {
   proved require has_same_parts(model.rig, @model.rig)
   proved require every flop in still_floppy { flop.holds_in(model) }
   claim identical(@model, model) and @is_just_surveyed()
 
   (found, kept) = (find_flops(model), with_plain_ways(still_floppy, model))
-  flops = if found.size > kept.size { found } else { kept }
+  is_anything_new = found.size > kept.size or not new_ways(found, kept).is_empty()
+  flops = if is_anything_new { found } else { kept }
   @flops = flops.map(flop => flop.retried(model))
   @model = model
   @is_surveyed = true
