@@ -45,6 +45,20 @@ test "a key lifts a pole end by a meter, and then lets it fall" {
   expect figure(tab, "height") < 0.4
 }
 
+fn hold_down(tab: BrowserTab, key: Str, repeats: Int) {
+  tab.key_down(key)
+  for _ in 0..repeats { tab.key_repeat(key) }
+  tab.key_up(key)
+}
+
+test "a key that's held a moment too long snips just one cable" {
+  set_time_limit(120s)
+  tab = open_heap("Tripod")
+  press_each(tab, "4 n")
+  hold_down(tab, "x", 5)
+  expect reading(tab, "tight") == "0 of 14"
+}
+
 test "the help opens and closes" {
   tab = open_tab("/")
   tab.click("How it works")
