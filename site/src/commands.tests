@@ -59,6 +59,34 @@ test "a key that's held a moment too long snips just one cable" {
   expect reading(tab, "tight") == "0 of 14"
 }
 
+fn screen_after_holding(tool: Str, key: Str, repeats: Int) -> Text {
+  tab = open_tab("/")
+  tab.set_frame_rate(10)
+  tab.click("Tripod")
+  press_each(tab, "{tool} n")
+  hold_down(tab, key, repeats)
+  wait(1s)
+  screen = tab.screen().cut('\n').1 else panic("it has lines")
+  tab.close()
+  screen
+}
+
+test "unless it takes a step each time, a key that's held does what one press does" {
+  set_time_limit(120s)
+  command = each(keys.filter(command => command.id is not (:aim(_) | :turn(_) | :undo)))
+  tool = if command.id == :use_tool { each("1", "2", "3", "4") } else { "1" }
+  expect screen_after_holding(tool, command.keys, 1) == screen_after_holding(tool, command.keys, 0)
+}
+
+test "a key that takes a step goes on stepping while it's held" {
+  set_time_limit(120s)
+  tab = open_heap("Tripod")
+  press_each(tab, "3 b x")
+  hold_down(tab, "n", 1)
+  tab.press("x")
+  expect reading(tab, "tight") == "1 of 16"
+}
+
 test "the help opens and closes" {
   tab = open_tab("/")
   tab.click("How it works")
