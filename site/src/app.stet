@@ -23,7 +23,11 @@ claim never uses Speaker except [sound.play_note]
 view Page() {
   var listener = shortcuts.Listener()
 
-  <main class="dark" on.keydown={commands.run(@listener.press(event, commands.keys) else return)}>
+  fn run_key(event: KeyEvent) {
+    commands.run(@listener.press(event, commands.keys) else return, event.repeat)
+  }
+
+  <main class="dark" on.keydown={run_key(event)}>
     <div class="stage">
       <Stage/>
       <hgroup>

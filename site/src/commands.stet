@@ -25,7 +25,11 @@ pub const keys: List<Command<Action>> = [
   Command { id: :undo, label: "Undo", keys: "mod+z" },
 ]
 
-pub fn run(chosen: Action) {
+// A key that's held down goes on with these. Anything else happens once for each press.
+fn is_a_step(chosen: Action) -> Bool { chosen is :aim(_) | :turn(_) | :undo }
+
+pub fn run(chosen: Action, is_repeat: Bool) {
+  if is_repeat and not is_a_step(chosen) { return }
   match chosen {
     :winch => circus.toggle_winch()
     :press => circus.toggle_press()
