@@ -1,9 +1,10 @@
-import test_tabs { BrowserTab, wait }
+import test_tabs { BrowserTab, TestColor, wait }
 import ./visitor {
   color_near, figure, open_heap, open_standing, pixel_of, point_at, reading, ring, tripod_foot,
   tripod_head, tripod_stake,
 }
 import ./rules/space { Vector, up }
+import ./scene/camera { Camera }
 
 with test_tabs
 
@@ -106,6 +107,20 @@ test "a cable is tied by a drag or by two clicks, and is drawn between its joint
   expect is_painted(tab, stake.mix(head, 0.15))
   tab.click("Undo")
   expect reading(tab, "tight") == "15 of 15"
+}
+
+test "on a large screen, a cable can be tied from the head of a stake" {
+  set_time_limit(120s)
+  tab = open_heap("Tripod")
+  tab.resize(1920, 1080)
+  tab.click("Tie")
+  wait(200ms)
+  head = Camera { width: 1584.0, height: 1080.0 }.lens().project(tripod_stake(0) * 1.02 + up * 0.3)
+  expect tab.color_at(ring, head.x, head.y) == TestColor { r: 197, g: 205, b: 230, a: 255 }
+  tab.point_at(ring, head.x, head.y)
+  tab.pointer_down()
+  tab.pointer_up()
+  expect is_tying(tab)
 }
 
 test "a cable that isn't given a second joint is never tied" {
