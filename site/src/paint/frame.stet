@@ -4,6 +4,7 @@ import ../rules/cable { Cable }
 import ../rules/model { Model }
 import ../rules/pole { Pole, pole_radius }
 import ../rules/space { Vector, up, vector }
+import ../scene/fittings { knob_radius, stake_head, stake_head_radius }
 import ../scene/shimmer { Shimmers }
 import ./brush { Brush }
 import ./cables { paint_cable }
@@ -69,13 +70,13 @@ fn paint_stripe(brush: Brush, pole: Pole, number: Int) {
 }
 
 fn paint_knob(brush: Brush, place: Vector) {
-  brush.disc(place, "#a8701f", 0.105)
+  brush.disc(place, "#a8701f", knob_radius)
   brush.disc(place + up * 0.015, "#f5c453", 0.08)
   brush.disc(place + up * 0.04, "#fff6d6", 0.03)
 }
 
 fn paint_stake(brush: Brush, place: Vector) {
-  top = place * 1.02 + up * 0.3
+  top = stake_head(place)
   brush.line([place, top], "#77809f", 0.08)
-  brush.disc(top, "#c5cde6", 0.075)
+  brush.disc(top, "#c5cde6", stake_head_radius)
 }

@@ -4,14 +4,26 @@ import ./droop { path_of }
 import ../rules/model { Model }
 import ../rules/rig { Rig }
 import ./camera { Lens, Pixel }
+import ./fittings { knob_radius, stake_head, stake_head_radius }
 
 // In pixels.
-const joint_reach = 22.0
+const joint_reach = 20.0
 const cable_reach = 12.0
 
 pub fn joint_at(lens: Lens, rig: Rig, among: [Joint], pixel: Pixel) -> Joint? {
-  misses = among.map(joint => (lens.project(rig.place(joint)) - pixel).length())
+  misses = among.map(joint => joint_miss(lens, rig, joint, pixel))
   among[try nearest(misses, joint_reach)]
+}
+
+// How far a pixel is from the edge of a joint, as that's painted. It's negative inside.
+fn joint_miss(lens: Lens, rig: Rig, joint: Joint, pixel: Pixel) -> F64 {
+  place = rig.place(joint)
+  (top, radius) = match joint {
+    :tip(_, _) => (place, knob_radius)
+    :stake(_) => (stake_head(place), stake_head_radius)
+  }
+
+  distance_to_line(pixel, lens.project(place), lens.project(top)) - radius * lens.scale_at(top)
 }
 
 pub fn cable_at(lens: Lens, model: Model, pixel: Pixel) -> Int? {
