@@ -59,6 +59,15 @@ test "a turn of the crank winds a fifth, while it's held" {
   expect reading(tab, "wound") == "20%" and tab.value("Winch") == "20"
 }
 
+test "a second finger on the crank doesn't jerk the winch" {
+  tab = open_tab("/")
+  tab.type("Winch", "50")
+  tab.finger_down(css(".crank"), 0.0, -36.0)
+  tab.finger_down(css(".crank"), 5.0, 36.0, finger: 2)
+  tab.finger_move(css(".crank"), 2.0, -36.0)
+  expect tab.value("Winch") == "50"
+}
+
 fn flat_tripod_load() -> F64 {
   var model = standing(:tripod)
   for centimeters in reverse 45..380 {
