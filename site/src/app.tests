@@ -68,6 +68,18 @@ test "a second finger on the crank doesn't jerk the winch" {
   expect tab.value("Winch") == "50"
 }
 
+test "the crank follows the finger that took hold of it, whatever another does" {
+  (tab, crank) = (open_tab("/"), css(".crank"))
+  tab.type("Winch", "50")
+  tab.finger_down(crank, 0.0, -36.0)
+  (x, y) = each((36.0, 0.0), (0.0, 36.0), (-36.0, 0.0))
+  tab.finger_down(crank, x, y, finger: 2)
+  if each(false, true) { tab.finger_move(crank, -y, x, finger: 2) }
+  if each(false, true) { tab.finger_up(finger: 2) }
+  tab.finger_move(crank, 36.0, 0.0)
+  expect tab.value("Winch") == "55"
+}
+
 fn flat_tripod_load() -> F64 {
   var model = standing(:tripod)
   for centimeters in reverse 45..380 {
