@@ -25,25 +25,39 @@ pub view Winch() {
   </section>
 }
 
-// A wheel to wind by dragging round and round it.
+data Hold { pointer: Int, angle: F64 }
+
+// A wheel to wind by dragging round and round it. It follows the one pointer that took hold of it.
 view Crank() {
-  var held_angle: F64? = none
+  var hold: Hold? = none
+
+  // Another button may open a menu, and then it's never reported as let go.
+  fn take_hold(event: PointerEvent) {
+    if @hold is none and event.button == 0 {
+      @hold = Hold { pointer: event.id, angle: angle_of(event) }
+    }
+  }
 
   fn follow(event: PointerEvent) {
-    last = @held_angle else return
-    turned = (angle_of(event) - last + pi).floor_mod(tau) - pi
-    @held_angle = angle_of(event)
+    last = @hold else return
+    if last.pointer != event.id { return }
+    turned = (angle_of(event) - last.angle + pi).floor_mod(tau) - pi
+    @hold = Hold { ..last, angle: angle_of(event) }
     circus.set_winch(circus.show.controls.winch + turned / tau / turns_to_wind)
+  }
+
+  fn let_go(event: PointerEvent) {
+    if @hold?.pointer == event.id { @hold = none }
   }
 
   <svg
     class="crank"
     viewBox="-50 -50 100 100"
     aria-hidden="true"
-    on.pointerdown={@held_angle = angle_of(event)}
+    on.pointerdown={take_hold(event)}
     on.pointermove={follow(event)}
-    on.pointerup={@held_angle = none}
-    on.pointercancel={@held_angle = none}
+    on.pointerup={let_go(event)}
+    on.pointercancel={let_go(event)}
   >
     <g transform="rotate({circus.show.model.winch * turns_to_wind * 360.0})" fill="none">
       <circle r="45" stroke="#a8701f" stroke-width="7" pathLength="48" stroke-dasharray="1"/>
