@@ -1,5 +1,9 @@
-import test_tabs { BrowserTab, open_tab, wait }
-import ./visitor { figure, open_heap, reading }
+import test_tabs { BrowserTab, TestColor, open_tab, wait }
+import ./rules/samples
+import ./rules/space { up, vector }
+import ./scene/camera { Camera }
+import ./scene/fittings { stake_head }
+import ./visitor { color_near, figure, open_heap, reading, ring, tripod_stake }
 
 with test_tabs
 
@@ -43,6 +47,45 @@ test "a key lifts a pole end by a meter, and then lets it fall" {
   tab.press("x")
   wait(3s)
   expect figure(tab, "height") < 0.4
+}
+
+// The camera is turned 0.2 from straight on, and looks down by 0.3.
+test "keys haul the end that's held in any direction" {
+  set_time_limit(120s)
+  tab = open_heap("Tripod")
+  var model = Design.tripod.blueprint().heap()
+  samples.run(edit model, 6.0)
+  (right, above) = (vector(0.98, 0.0, -0.2), vector(-0.06, 0.96, -0.29))
+  (key, way) = each(("j", -right), ("l", right), ("i", above), ("k", -above))
+  goal = model.rig.place(:tip(0, :foot)) + up + way * 0.75
+  press_each(tab, "n x")
+  wait(2s)
+  white = TestColor { r: 255, g: 255, b: 255, a: 255 }
+  expect color_near(tab, goal) != white
+  for _ in 0..3 { tab.press(key) }
+  wait(3s)
+  expect color_near(tab, goal) == white
+}
+
+test "keys turn, tilt and zoom the ring" {
+  set_time_limit(120s)
+  tab = open_heap("Tripod")
+  first = Camera { width: 800.0, height: 800.0 }
+  (key, camera) = each(
+    ("a", Camera { ..first, yaw: 0.52 }),
+    ("d", Camera { ..first, yaw: -0.12 }),
+    ("r", Camera { ..first, pitch: 0.5 }),
+    ("f", Camera { ..first, pitch: 0.1 }),
+    ("+", Camera { ..first, zoom: 1.21 }),
+    ("-", Camera { ..first, zoom: 1.0 / 1.21 }),
+  )
+
+  head = camera.lens().project(stake_head(tripod_stake(0)))
+  steel = TestColor { r: 197, g: 205, b: 230, a: 255 }
+  expect tab.color_at(ring, head.x, head.y) != steel
+  for _ in 0..2 { tab.press(key) }
+  wait(200ms)
+  expect tab.color_at(ring, head.x, head.y) == steel
 }
 
 fn hold_down(tab: BrowserTab, key: Str, repeats: Int) {
