@@ -6,14 +6,32 @@ import ./rules/designs { Design }
 
 // A key turns the ring as far as a drag of this many pixels.
 const turning_stride = 20.0
+const zooming_stride = 1.1
 
-pub type Action = winch | press | choose(Tool) | aim(step: Int) | use_tool | turn(F64) | drop | undo
+// In meters.
+const hauling_stride = 0.25
+
+pub type Action =
+  | winch
+  | press
+  | turn(dx: F64, dy: F64)
+  | zoom(factor: F64)
+  | choose(Tool)
+  | aim(step: Int)
+  | use_tool
+  | haul(dx: F64, dy: F64)
+  | drop
+  | undo
 
 pub const keys: List<Command<Action>> = [
   Command { id: :winch, label: "Wind up, or let down", keys: "w" },
   Command { id: :press, label: "Squash, or let go", keys: "s" },
-  Command { id: :turn(-turning_stride), label: "Turn the ring left", keys: "a" },
-  Command { id: :turn(turning_stride), label: "Turn the ring right", keys: "d" },
+  Command { id: :turn(-turning_stride, 0.0), label: "Turn the ring left", keys: "a" },
+  Command { id: :turn(turning_stride, 0.0), label: "Turn the ring right", keys: "d" },
+  Command { id: :turn(0.0, turning_stride), label: "Look from higher up", keys: "r" },
+  Command { id: :turn(0.0, -turning_stride), label: "Look from lower down", keys: "f" },
+  Command { id: :zoom(zooming_stride), label: "Zoom in", keys: "e" },
+  Command { id: :zoom(1.0 / zooming_stride), label: "Zoom out", keys: "q" },
   Command { id: :choose(:pull), label: "Pull", keys: "1" },
   Command { id: :choose(:strum), label: "Strum", keys: "2" },
   Command { id: :choose(:tie), label: "Tie", keys: "3" },
@@ -21,12 +39,18 @@ pub const keys: List<Command<Action>> = [
   Command { id: :aim(1), label: "Aim at the next thing", keys: "n" },
   Command { id: :aim(-1), label: "Aim at the one before", keys: "b" },
   Command { id: :use_tool, label: "Use the tool on it", keys: "x" },
+  Command { id: :haul(-hauling_stride, 0.0), label: "Haul what's held left", keys: "j" },
+  Command { id: :haul(hauling_stride, 0.0), label: "Haul it right", keys: "l" },
+  Command { id: :haul(0.0, -hauling_stride), label: "Haul it up", keys: "i" },
+  Command { id: :haul(0.0, hauling_stride), label: "Haul it down", keys: "k" },
   Command { id: :drop, label: "Drop what's in hand", keys: "escape" },
   Command { id: :undo, label: "Undo", keys: "mod+z" },
 ]
 
 // A key that's held down goes on with these. Anything else happens once for each press.
-fn is_a_step(chosen: Action) -> Bool { chosen is :aim(_) | :turn(_) | :undo }
+fn is_a_step(chosen: Action) -> Bool {
+  chosen is :turn(_, _) | :zoom(_) | :aim(_) | :haul(_, _) | :undo
+}
 
 pub fn run(chosen: Action, is_repeat: Bool) {
   if is_repeat and not is_a_step(chosen) { return }
@@ -36,7 +60,9 @@ pub fn run(chosen: Action, is_repeat: Bool) {
     :choose(tool) => hand.choose(tool)
     :aim(step) => hand.aim_by_key(step)
     :use_tool => hand.use_by_key()
-    :turn(pixels) => circus.move_camera(pixels, 0.0, 1.0)
+    :haul(dx, dy) => hand.haul_by_key(dx, dy)
+    :turn(dx, dy) => circus.move_camera(dx, dy, 1.0)
+    :zoom(factor) => circus.move_camera(0.0, 0.0, factor)
     :drop => hand.drop_everything()
     :undo => undo()
   }

@@ -58,7 +58,9 @@ test "keys haul the end that's held in any direction" {
   (right, above) = (vector(0.98, 0.0, -0.2), vector(-0.06, 0.96, -0.29))
   (key, way) = each(("j", -right), ("l", right), ("i", above), ("k", -above))
   goal = model.rig.place(:tip(0, :foot)) + up + way * 0.75
-  press_each(tab, "n x")
+
+  // The cables to the stakes are cut first, since they'd hold it back.
+  press_each(tab, "4 n x x x x x x 1 x")
   wait(2s)
   white = TestColor { r: 255, g: 255, b: 255, a: 255 }
   expect color_near(tab, goal) != white
@@ -76,8 +78,8 @@ test "keys turn, tilt and zoom the ring" {
     ("d", Camera { ..first, yaw: -0.12 }),
     ("r", Camera { ..first, pitch: 0.5 }),
     ("f", Camera { ..first, pitch: 0.1 }),
-    ("+", Camera { ..first, zoom: 1.21 }),
-    ("-", Camera { ..first, zoom: 1.0 / 1.21 }),
+    ("e", Camera { ..first, zoom: 1.21 }),
+    ("q", Camera { ..first, zoom: 1.0 / 1.21 }),
   )
 
   head = camera.lens().project(stake_head(tripod_stake(0)))
@@ -116,7 +118,8 @@ fn screen_after_holding(tool: Str, key: Str, repeats: Int) -> Text {
 
 test "unless it takes a step each time, a key that's held does what one press does" {
   set_time_limit(120s)
-  command = each(keys.filter(command => command.id is not (:aim(_) | :turn(_) | :undo)))
+  command = each(keys)
+  if command.id is :turn(_, _) | :zoom(_) | :aim(_) | :haul(_, _) | :undo { return }
   tool = if command.id == :use_tool { each("1", "2", "3", "4") } else { "1" }
   expect screen_after_holding(tool, command.keys, 1) == screen_after_holding(tool, command.keys, 0)
 }

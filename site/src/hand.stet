@@ -72,6 +72,13 @@ pub fn use_by_key() {
   if @aimed_joint is some(joint) and @loose_end is none { take_hold(joint, up) } else { use_tool() }
 }
 
+// Moves the hand this many meters across the screen and down it.
+pub fn haul_by_key(dx: F64, dy: F64) {
+  target = circus.show.model.grip?.target else return
+  lens = circus.camera.lens()
+  pull_toward(lens.project(target) + vec2(dx, dy) * lens.scale_at(target))
+}
+
 pub fn press(event: PointerEvent) {
   @pointers.press(event)
   track(event)
