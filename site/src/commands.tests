@@ -28,6 +28,22 @@ test "cables can be tied, dropped and undone from the keyboard" {
   expect reading(tab, "tight") == "0 of 15"
 }
 
+test "a cable that's undone by mistake can be brought back" {
+  set_time_limit(120s)
+  tab = open_heap("Tripod")
+  press_each(tab, "3 b x b x ctrl+z ctrl+shift+z")
+  expect reading(tab, "tight") == "1 of 16"
+}
+
+test "the browser asks before a reload, but only once a cable has been tied or snipped" {
+  set_time_limit(120s)
+  tab = open_heap("Tripod")
+  (names, asked) = each(("w s", 0), ("3 b x b x", 1), ("4 n x", 1))
+  press_each(tab, names)
+  tab.reload()
+  expect tab.browser_messages() == List.filled(asked, "Leave site?")
+}
+
 test "every cable can be snipped, which leaves each pole three ways to slide" {
   set_time_limit(120s)
   tab = open_heap("Tripod")
