@@ -35,6 +35,23 @@ test "a cable that's undone by mistake can be brought back" {
   expect reading(tab, "tight") == "1 of 16"
 }
 
+test "however far she undoes, Redo brings back every step" {
+  set_time_limit(120s)
+  tab = open_heap("Tripod")
+  press_each(tab, "3 b x b x 4 x x")
+  tab.click("Ball")
+  tab.press("x")
+  counts = ["72", "15", "16", "15", "14", "30", "29"]
+  steps = each(1..counts.size)
+  for _ in 0..steps { tab.click("Undo") }
+  for count in counts[counts.size - steps..] {
+    tab.click("Redo")
+    expect reading(tab, "tight").ends_with(" of {count}")
+  }
+
+  expect tab.is_disabled("Redo")
+}
+
 test "the browser asks before a reload, but only once a cable has been tied or snipped" {
   set_time_limit(120s)
   tab = open_heap("Tripod")
