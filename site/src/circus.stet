@@ -1,4 +1,5 @@
 // The state of the page: the show that's on, and the camera that watches it.
+import router
 import extra/undo
 import ./rules/designs { Design }
 import ./rules/machinery { Controls }
@@ -23,6 +24,10 @@ pub var is_slow = false
 // Each step is a whole show, so undoing a snip also undoes the fall.
 var history = undo.History<Show>.new(max_steps: 200)
 pub live can_undo = @history.can_undo()
+pub live can_redo = @history.can_redo()
+
+// Whether a cable has been tied or snipped in any show, since Undo can bring that show back.
+var has_handiwork = false
 
 // A choice lapses once the frame no longer has that flop.
 var chosen_flop: Int? = none
@@ -41,6 +46,12 @@ task run_show {
   }
 }
 
+task ask_before_leaving {
+  run while @has_handiwork
+
+  await router.ask_before_leaving("Leave? The cables that you've tied and snipped won't be kept.")
+}
+
 pub fn start(design: Design) {
   @history.record(@show)
   @show = Show(design)
@@ -50,11 +61,13 @@ pub fn tie(from: Joint, to: Joint) {
   before = copy @show
   @show.tie(from, to)
   @history.record(before)
+  @has_handiwork = true
 }
 
 pub fn snip(index: Int) {
   @history.record(@show)
   @show.snip(index)
+  @has_handiwork = true
 }
 
 pub fn pluck(index: Int) {
@@ -66,6 +79,8 @@ pub fn pluck(index: Int) {
 }
 
 pub fn go_back() { @history.undo(edit @show) }
+
+pub fn go_forward() { @history.redo(edit @show) }
 
 pub fn set_winch(to: F64) {
   @show.set_controls(Controls { ..@show.controls, winch: to.clamp(0.0, 1.0) })

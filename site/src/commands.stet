@@ -22,6 +22,7 @@ pub type Action =
   | haul(dx: F64, dy: F64)
   | drop
   | undo
+  | redo
 
 pub const keys: List<Command<Action>> = [
   Command { id: :winch, label: "Wind up, or let down", keys: "w" },
@@ -45,11 +46,12 @@ pub const keys: List<Command<Action>> = [
   Command { id: :haul(0.0, hauling_stride), label: "Haul it down", keys: "k" },
   Command { id: :drop, label: "Drop what's in hand", keys: "escape" },
   Command { id: :undo, label: "Undo", keys: "mod+z" },
+  Command { id: :redo, label: "Redo", keys: "mod+shift+z" },
 ]
 
 // A key that's held down goes on with these. Anything else happens once for each press.
 fn is_a_step(chosen: Action) -> Bool {
-  chosen is :turn(_, _) | :zoom(_) | :aim(_) | :haul(_, _) | :undo
+  chosen is :turn(_, _) | :zoom(_) | :aim(_) | :haul(_, _) | :undo | :redo
 }
 
 pub fn run(chosen: Action, is_repeat: Bool) {
@@ -65,10 +67,11 @@ pub fn run(chosen: Action, is_repeat: Bool) {
     :zoom(factor) => circus.move_camera(0.0, 0.0, factor)
     :drop => hand.drop_everything()
     :undo => undo()
+    :redo => redo()
   }
 }
 
-// This and `undo` replace the show, and the hand mustn't keep hold of the old one.
+// This, `undo` and `redo` replace the show, and the hand mustn't keep hold of the old one.
 pub fn start(design: Design) {
   hand.drop_everything()
   circus.start(design)
@@ -77,4 +80,9 @@ pub fn start(design: Design) {
 pub fn undo() {
   hand.drop_everything()
   circus.go_back()
+}
+
+pub fn redo() {
+  hand.drop_everything()
+  circus.go_forward()
 }

@@ -152,7 +152,7 @@ fn screen_after_holding(tool: Str, key: Str, repeats: Int) -> Text {
 test "unless it takes a step each time, a key that's held does what one press does" {
   set_time_limit(120s)
   command = each(keys)
-  if command.id is :turn(_, _) | :zoom(_) | :aim(_) | :haul(_, _) | :undo { return }
+  if command.id is :turn(_, _) | :zoom(_) | :aim(_) | :haul(_, _) | :undo | :redo { return }
   tool = if command.id == :use_tool { each("1", "2", "3", "4") } else { "1" }
   expect screen_after_holding(tool, command.keys, 1) == screen_after_holding(tool, command.keys, 0)
 }

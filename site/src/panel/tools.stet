@@ -31,6 +31,9 @@ view SecondChances() {
     <button disabled={not circus.can_undo} on.click={commands.undo()}>
       <Icon name={icons.undo_2}/>"Undo"
     </button>
+    <button disabled={not circus.can_redo} on.click={commands.redo()}>
+      <Icon name={icons.redo_2}/>"Redo"
+    </button>
     <button on.click={commands.start(circus.show.design)}>
       <Icon name={icons.rotate_ccw}/>"Fresh heap"
     </button>
