@@ -67,6 +67,14 @@ fn add_cable(edit loads: List<EndVectors>, model: Model, cable: Cable) {
       or (joint == cable.to and is_never_against(force, -toward_to))
   }
 
+  claim every pole, load in loads {
+    every end: End {
+      identical(load.at(end), old loads[pole].at(end))
+        or cable.from == :tip(pole, end)
+        or cable.to == :tip(pole, end)
+    }
+  }
+
   claim if model.rig.span(cable) <= cable.rest_length(model.winch) { identical(loads, old loads) }
 
   tension = model.tension(cable)
@@ -124,6 +132,10 @@ fn hand_pull(model: Model, grip: Grip) -> Vector {
 
 // The ground takes whatever pulls on a stake.
 fn add_at(edit loads: List<EndVectors>, joint: Joint, force: Vector) {
+  claim if joint is :tip(pole, end) {
+    identical(loads[pole].at(end), old loads[pole].at(end) + force)
+  }
+
   if joint is :tip(pole, end) { loads[pole].add(end, force) }
 }
 
