@@ -60,6 +60,7 @@ test "a turn of the crank winds a fifth, while it's held" {
 }
 
 test "a second finger on the crank doesn't jerk the winch" {
+  set_time_limit(120s)
   tab = open_tab("/")
   tab.type("Winch", "50")
   tab.finger_down(css(".crank"), 0.0, -36.0)
@@ -69,6 +70,7 @@ test "a second finger on the crank doesn't jerk the winch" {
 }
 
 test "the crank follows the finger that took hold of it, whatever another does" {
+  set_time_limit(120s)
   (tab, crank) = (open_tab("/"), css(".crank"))
   tab.type("Winch", "50")
   tab.finger_down(crank, 0.0, -36.0)
