@@ -37,6 +37,64 @@ test "the slider stops the winch partway" {
   expect reading(tab, "wound") == "50%" and 1.0 < figure(tab, "height") < 3.0
 }
 
+fn lift_first_knob(tab: BrowserTab) {
+  for key in ["1", "n", "x"] { tab.press(key) }
+  wait(1s)
+  tab.press("x")
+  wait(3s)
+}
+
+fn expect_tower_standing(tab: BrowserTab) {
+  expect tab.texts(css(".gauges dd"))[..3] == ["6.0 m", "50 cm apart", "45 of 45"]
+}
+
+test "a tower rises after one of its knobs has been lifted" {
+  set_time_limit(240s)
+  tab = open_heap("Tower", resting: 10s)
+  lift_first_knob(tab)
+  if each(true, false) {
+    tab.click("Wind it up")
+    wait(15s)
+  } else {
+    tab.type("Winch", "50")
+    wait(5s)
+    tab.type("Winch", "100")
+    wait(10s)
+  }
+
+  expect_tower_standing(tab)
+}
+
+test "a tower rises after its heap has been nudged" {
+  set_time_limit(240s)
+  tab = open_heap("Tower", resting: 20s)
+  tab.click("Show one")
+  tab.click("Nudge it")
+  wait(8s)
+  tab.click("Wind it up")
+  wait(15s)
+  expect_tower_standing(tab)
+}
+
+test "a tower that has lost a cable rises as if it hadn't been lifted, and Undo undoes the snip" {
+  set_time_limit(240s)
+  tab = open_heap("Tower", resting: 0s)
+  tab.press("4")
+  for _ in 0..=9 { tab.press("n") }
+  tab.press("x")
+  wait(10s)
+
+  // This aims back at the place before the first, where `lift_first_knob` starts.
+  for _ in 0..=9 { tab.press("b") }
+  lift_first_knob(tab)
+  tab.click("Wind it up")
+  wait(25s)
+  expect [reading(tab, "height"), reading(tab, "tight"), reading(tab, "verdict")]
+    == ["6.2 m", "44 of 44", "1 way to flop"]
+  tab.click("Undo")
+  expect reading(tab, "tight") == "0 of 45" and reading(tab, "wound") == "0%"
+}
+
 fn circle_the_crank(tab: BrowserTab, side: F64) {
   for (x, y) in [(side, 0.0), (0.0, 36.0), (-side, 0.0), (0.0, -36.0)] {
     tab.point_at(css(".crank"), x, y)

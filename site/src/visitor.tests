@@ -5,12 +5,12 @@ import ./scene/camera { Camera, Pixel }
 
 pub const ring = css("#ring")
 
-pub fn open_heap(frame: Str) -> BrowserTab {
+pub fn open_heap(frame: Str, resting: Duration = 6s) -> BrowserTab {
   tab = open_tab("/")
   tab.resize(1136, 800)
   tab.set_frame_rate(10)
   tab.click(frame)
-  wait(6s)
+  wait(resting)
   tab
 }
 

@@ -42,6 +42,36 @@ test "a frame rises however long its heap has lain, and again after it's let dow
   }
 }
 
+// This is what the keys do: it raises a knob by a meter for a second, and lets it fall.
+fn lift(edit show: Show, knob: Int) {
+  joint = show.model.rig.joints()[knob]
+  show.hold(Grip { joint, target: show.model.rig.place(joint) + up })
+  play(edit show, 1)
+  show.hold(none)
+  play(edit show, 3)
+}
+
+test "a heap rises whichever of its knobs has been lifted" {
+  set_time_limit(240s)
+  (design, height) =
+    each((Design.dome, "4.6"), (Design.tower, "6.0"), (Design.ball, "4.2"), (Design.tripod, "3.6"))
+  var show = Show(design)
+  play(edit show, 10)
+  lift(edit show, each(0..2 * show.model.rig.poles.size))
+  work(edit show, 1.0, 0.0, 15)
+  expect_standing(show)
+  expect show.model.rig.height().to_fixed(1) == height
+}
+
+test "a tower that's only been wound partway and let down rises again" {
+  var show = Show(:tower)
+  play(edit show, 8)
+  work(edit show, 0.4, 0.0, 4)
+  work(edit show, 0.0, 0.0, 10)
+  work(edit show, 1.0, 0.0, 15)
+  expect_standing(show)
+}
+
 test "a frame that's pressed flat springs back" {
   var show = raised(each(Design.all))
   show.pluck(each(7, 14))
