@@ -278,7 +278,15 @@ test "a frame whose winch is eased off isn't called firm for even a moment once 
   expect loose_moments > 0
 }
 
-type Prank = wind(u8) | press(u8) | snip(u8) | pluck(u8) | tie(u8, u8) | haul(u8, i8, i8) | let_go
+type Prank =
+  | wind(u8)
+  | press(u8)
+  | snip(u8)
+  | pluck(u8)
+  | tie(u8, u8)
+  | haul(u8, i8, i8)
+  | let_go
+  | nudge(u8)
 
 fn pull(edit show: Show, prank: Prank) {
   joints = show.model.rig.joints()
@@ -294,6 +302,7 @@ fn pull(edit show: Show, prank: Prank) {
       target: vector(F64(x), F64(y), 0.0),
     })
     :let_go => show.hold(none)
+    :nudge(flop) => if not show.flops.is_empty() { show.nudge(Int(flop) % show.flops.size) }
   }
 }
 
@@ -361,6 +370,38 @@ test "whatever is done to a frame, the flops that it has left are marked, and on
     show.hold(none)
     expect_flops_marked_while_calm(edit show, 6)
   }
+}
+
+// The button and the key set the winch in one go, and the crank and the slider a notch at a time.
+type Notches = Int where 1 <= it <= 50
+
+test "whatever was done to it, a frame with just its own cables stands 15 s after it's wound up" (
+  design: Design,
+  pranks: FewPranks,
+  pause: u8,
+  notches: Notches,
+) {
+  set_time_limit(240s)
+  var show = Show(design)
+  own_cables = show.model.rig.cables.size
+  for prank in pranks {
+    if prank is :snip(_) { continue }
+    play(edit show, 2)
+    pull(edit show, prank)
+  }
+
+  play(edit show, 2)
+  while show.model.rig.cables.size > own_cables { show.snip(own_cables) }
+  if show.model.grip is not none { show.hold(none) }
+  show.set_controls(Controls {})
+  while show.model.winch > 0.0 { show.advance(0.1) }
+  for _ in 0..pause / 4 { show.advance(0.1) }
+  for tenth in 1..=150 {
+    show.set_controls(Controls { winch: min(F64(tenth) / F64(notches), 1.0) })
+    show.advance(0.1)
+  }
+
+  expect_standing(show)
 }
 
 test "a frame with every possible cable can be squashed, and calms down" {
