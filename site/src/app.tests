@@ -95,6 +95,29 @@ test "a tower that has lost a cable rises as if it hadn't been lifted, and Undo 
   expect reading(tab, "tight") == "0 of 45" and reading(tab, "wound") == "0%"
 }
 
+test "a frame with a cable that she tied is wound as it lies" {
+  set_time_limit(120s)
+  tab = open_heap("Tripod", resting: 10s)
+  for key in "3 n n x n n n n n x".split(' ') { tab.press(key) }
+  wait(3s)
+  tab.click("Wind it up")
+  expect reading(tab, "patter") == "Every turn takes in a little more cable…"
+  wait(1s)
+  expect reading(tab, "wound") == "20%"
+  wait(14s)
+  expect reading(tab, "height") == "4.3 m" and reading(tab, "tight") == "16 of 16"
+}
+
+test "a heap that nobody has touched is wound at once" {
+  set_time_limit(120s)
+  tab = open_heap(each("Big Top", "Tower", "Ball", "Tripod"), resting: 10s)
+  tab.click("Wind it up")
+  wait(1s)
+  expect reading(tab, "wound") == "20%"
+  wait(4s)
+  expect reading(tab, "wound") == "100%"
+}
+
 fn circle_the_crank(tab: BrowserTab, side: F64) {
   for (x, y) in [(side, 0.0), (0.0, 36.0), (-side, 0.0), (0.0, -36.0)] {
     tab.point_at(css(".crank"), x, y)
@@ -115,6 +138,29 @@ test "a turn of the crank winds a fifth, while it's held" {
   tab.pointer_up()
   circle_the_crank(tab, 36.0)
   expect reading(tab, "wound") == "20%" and tab.value("Winch") == "20"
+}
+
+test "however she winds a heap that's been lifted, the ringmaster says that it's being laid out" {
+  set_time_limit(120s)
+  tab = open_heap("Tripod", resting: 2s)
+  lift_first_knob(tab)
+  match each("button", "key", "slider", "crank") {
+    "button" => tab.click("Wind it up")
+    "key" => tab.press("w")
+    "slider" => tab.type("Winch", "1")
+    else => {
+      tab.point_at(css(".crank"), 0.0, -36.0)
+      tab.pointer_down()
+      tab.point_at(css(".crank"), 36.0, 0.0)
+    }
+  }
+
+  wait(1s)
+  expect reading(tab, "patter") == "One moment, while we lay the poles out again…"
+  expect reading(tab, "wound") == "0%"
+  wait(1s)
+  expect reading(tab, "patter") == "Every turn takes in a little more cable…"
+  expect reading(tab, "wound") != "0%"
 }
 
 test "a second finger on the crank doesn't jerk the winch" {

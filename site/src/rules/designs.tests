@@ -4,6 +4,11 @@ import ./samples { heap_of, standing }
 expect Design.all.map(design => design.blueprint().heap().rig.poles.size) == [12, 9, 6, 3]
 expect Design.all.map(design => design.blueprint().heap().rig.cables.size) == [72, 45, 30, 15]
 
+// That's how they're told from the cables that she ties.
+test "every cable that a frame comes with is on the winch" {
+  expect not each(Design.all).blueprint().heap().rig.has_tied_cable()
+}
+
 // The proof that a pole's ends are its length apart only covers these lengths.
 test "every pole is under 10 m long" {
   expect each(Design.all).blueprint().heap().rig.poles.all(pole => 0.0 < pole.length < 10.0)

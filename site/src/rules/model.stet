@@ -39,6 +39,9 @@ pub fn Model.tension(self, cable: Cable) -> F64 {
 
 pub fn Model.is_tight(self, cable: Cable) -> Bool { @tension(cable) >= tight_tension }
 
+// Whether the winch's gauge reads 0%.
+pub fn Model.is_let_down(self) -> Bool { @winch < 0.005 }
+
 pub fn Model.step(edit self) {
   claim has_same_parts(@rig, old @rig)
 

@@ -98,6 +98,17 @@ pub fn Rig.kick(edit self, pole: Int, change: EndVectors) {
   @poles[pole].kick(change)
 }
 
+// Puts each pole just where it is in `other`.
+pub fn Rig.match_poles(edit self, other: Rig) {
+  proved require has_same_poles_and_stakes(self, other)
+  claim has_same_parts(self, old self) and identical(@poles, other.poles)
+
+  @poles = other.poles
+}
+
+// The cables that a frame comes with are all on the winch, and those that she ties never are.
+pub fn Rig.has_tied_cable(self) -> Bool { @cables.any(cable => cable.payout == 0.0) }
+
 // How high the highest pole end is.
 pub fn Rig.height(self) -> F64 {
   @poles.map(pole => max(pole.place(:foot).y, pole.place(:head).y)).max() else 0.0

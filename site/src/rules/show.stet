@@ -4,6 +4,7 @@ import ./cable { Cable, Joint, cable_stiffness }
 import ./designs { Design }
 import ./flop { Flop }
 import ./glide { can_glide, can_glide_every_way }
+import ./layout { Layout }
 import ./machinery { Controls }
 import ./model { Grip, Model, step_seconds }
 import ./motion { reach }
@@ -31,6 +32,7 @@ pub type Show {
   pub readonly model: Model,
   pub readonly controls: Controls = Controls {},
   pub readonly flops: List<Flop> = [],
+  layout: Layout,
   is_surveyed: Bool = false,
   calm_seconds: F64 = 0.0,
   // Time that has passed, but that's too short for a step.
@@ -38,6 +40,7 @@ pub type Show {
 }
   // Whatever has been done to it, its poles are as long as they were cut, and no stake has moved.
   claim has_same_poles_and_stakes(@model.rig, @design.blueprint().heap().rig)
+  claim identical(@layout.fresh, @design.blueprint().heap().rig)
   // Each flop that's marked gives way in the model as it is now.
   claim every flop in @flops { flop.holds_in(@model) }
   claim @is_surveyed or @flops.is_empty()
@@ -50,8 +53,11 @@ pub fn Show.new(design: Design) -> Show {
   claim result.design == design and result.verdict() == :moving
 
   blueprint = design.blueprint()
-  Show { design, full_height: blueprint.height(), model: blueprint.heap() }
+  model = blueprint.heap()
+  Show { design, full_height: blueprint.height(), model, layout: Layout(model.rig) }
 }
+
+pub fn Show.is_being_laid_out(self) -> Bool { @layout.is_under_way(@model, @controls) }
 
 pub fn Show.verdict(self) -> Verdict {
   claim match result {
@@ -85,8 +91,7 @@ pub fn Show.advance(edit self, seconds: F64) {
   var model = copy @model
   @spare_seconds += seconds
   while @spare_seconds >= step_seconds {
-    @controls.drive(edit model, @full_height)
-    model.step()
+    @layout.step(edit model, @controls, @full_height)
     @spare_seconds -= step_seconds
   }
 
@@ -137,7 +142,7 @@ pub fn Show.tie(edit self, from: Joint, to: Joint) {
   // It's tried on a copy, so that a refusal leaves the flops marked.
   var rig = copy @model.rig
   rig.tie(Cable { from, to, wound_length })
-  @forget_flops()
+  @disturb()
   @model.rig = rig
 }
 
@@ -148,7 +153,7 @@ pub fn Show.snip(edit self, index: Int) {
   claim identical(@model.rig.poles, before.poles)
   claim @verdict() == :moving
 
-  @forget_flops()
+  @disturb()
   @model.rig.snip(index)
 }
 
@@ -160,7 +165,7 @@ pub fn Show.pluck(edit self, index: Int) {
   if not @model.is_tight(cable) { return }
   line = @model.rig.place(cable.to) - @model.rig.place(cable.from)
   jerk = line.normalize_or_zero() * pluck_speed
-  @forget_flops()
+  @disturb()
   kick_joint(edit @model, cable.from, jerk)
   kick_joint(edit @model, cable.to, -jerk)
 }
@@ -170,7 +175,7 @@ pub fn Show.nudge(edit self, index: Int) {
   claim has_same_parts(@model.rig, old @model.rig)
 
   push = copy @flops[index].motion
-  @forget_flops()
+  @disturb()
   for pole, shift in push {
     @model.rig.kick(pole, shift.times(nudge_speed / reach(push)))
   }
@@ -188,6 +193,7 @@ spec fn Show.is_calm(self) -> Bool { @is_calm_with(@model) }
 fn Show.is_calm_with(self, model: Model) -> Bool {
   top_speed = reach(model.rig.poles.map(pole => pole.velocity))
   model.grip is none
+    and not @layout.is_under_way(model, @controls)
     and @controls.are_met_by(model, @full_height)
     and top_speed < (if @is_surveyed { lively_speed } else { calm_speed })
 }
@@ -215,6 +221,11 @@ fn Show.survey(edit self, take model: Model, still_floppy: [Flop]) {
   @model = model
   @is_surveyed = true
   @calm_seconds = 0.0
+}
+
+fn Show.disturb(edit self) {
+  @forget_flops()
+  @layout.disturb()
 }
 
 fn Show.forget_flops(edit self) {

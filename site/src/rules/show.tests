@@ -1,10 +1,11 @@
+import random
 import ./contact { narrowest_gap, ring_radius }
 import ./energy { energy }
 import ./flop { try_pushing }
-import ./model { Fraction }
+import ./model { Fraction, rafters_height }
 import ./motion { displaced, scaled }
 import ./pole { End }
-import ./space { up, vector }
+import ./space { around, up, vector }
 import ./sweep { expect_glides_marked_once, expect_loose_poles_marked, share_outside }
 
 fn play(edit show: Show, seconds: Int) {
@@ -402,6 +403,135 @@ test "whatever was done to it, a frame with just its own cables stands 15 s afte
   }
 
   expect_standing(show)
+}
+
+// Hauls four knobs in turn to places all over the ring.
+fn tangle(edit show: Show, seed: u8) {
+  var dice = random.new(seed)
+  for _ in 0..4 {
+    joint = show.model.rig.joints()[dice.below(2 * show.model.rig.poles.size)]
+    show.hold(Grip { joint, target: around(7.0 * dice.float(), 360.0 * dice.float(), 2.0) })
+    play(edit show, 1)
+  }
+
+  show.hold(none)
+}
+
+fn tangled(design: Design) -> Show {
+  var show = Show(design)
+  tangle(edit show, 1)
+  show
+}
+
+test "a heap is laid out smoothly within 2 s, with the parts that it has, while the winch waits" (
+  design: Design,
+  snips: List<u8>,
+  seed: u8,
+) {
+  set_time_limit(120s)
+  var show = Show(design), frames = 0
+  for cable in snips { pull(edit show, :snip(cable)) }
+  tangle(edit show, seed)
+  parts = copy show.model.rig
+  show.set_controls(Controls { winch: 1.0 })
+  while show.is_being_laid_out() {
+    expect show.model.winch == 0.0 and frames < 2 * 600
+    before = copy show.model.rig
+    show.advance(step_seconds)
+    frames += 1
+    for joint in before.joints() {
+      (from, to) = (before.place(joint), show.model.rig.place(joint))
+      expect distance(from, to) < 20.0 * step_seconds and to.y > min(from.y, 0.0) - 1e-9
+    }
+
+    expect_in_one_piece(show)
+  }
+
+  expect show.model.rig.poles == Show(design).model.rig.poles
+  expect show.model.rig.cables == parts.cables and show.model.rig.stakes == parts.stakes
+}
+
+test "whatever touches a heap has it laid out, and whatever doesn't leaves it to rise at once" {
+  var show = Show(:tower)
+  play(edit show, 20)
+  (pranks, is_touched) = each<(List<Prank>, Bool)>(
+    ([], false),
+    ([:pluck(0)], false),
+    ([:tie(0, 0)], false),
+    ([:press(100), :press(0)], false),
+    ([:wind(1), :wind(0)], false),
+    ([:haul(0, 1, 1), :let_go], true),
+    ([:nudge(0)], true),
+    ([:snip(0)], true),
+    ([:tie(0, 19), :snip(45)], true),
+    ([:wind(20), :wind(0)], true),
+    ([:wind(1), :haul(0, 1, 1), :let_go], true),
+  )
+
+  for prank in pranks {
+    pull(edit show, prank)
+    play(edit show, 1)
+  }
+
+  show.set_controls(Controls { winch: 1.0 })
+  expect show.is_being_laid_out() == is_touched
+  show.advance(0.5)
+  expect (show.model.winch < 0.005) == is_touched
+}
+
+// Only the Big Top's heap is high enough for the press to reach.
+test "a heap that the press has come down on is laid out" {
+  var show = Show(:dome)
+  show.set_controls(Controls { press: 1.0 })
+  play(edit show, 5)
+  show.set_controls(Controls { winch: 1.0 })
+  expect show.is_being_laid_out()
+}
+
+test "a heap is wound as it lies if she has tied it, is holding it or has the press down" {
+  var show = tangled(:tripod)
+  for prank in each<List<Prank>>(
+    [:tie(1, 6)],
+    [:snip(0), :tie(0, 6)],
+    [:haul(0, 1, 1)],
+    [:press(9)],
+  ) {
+    pull(edit show, prank)
+  }
+
+  pull(edit show, :wind(255))
+  expect not show.is_being_laid_out()
+  play(edit show, 1)
+  expect show.model.winch.is_near(0.2, 0.001)
+}
+
+test "once it's begun, laying out ends the same way whatever she does, unless she ties a cable" {
+  var show = tangled(:tripod)
+  work(edit show, 1.0, 0.0, 1)
+  pull(edit show, each<Prank>(:wind(0), :press(255), :haul(0, 1, 1), :snip(3), :pluck(12)))
+  for _ in 0..600 {
+    if not show.is_being_laid_out() { break }
+    expect show.verdict() == :moving
+    show.advance(step_seconds)
+  }
+
+  expect show.model.rig.poles == Show(:tripod).model.rig.poles
+  expect show.model.winch == 0.0 and show.model.press_height == rafters_height
+}
+
+test "a tie stops the laying out at once, and the frame stays in one piece" {
+  var show = tangled(each(Design.all))
+  show.set_controls(Controls { winch: 1.0 })
+  show.advance(each(0.4, 0.75, 1.1))
+  expect show.is_being_laid_out()
+  show.tie(:tip(0, :head), :stake(2))
+  expect not show.is_being_laid_out()
+  for _ in 0..30 {
+    show.advance(0.1)
+    expect_in_one_piece(show)
+  }
+
+  expect show.model.winch.is_near(0.6, 0.001)
 }
 
 test "a frame with every possible cable can be squashed, and calms down" {
