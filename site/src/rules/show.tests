@@ -1,11 +1,11 @@
-import random
 import ./contact { narrowest_gap, ring_radius }
 import ./energy { energy }
 import ./flop { try_pushing }
 import ./model { Fraction, rafters_height }
 import ./motion { displaced, scaled }
 import ./pole { End }
-import ./space { around, up, vector }
+import ./samples { tangle }
+import ./space { up, vector }
 import ./sweep { expect_glides_marked_once, expect_loose_poles_marked, share_outside }
 
 fn play(edit show: Show, seconds: Int) {
@@ -403,18 +403,6 @@ test "whatever was done to it, a frame with just its own cables stands 15 s afte
   }
 
   expect_standing(show)
-}
-
-// Hauls four knobs in turn to places all over the ring.
-fn tangle(edit show: Show, seed: u8) {
-  var dice = random.new(seed)
-  for _ in 0..4 {
-    joint = show.model.rig.joints()[dice.below(2 * show.model.rig.poles.size)]
-    show.hold(Grip { joint, target: around(7.0 * dice.float(), 360.0 * dice.float(), 2.0) })
-    play(edit show, 1)
-  }
-
-  show.hold(none)
 }
 
 fn tangled(design: Design) -> Show {
