@@ -1,6 +1,8 @@
 import ../rules/designs { Design }
 import ../rules/machinery { Controls }
-import ../rules/samples { tangle }
+import ../rules/model { Model }
+import ../rules/samples { standing, tangle }
+import ../rules/space { distance }
 
 fn after_a_while(edit show: Show) -> Text {
   for _ in 0..150 { show.advance(0.1) }
@@ -44,4 +46,48 @@ test "a ball that stands tall in a tangle, with no poles touching, isn't cheered
   var show = wound_in_a_tangle(:ball, 16)
   expect after_a_while(edit show) == advice
   expect show.model.rig.height() > show.full_height and not are_any_touching(show.model.rig.poles)
+}
+
+fn is_like(show: Show, proper: Model) -> Bool {
+  proper.rig.joints().all(joint => {
+    distance(show.model.rig.place(joint), proper.rig.place(joint)) < 0.2
+  })
+}
+
+test "a frame is cheered if it's in shape, and otherwise gets advice that puts it right" (
+  design: Design,
+  seed: u8,
+) {
+  set_time_limit(240s)
+  var show = wound_in_a_tangle(design, seed)
+  proper = standing(design)
+  said = after_a_while(edit show)
+  if not is_like(show, proper) {
+    expect said == advice
+
+    // She only winds again when she's told to.
+    show.set_controls(Controls {})
+    for _ in 0..60 {
+      if patter(show).ends_with("Now wind the winch!") { break }
+      show.advance(0.1)
+    }
+
+    expect patter(show).ends_with("Now wind the winch!")
+    show.set_controls(Controls { winch: 1.0 })
+    _ = after_a_while(edit show)
+  }
+
+  expect is_like(show, proper) and patter(show).starts_with("Ta-da!")
+}
+
+test "a frame that's still swaying after its rise or the press is never called out of shape" {
+  set_time_limit(120s)
+  var show = Show(each(Design.all))
+  for press in [0.0, 1.0, 0.0] {
+    show.set_controls(Controls { winch: 1.0, press: press.clamp(0.0, 1.0) })
+    for _ in 0..100 {
+      show.advance(0.1)
+      expect patter(show) != advice
+    }
+  }
 }
