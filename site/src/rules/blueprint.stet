@@ -1,5 +1,6 @@
 // A blueprint is a sketch of a standing frame that repeats around an upright axis. It's only used
-// to cut the parts and lay them in a heap. Nothing guides them back up but their cables.
+// to cut the parts, lay them in a heap and judge how they stand. Nothing guides them back up but
+// their cables.
 import ./cable { Cable, Joint, cable_stiffness }
 import ./model { Model }
 import ./pole { Pole, pole_radius }
@@ -14,6 +15,10 @@ const flatness = 0.15
 
 // Cables are tied low on a stake, so that they hold a foot down and don't lift it.
 const knot_height = 0.02
+
+// A frame that's in shape stands and sways well within this many meters of its sketch. Every tangle
+// that's been seen had a joint 3 m out.
+const shape_tolerance = 0.5
 
 // Evenly spaced joints, of which the first is `degrees` around from the x axis.
 pub data Circle { radius: F64, degrees: F64, height: F64 = knot_height }
@@ -48,6 +53,13 @@ pub fn Blueprint.heap(self) -> Model {
 }
 
 pub fn Blueprint.height(self) -> F64 { @tiers.map(tier => tier.heads.height).max() else 0.0 }
+
+// Whether a wound frame has just the cables that it came with, and yet isn't in shape.
+pub fn Blueprint.is_tangled(self, rig: Rig) -> Bool {
+  if rig.has_tied_cable() or rig.cables.size < @sides * @lacings.size { return false }
+  sketch = @sketch()
+  rig.joints().any(joint => distance(rig.place(joint), sketch.place(joint)) > shape_tolerance)
+}
 
 fn Blueprint.sketch(self) -> Rig {
   var poles = List<Pole>()

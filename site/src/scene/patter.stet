@@ -13,10 +13,17 @@ pub fn patter(show: Show) -> Text {
     return "Watch where the load goes. Then let go, and stand back!"
   }
 
-  if controls.winch == 0.0 { return "Nothing but poles and string. Now wind the winch!" }
+  if controls.winch == 0.0 {
+    // A heap is only laid out once the winch is right down.
+    if not show.model.is_let_down() { return "Down it comes, all the way…" }
+    return "Nothing but poles and string. Now wind the winch!"
+  }
+
   if show.model.winch < 1.0 { return "Every turn takes in a little more cable…" }
   match show.verdict() {
     :moving => "Steady, now…"
+    _ if show.design.blueprint().is_tangled(rig) =>
+      "It's come to rest out of shape. Let it down and wind it again."
     :floppy(_) => "It can still flop. Try tying a cable that pulls against the arrows."
     :firm if not are_any_touching(rig.poles) and rig.height() > 0.9 * show.full_height =>
       "Ta-da! {rig.poles.size} poles, and not one touches another. Now squash it, or strum it."

@@ -40,7 +40,7 @@ fn wound_in_a_tangle(design: Design, seed: u8) -> Show {
   show
 }
 
-const advice = "It's come to rest out of shape. Let it right down, and wind it again."
+const advice = "It's come to rest out of shape. Let it down and wind it again."
 
 test "a ball that stands tall in a tangle, with no poles touching, isn't cheered" {
   var show = wound_in_a_tangle(:ball, 16)
@@ -90,4 +90,14 @@ test "a frame that's still swaying after its rise or the press is never called o
       expect patter(show) != advice
     }
   }
+}
+
+test "letting it down isn't advised for a frame that has lost or gained a cable" {
+  var show = Show(:tripod)
+  (is_snipped, is_tied) = each((true, false), (false, true), (true, true))
+  if is_snipped { show.snip(9) }
+  if is_tied { show.tie(:tip(0, :head), :stake(0)) }
+  show.set_controls(Controls { winch: 1.0 })
+  expect after_a_while(edit show) != advice
+  expect show.verdict() != :moving and not is_like(show, standing(:tripod))
 }
