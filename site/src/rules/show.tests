@@ -6,7 +6,9 @@ import ./motion { displaced, scaled }
 import ./pole { End }
 import ./samples { tangle }
 import ./space { up, vector }
-import ./sweep { expect_glides_marked_once, expect_loose_poles_marked, share_outside }
+import ./sweep {
+  expect_glides_marked_once, expect_loose_poles_marked, moves_as_a_whole, share_outside,
+}
 
 fn play(edit show: Show, seconds: Int) {
   for _ in 0..seconds * 10 { show.advance(0.1) }
@@ -184,6 +186,18 @@ test "a new way to flop is marked, though there are as many old ones" {
   work(edit show, 0.7, 0.0, 30)
   show.advance(0.5)
   expect_found_flops_marked(show)
+}
+
+test "a standing ball that's cut from its stakes has a change of shape, two slides and a turn" {
+  var show = raised(:ball)
+  for cable in [15, 12, 5, 4, 3, 2, 1, 0] { show.snip(cable) }
+  play(edit show, 30)
+  expect show.model.rig.height().to_fixed(1) == "4.3" and show.verdict() == :floppy(4)
+
+  // A turn is only exact where the frame stood when it was found, and this ends with a search.
+  show.advance(0.5)
+  expect show.flops.map(flop => moves_as_a_whole(show.model, flop.motion))
+    == [false, true, true, true]
 }
 
 test "a new cable is snug" {

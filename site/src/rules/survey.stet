@@ -7,7 +7,7 @@
 // In a heap whose poles lean on each other, those motions can all fail the push, though a blend of
 // them would pass. So the plainest blends are tried as well: those that move just one pole, and the
 // glides, which move the heap as one piece.
-import ./blends { new_ways }
+import ./blends { is_shown_by, new_ways }
 import ./flop { Flop, is_among, try_pushing }
 import ./forces
 import ./glide { Glide, can_glide, can_glide_every_way, gliding, plain_glides }
@@ -36,10 +36,11 @@ pub fn find_flops(model: Model) -> List<Flop> {
   claim every flop in result { flop.holds_in(model) }
   claim every glide in gliding_flops(model) { is_among(glide, result) }
 
-  // A soft motion that gives way, in either direction, is only ever left out in favor of glides.
+  // A soft motion that gives way, in either direction, is only ever left out in favor of glides,
+  // and only if it's a blend of the ways that are kept.
   claim every motion in soft_motions(held_still(model)) {
     if try_pushing(model, motion) is some(flop) {
-      is_among(flop, result) or not gliding_flops(model).is_empty()
+      is_among(flop, result) or (not gliding_flops(model).is_empty() and is_shown_by(flop, result))
     }
   }
 
@@ -51,6 +52,7 @@ pub fn find_flops(model: Model) -> List<Flop> {
 // other way in which one pole can move by itself.
 pub fn with_plain_ways(flops: [Flop], model: Model) -> List<Flop> {
   claim every flop in result { is_among(flop, flops) or flop.holds_in(model) }
+  claim every flop in flops { is_shown_by(flop, result) }
   claim result.size >= gliding_flops(model).size
   claim every glide in gliding_flops(model) { is_among(glide, result) }
 

@@ -43,6 +43,18 @@ test "a heap's glides only take the place of flops that are blends of those that
   }
 }
 
+test "a wound frame that can slide still has its changes of shape marked" {
+  set_time_limit(120s)
+  design = each(Design.tower, Design.ball, Design.tripod)
+  whole = standing(design)
+  for cable in 6..whole.rig.cables.size by design.blueprint().sides {
+    model = without(whole, [0, 1, 2, 3, 4, 5, cable])
+    found = find_flops(model).map(flop => flop.motion)
+    soft = soft_motions(held_still(model)).filter(way => try_pushing(model, way) is not none)
+    expect gliding_flops(model).size == 3 and soft.all(way => share_outside(way, found) < 0.25)
+  }
+}
+
 fn expect_only_the_softest_mode_flops(model: Model) {
   flops = find_flops(model)
   expect flops.size == 1

@@ -56,7 +56,7 @@ fn tethers_of(model: Model) -> List<Cable> {
   model.rig.cables.filter(cable => cable.from is :stake(_) or cable.to is :stake(_))
 }
 
-fn moves_as_a_whole(model: Model, motion: Motion) -> Bool {
+pub fn moves_as_a_whole(model: Model, motion: Motion) -> Bool {
   ways = [(1, 0, 0), (0, 1, 0), (0, 0, 1)].map(((x, z, turn)) => whole_motion(model, x, z, turn))
   share_outside(motion, ways) < 1e-6
 }
