@@ -6,6 +6,7 @@ import ./motion { displaced, scaled }
 import ./pole { End }
 import ./samples { tangle }
 import ./space { up, vector }
+import ./survey { soft_flops }
 import ./sweep {
   expect_glides_marked_once, expect_loose_poles_marked, moves_as_a_whole, share_outside,
 }
@@ -186,6 +187,21 @@ test "a new way to flop is marked, though there are as many old ones" {
   work(edit show, 0.7, 0.0, 30)
   show.advance(0.5)
   expect_found_flops_marked(show)
+}
+
+fn expect_soft_flops_marked(show: Show) {
+  marked = show.flops.map(flop => flop.motion)
+  expect soft_flops(show.model).all(flop => share_outside(flop.motion, marked) < 0.25)
+}
+
+test "a change of shape gets arrows if it's a blend of the ways just found, but not of the old ones" {
+  var show = Show(:tower)
+  show.snip(32)
+  show.set_controls(Controls { winch: 0.2 })
+  for _ in 0..60 {
+    show.advance(0.5)
+    if show.verdict() != :moving { expect_soft_flops_marked(show) }
+  }
 }
 
 test "a standing ball that's cut from its stakes has a change of shape, two slides and a turn" {

@@ -44,8 +44,17 @@ pub fn find_flops(model: Model) -> List<Flop> {
     }
   }
 
-  soft = soft_motions(held_still(model)).filter_map(motion => try_pushing(model, motion))
-  with_plain_ways(soft, model)
+  with_plain_ways(soft_flops(model), model)
+}
+
+// The motions that are worked out from the model's stiffness, and that give way.
+pub fn soft_flops(model: Model) -> List<Flop> {
+  claim every flop in result { flop.holds_in(model) }
+  claim every motion in soft_motions(held_still(model)) {
+    if try_pushing(model, motion) is some(flop) { is_among(flop, result) }
+  }
+
+  soft_motions(held_still(model)).filter_map(motion => try_pushing(model, motion))
 }
 
 // Adds the model's glides to `flops`, in place of any that they'd make count twice, and then any
