@@ -1,5 +1,5 @@
 // One frame in the ring, with the machinery that works it and what's known of its flops.
-import ./blends { new_ways }
+import ./blends { is_shown_by, new_ways }
 import ./cable { Cable, Joint, cable_stiffness }
 import ./designs { Design }
 import ./flop { Flop }
@@ -11,7 +11,7 @@ import ./motion { reach }
 import ./pole { EndVectors }
 import ./rig { Refusal, has_same_parts, has_same_poles_and_stakes }
 import ./space { Vector, distance }
-import ./survey { find_flops, gliding_flops, with_plain_ways }
+import ./survey { find_flops, gliding_flops, soft_flops, with_plain_ways }
 
 // A new cable is tied with this tension, in newtons.
 const snug_tension = 60.0
@@ -83,6 +83,7 @@ pub fn Show.advance(edit self, seconds: F64) {
 
   // A calm frame is searched every 0.4 s, and then has at least as many flops as were found.
   // Its glides are then among them, and each is marked both ways just if it gives both ways.
+  // Each other way that gave, even one that the search left out, is marked or is a blend of them.
   claim if @is_calm() and old @calm_seconds + seconds >= 0.4 { @is_just_surveyed() }
   claim if @is_calm() {
     @is_just_surveyed() or identical(@calm_seconds, old @calm_seconds + seconds)
@@ -202,6 +203,7 @@ spec fn Show.is_just_surveyed(self) -> Bool {
   @calm_seconds == 0.0
     and @verdict() != :moving
     and @flops.size >= find_flops(@model).size
+    and (every flop in find_flops(@model) + soft_flops(@model) { is_shown_by(flop, @flops) })
     and (every flop in @flops { flop.is_fully_marked_in(@model) })
     and (every glide in gliding_flops(@model) {
       any flop in @flops { identical(flop.motion, glide.motion) }

@@ -6,7 +6,6 @@ import ./motion { displaced, scaled }
 import ./pole { End }
 import ./samples { tangle }
 import ./space { up, vector }
-import ./survey { soft_flops }
 import ./sweep {
   expect_glides_marked_once, expect_loose_poles_marked, moves_as_a_whole, share_outside,
 }
@@ -362,6 +361,7 @@ fn expect_flops_marked(show: Show) {
   expect_glides_marked_once(show.model, show.flops)
   expect_loose_poles_marked(show.model, show.flops)
   expect_found_flops_marked(show)
+  expect_soft_flops_marked(show)
 }
 
 // Each half second of calm ends with a search.
