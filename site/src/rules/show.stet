@@ -216,9 +216,13 @@ fn Show.survey(edit self, take model: Model, still_floppy: [Flop]) {
   proved require every flop in still_floppy { flop.holds_in(model) }
   claim identical(@model, model) and @is_just_surveyed()
 
-  (found, kept) = (find_flops(model), with_plain_ways(still_floppy, model))
-  is_anything_new = found.size > kept.size or not new_ways(found, kept).is_empty()
+  soft = soft_flops(model)
+  (found, kept) = (with_plain_ways(soft, model), with_plain_ways(still_floppy, model))
+
+  // A soft flop that's a blend of those that were found needn't be a blend of those that are kept.
+  is_anything_new = found.size > kept.size or not new_ways(found + soft, kept).is_empty()
   flops = if is_anything_new { found } else { kept }
+  prove every flop in find_flops(model) + soft_flops(model) { is_shown_by(flop, flops) }
   @flops = flops.map(flop => flop.retried(model))
   @model = model
   @is_surveyed = true

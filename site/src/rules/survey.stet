@@ -31,7 +31,8 @@ data Freedom { pole: Int, shift: EndVectors }
 
 type Matrix = List<List<F64>>
 
-// None of the flops is a blend of the others.
+// None of the flops is a blend of the others. A show takes these same steps itself, since it also
+// needs the soft flops that are left out here.
 pub fn find_flops(model: Model) -> List<Flop> {
   claim every flop in result { flop.holds_in(model) }
   claim every glide in gliding_flops(model) { is_among(glide, result) }
