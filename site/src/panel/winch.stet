@@ -1,5 +1,5 @@
-import math { pi, tau }
 import ../circus
+import ../scene/crank { Crank }
 
 const turns_to_wind = 5.0
 
@@ -7,7 +7,7 @@ pub view Winch() {
   live setting = circus.show.controls.winch
 
   <section class="winch">
-    <Crank/>
+    <Wheel/>
     <div>
       <h2>"Winch " <span id="wound">"{(circus.show.model.winch * 100.0).to_fixed(0)}%"</span></h2>
       <input
@@ -25,39 +25,22 @@ pub view Winch() {
   </section>
 }
 
-data Hold { pointer: Int, angle: F64 }
-
-// A wheel to wind by dragging round and round it. It follows the one pointer that took hold of it.
-view Crank() {
-  var hold: Hold? = none
-
-  // Another button may open a menu, and then it's never reported as let go.
-  fn take_hold(event: PointerEvent) {
-    if @hold is none and event.button == 0 {
-      @hold = Hold { pointer: event.id, angle: angle_of(event) }
-    }
-  }
+view Wheel() {
+  var crank = Crank()
 
   fn follow(event: PointerEvent) {
-    last = @hold else return
-    if last.pointer != event.id { return }
-    turned = (angle_of(event) - last.angle + pi).floor_mod(tau) - pi
-    @hold = Hold { ..last, angle: angle_of(event) }
-    circus.set_winch(circus.show.controls.winch + turned / tau / turns_to_wind)
-  }
-
-  fn let_go(event: PointerEvent) {
-    if @hold?.pointer == event.id { @hold = none }
+    turns = @crank.follow(event) else return
+    circus.set_winch(circus.show.controls.winch + turns / turns_to_wind)
   }
 
   <svg
     class="crank"
     viewBox="-50 -50 100 100"
     aria-hidden="true"
-    on.pointerdown={take_hold(event)}
+    on.pointerdown={@crank.take_hold(event)}
     on.pointermove={follow(event)}
-    on.pointerup={let_go(event)}
-    on.pointercancel={let_go(event)}
+    on.pointerup={@crank.let_go(event)}
+    on.pointercancel={@crank.let_go(event)}
   >
     <g transform="rotate({circus.show.model.winch * turns_to_wind * 360.0})" fill="none">
       <circle r="45" stroke="#a8701f" stroke-width="7" pathLength="48" stroke-dasharray="1"/>
@@ -69,8 +52,4 @@ view Crank() {
       <circle cy="-36" r="10" fill="#fff1dc" stroke="#9c1730" stroke-width="3"/>
     </g>
   </svg>
-}
-
-fn angle_of(event: PointerEvent) -> F64 {
-  (event.y - event.height / 2.0).atan2(event.x - event.width / 2.0)
 }
