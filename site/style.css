@@ -246,6 +246,12 @@ aside p {
 
 .harp .slack { fill: #8d8fbd }
 
+.harp figcaption span {
+  float: right;
+  color: var(--cream);
+  font-variant-numeric: tabular-nums;
+}
+
 /* The help */
 
 dialog.help {

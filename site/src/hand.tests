@@ -159,6 +159,19 @@ test "a second cable between the same joints is refused, and isn't a step to und
   expect reading(tab, "tight") == "0 of 72" and tab.is_disabled("Undo")
 }
 
+test "aiming at a cable shows its length beside its pull, and the winch doesn't change that length" {
+  set_time_limit(120s)
+  tab = open_standing("Tripod")
+  tab.click("Snip")
+  expect reading(tab, "cable") == ""
+  point_at(tab, leg_cable())
+  expect reading(tab, "cable") == "3.52 m · 279 N"
+  tab.press("w")
+  tab.press("b")
+  wait(8s)
+  expect reading(tab, "cable") == "2.63 m · slack"
+}
+
 test "a snip brings the tripod down, and Undo stands it up as it was" {
   set_time_limit(120s)
   tab = open_standing("Tripod")

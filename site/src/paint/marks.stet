@@ -2,6 +2,7 @@
 import browser
 import ../rules/cable { Cable }
 import ../rules/model { Model }
+import ../scene/caption { caption }
 import ../scene/droop { path_of }
 import ../rules/space { Vector }
 import ./brush { Brush }
@@ -22,16 +23,18 @@ pub fn mark_cable(brush: Brush, model: Model, cable: Cable) {
   path = path_of(model, cable)
   brush.line(path, "rgb(255 255 255 / 0.25)", 0.16)
   brush.line(path, "white", 0.045)
-  words = if model.is_tight(cable) { "{model.tension(cable).to_fixed(0)} N" } else { "slack" }
-  label(brush, path[(path.size - 1) / 2].mix(path[path.size / 2], 0.5), words)
+  label(brush, path[(path.size - 1) / 2].mix(path[path.size / 2], 0.5), caption(model, cable))
 }
 
 fn label(brush: Brush, place: Vector, words: Str) {
   (pen, at) = (brush.pen, brush.lens.project(place))
   pen.font = "600 14px system-ui, sans-serif"
+
+  // On a phone, the words would often run off the right of the stage.
+  left = min(at.x + 12.0, brush.lens.width() - pen.measure_text(words).width - 6.0)
   pen.line_width = 6
   pen.stroke_style = "#0c0820"
-  pen.stroke_text(words, at.x + 12.0, at.y - 12.0)
+  pen.stroke_text(words, left, at.y - 12.0)
   pen.fill_style = "white"
-  pen.fill_text(words, at.x + 12.0, at.y - 12.0)
+  pen.fill_text(words, left, at.y - 12.0)
 }

@@ -1,6 +1,7 @@
 // A bar for each cable, so that tension can be seen passing from one to another.
 import ../circus
 import ../hand
+import ../scene/caption { caption }
 import ../scene/heat { heat, heat_rgb }
 
 pub view Harp() {
@@ -27,6 +28,11 @@ pub view Harp() {
         />
       }
     </svg>
-    <figcaption>"The pull in each cable"</figcaption>
+    <figcaption>
+      "The pull in each cable "
+      if hand.aimed_cable is some(index) {
+        <span id="cable">{caption(@model, @model.rig.cables[index])}</span>
+      }
+    </figcaption>
   </figure>
 }

@@ -43,6 +43,8 @@ pub fn Camera.lens(self) -> Lens {
   }
 }
 
+pub fn Lens.width(self) -> F64 { 2.0 * @middle.x }
+
 pub fn Lens.depth(self, place: Vector) -> F64 { max(range - (place - focus).dot(@backward), 1.0) }
 
 // How many pixels a meter takes up at this place.
