@@ -95,16 +95,17 @@ test "a tower that has lost a cable rises as if it hadn't been lifted, and Undo 
   expect reading(tab, "tight") == "0 of 45" and reading(tab, "wound") == "0%"
 }
 
-test "a frame with a cable that she tied is wound as it lies" {
+test "a frame with a cable that she tied is laid out before it's wound" {
   set_time_limit(120s)
   tab = open_heap("Tripod", resting: 10s)
   for key in "3 n n x n n n n n x".split(' ') { tab.press(key) }
   wait(3s)
+  expect reading(tab, "tight") == "0 of 16"
   tab.click("Wind it up")
-  expect reading(tab, "patter") == "Every turn takes in a little more cable…"
   wait(1s)
-  expect reading(tab, "wound") == "20%"
-  wait(14s)
+  expect reading(tab, "patter") == "One moment, while we lay the poles out again…"
+  expect reading(tab, "wound") == "0%"
+  wait(16s)
   expect reading(tab, "height") == "4.3 m" and reading(tab, "tight") == "16 of 16"
 }
 

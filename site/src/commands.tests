@@ -21,9 +21,9 @@ test "cables can be tied, dropped and undone from the keyboard" {
   set_time_limit(120s)
   tab = open_heap("Tripod")
   press_each(tab, "3 b x b x")
-  expect reading(tab, "tight") == "1 of 16"
+  expect reading(tab, "tight") == "0 of 16"
   press_each(tab, "b x escape b x")
-  expect reading(tab, "tight") == "1 of 16"
+  expect reading(tab, "tight") == "0 of 16"
   tab.press("ctrl+z")
   expect reading(tab, "tight") == "0 of 15"
 }
@@ -32,7 +32,7 @@ test "a cable that's undone by mistake can be brought back" {
   set_time_limit(120s)
   tab = open_heap("Tripod")
   press_each(tab, "3 b x b x ctrl+z ctrl+shift+z")
-  expect reading(tab, "tight") == "1 of 16"
+  expect reading(tab, "tight") == "0 of 16"
 }
 
 test "however far she undoes, Redo brings back every step" {
@@ -163,7 +163,7 @@ test "a key that takes a step goes on stepping while it's held" {
   press_each(tab, "3 b x")
   hold_down(tab, "n", 1)
   tab.press("x")
-  expect reading(tab, "tight") == "1 of 16"
+  expect reading(tab, "tight") == "0 of 16"
 }
 
 test "the help opens and closes" {

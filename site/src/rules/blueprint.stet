@@ -1,14 +1,11 @@
 // A blueprint is a sketch of a standing frame that repeats around an upright axis. It's only used
 // to cut the parts, lay them in a heap and judge how they stand. Nothing guides them back up but
 // their cables.
-import ./cable { Cable, Joint, cable_stiffness }
+import ./cable { Cable, Joint, cable_stiffness, let_out_length_for }
 import ./model { Model }
 import ./pole { Pole, pole_radius }
 import ./rig { Rig }
 import ./space { Vector, around, distance, up, vector }
-
-// What each cable has to spare when it's lying in the heap.
-const spare_length = 0.2
 
 // The heap starts at this much of the sketch's height, and drops from there.
 const flatness = 0.15
@@ -43,8 +40,8 @@ pub fn Blueprint.heap(self) -> Model {
       standing = distance(sketch.place(from), sketch.place(to))
       lying = distance(rig.place(from), rig.place(to))
       wound_length = standing - lacing.tension / cable_stiffness
-      payout = max(standing, lying) + spare_length - wound_length
-      cable = Cable { from, to, wound_length, payout, gear: lacing.gear }
+      let_out_length = let_out_length_for(standing, lying)
+      cable = Cable { from, to, wound_length, let_out_length, gear: lacing.gear }
       rig.tie(cable) catch _ { panic("a lacing is wrong") }
     }
   }
@@ -54,11 +51,9 @@ pub fn Blueprint.heap(self) -> Model {
 
 pub fn Blueprint.height(self) -> F64 { @tiers.map(tier => tier.heads.height).max() else 0.0 }
 
-// Whether a wound frame has just the cables that it came with, and yet isn't in shape.
-pub fn Blueprint.is_tangled(self, rig: Rig) -> Bool {
-  if rig.has_tied_cable() or rig.cables.size < @sides * @lacings.size { return false }
+pub fn Blueprint.is_in_shape(self, rig: Rig) -> Bool {
   sketch = @sketch()
-  rig.joints().any(joint => distance(rig.place(joint), sketch.place(joint)) > shape_tolerance)
+  rig.joints().all(joint => distance(rig.place(joint), sketch.place(joint)) <= shape_tolerance)
 }
 
 fn Blueprint.sketch(self) -> Rig {

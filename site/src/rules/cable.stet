@@ -7,6 +7,9 @@ pub const cable_stiffness = 1500.0
 // In newtons for each meter a second at which a taut cable lengthens.
 const cable_damping = 3.0
 
+// What a cable has to spare when the winch has let it out, in meters.
+const spare_length = 0.2
+
 // A place that a cable can be tied to.
 pub type Joint = tip(pole: Int, end: End) | stake(Int)
 
@@ -15,8 +18,8 @@ pub data Cable {
   to: Joint,
   // Its unstretched length when the winch is fully wound.
   wound_length: F64,
-  // How much longer it is when the winch is fully let out.
-  payout: F64 = 0.0,
+  // The winch lets it out to this length, unless it's longer already.
+  let_out_length: F64 = 0.0,
   // With a gear of 2, it's fully wound when the winch is halfway.
   gear: F64 = 1.0,
 }
@@ -27,8 +30,12 @@ pub fn Cable.joins(self, a: Joint, b: Joint) -> Bool {
 
 // `winch` goes from 0, let out, to 1, wound.
 pub fn Cable.rest_length(self, winch: F64) -> F64 {
-  @wound_length + @payout * max(1.0 - winch * @gear, 0.0)
+  payout = max(@let_out_length - @wound_length, 0.0)
+  @wound_length + payout * max(1.0 - winch * @gear, 0.0)
 }
+
+// How far to let out a cable whose joints are these distances apart where it's cut, and in a heap.
+pub fn let_out_length_for(standing: F64, lying: F64) -> F64 { max(standing, lying) + spare_length }
 
 // How hard a cable pulls its ends together, in newtons, when they're `span` apart and are parting
 // at `parting_speed`.

@@ -4,9 +4,9 @@ import ./samples { heap_of, standing }
 expect Design.all.map(design => design.blueprint().heap().rig.poles.size) == [12, 9, 6, 3]
 expect Design.all.map(design => design.blueprint().heap().rig.cables.size) == [72, 45, 30, 15]
 
-// That's how they're told from the cables that she ties.
 test "every cable that a frame comes with is on the winch" {
-  expect not each(Design.all).blueprint().heap().rig.has_tied_cable()
+  cables = each(Design.all).blueprint().heap().rig.cables
+  expect cables.all(cable => cable.rest_length(0.0) > cable.rest_length(1.0) + 0.2)
 }
 
 // The proof that a pole's ends are its length apart only covers these lengths.

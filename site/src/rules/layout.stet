@@ -23,14 +23,11 @@ pub fn Layout.new(take fresh: Rig) -> Layout { Layout { fresh: Frozen.of(fresh) 
 
 pub fn Layout.disturb(edit self) { @is_needed = true }
 
-// It begins when she winds up from 0%, with no knob in her hand and the press up. After that only
-// a tie stops it, since moving the poles could wrench a cable that she has tied.
+// It begins when she winds up from 0%, with no knob in her hand and the press up. After that
+// nothing stops it.
 pub fn Layout.is_under_way(self, model: Model, controls: Controls) -> Bool {
   is_called_for = controls.winch > model.winch and controls.press == 0.0 and model.grip is none
-  @is_needed
-    and model.is_let_down()
-    and (@steps_taken > 0 or is_called_for)
-    and not model.rig.has_tied_cable()
+  @is_needed and model.is_let_down() and (@steps_taken > 0 or is_called_for)
 }
 
 // Takes one step of time, in which either the poles are carried or the frame moves by itself.
@@ -41,13 +38,13 @@ pub fn Layout.step(edit self, edit model: Model, controls: Controls, full_height
   // The winch waits for a disturbed heap, which stays disturbed until it lies as a fresh one does.
   spec is_left_alone = controls.press == 0.0 and old model.grip is none
   claim if old @is_needed and (old model).is_let_down() and is_left_alone {
-    (old model.rig).has_tied_cable() or model.winch <= old model.winch
+    model.winch <= old model.winch
   }
 
   claim if old @is_needed and not @is_needed { identical(model.rig.poles, @fresh.poles) }
 
   // Any other frame is wound as it lies.
-  claim if not old @is_needed or not (old model).is_let_down() or (old model.rig).has_tied_cable() {
+  claim if not old @is_needed or not (old model).is_let_down() {
     identical(model, left_to_itself(old model, controls, full_height))
   }
 

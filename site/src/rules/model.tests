@@ -28,7 +28,13 @@ test "a taut cable pulls both its ends toward each other" {
   left = pole_between(vector(-1.0, 1.0, 0.0), vector(-1.0, 3.0, 0.0))
   right = pole_between(vector(1.0, 1.0, 0.0), vector(1.0, 3.0, 0.0))
   var rig = Rig([left, right], [])
-  rig.tie(Cable { from: :tip(0, :head), to: :tip(1, :head), wound_length: 1.5, payout: 1.0 })
+  rig.tie(Cable {
+    from: :tip(0, :head),
+    to: :tip(1, :head),
+    wound_length: 1.5,
+    let_out_length: 2.5,
+  })
+
   expect forces.loads(Model { rig, winch: 1.0 }).map(load => load.head.x) == [750.0, -750.0]
   expect forces.loads(Model { rig, winch: 0.75 }).map(load => load.head.x) == [375.0, -375.0]
   expect forces.loads(Model { rig, winch: 0.0 }).map(load => load.head.x) == [0.0, 0.0]

@@ -106,8 +106,12 @@ pub fn Rig.match_poles(edit self, other: Rig) {
   @poles = other.poles
 }
 
-// The cables that a frame comes with are all on the winch, and those that she ties never are.
-pub fn Rig.has_tied_cable(self) -> Bool { @cables.any(cable => cable.payout == 0.0) }
+// Whether the same joints are joined as in `other`, by cables of the same lengths.
+pub fn Rig.is_strung_like(self, other: Rig) -> Bool {
+  @cables.size == other.cables.size and @cables.all(cable => other.cables.any(twin => {
+    twin.joins(cable.from, cable.to) and twin.wound_length == cable.wound_length
+  }))
+}
 
 // How high the highest pole end is.
 pub fn Rig.height(self) -> F64 {

@@ -1,6 +1,6 @@
 // One frame in the ring, with the machinery that works it and what's known of its flops.
 import ./blends { is_shown_by, new_ways }
-import ./cable { Cable, Joint, cable_stiffness }
+import ./cable { Cable, Joint, cable_stiffness, let_out_length_for }
 import ./designs { Design }
 import ./flop { Flop }
 import ./glide { can_glide, can_glide_every_way }
@@ -58,6 +58,9 @@ pub fn Show.new(design: Design) -> Show {
 }
 
 pub fn Show.is_being_laid_out(self) -> Bool { @layout.is_under_way(@model, @controls) }
+
+// Whether it has all the cables that it came with, at their first lengths, and no others.
+pub fn Show.is_as_it_came(self) -> Bool { @model.rig.is_strung_like(@layout.fresh) }
 
 pub fn Show.verdict(self) -> Verdict {
   claim match result {
@@ -121,7 +124,7 @@ pub fn Show.hold(edit self, grip: Grip?) {
   @model.grip = grip
 }
 
-// The new cable is snug where it's tied, and isn't on the winch.
+// The new cable is cut so that it would be snug where it's tied, if the winch were fully wound.
 pub fn Show.tie(edit self, from: Joint, to: Joint) {
   spec before = old @model.rig
   spec is_new = not before.cables.any(cable => cable.joins(from, to))
@@ -129,7 +132,7 @@ pub fn Show.tie(edit self, from: Joint, to: Joint) {
   claim if fails { identical(self, old self) }
   claim if succeeds {
     @model.rig.cables.last() is some(added)
-      and (added.from, added.to, added.payout) == (from, to, 0.0)
+      and (added.from, added.to) == (from, to)
       and identical(@model.rig.cables, before.cables + [added])
   }
 
@@ -139,10 +142,11 @@ pub fn Show.tie(edit self, from: Joint, to: Joint) {
   if not @model.rig.has(from) or not @model.rig.has(to) { fail Refusal.no_such_joint }
   span = distance(@model.rig.place(from), @model.rig.place(to))
   wound_length = max(span - snug_tension / cable_stiffness, span / 2.0)
+  lying = distance(@layout.fresh.place(from), @layout.fresh.place(to))
 
   // It's tried on a copy, so that a refusal leaves the flops marked.
   var rig = copy @model.rig
-  rig.tie(Cable { from, to, wound_length })
+  rig.tie(Cable { from, to, wound_length, let_out_length: let_out_length_for(span, lying) })
   @disturb()
   @model.rig = rig
 }

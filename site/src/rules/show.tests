@@ -222,6 +222,35 @@ test "a new cable is snug" {
   expect show.tie(:stake(9), :stake(0)) fails Refusal.no_such_joint
 }
 
+test "a cable that's tied before the winch is fully wound is looser, and is cut the same way" {
+  var show = Show(:tripod)
+  work(edit show, each<Fraction>(0.0, 0.5, 0.9), 0.0, 12)
+  show.tie(:stake(0), :tip(0, :head))
+  cable = show.model.rig.cables[15]
+  span = show.model.rig.span(cable)
+  expect cable.rest_length(1.0).is_near(span - 0.04, 1e-9)
+  expect show.model.tension(cable) < 25.0
+}
+
+fn tight_count(show: Show) -> Int {
+  show.model.rig.cables.count(cable => show.model.is_tight(cable))
+}
+
+test "a cable of hers doesn't keep the Big Top from coming down, or from rising again" {
+  set_time_limit(120s)
+  var show = raised(:dome)
+  play(edit show, 3)
+  show.tie(:tip(0, :foot), :tip(3, :foot))
+  expect show.model.rig.cables[72].wound_length.to_fixed(2) == "7.34"
+  work(edit show, 0.0, 0.0, 15)
+  expect show.model.rig.height() < 0.5 and tight_count(show) == 0
+  show.set_controls(Controls { winch: 1.0 })
+  expect show.is_being_laid_out()
+  play(edit show, 15)
+  expect show.model.rig.height().to_fixed(1) == "4.6" and tight_count(show) == 73
+  expect show.model.rig.cables[72].wound_length.to_fixed(2) == "7.34"
+}
+
 test "a tie that's refused leaves the flops marked" {
   var show = Show(:tripod)
   play(edit show, 6)
@@ -435,6 +464,27 @@ test "whatever was done to it, a frame with just its own cables stands 15 s afte
   expect_standing(show)
 }
 
+// The gauge still reads 0% at the second setting.
+test "whatever was done to it, every cable is slack in a heap that's just been laid out" (
+  design: Design,
+  pranks: FewPranks,
+  is_right_down: Bool,
+) {
+  set_time_limit(240s)
+  var show = raised(design)
+  for prank in pranks {
+    pull(edit show, prank)
+    play(edit show, 1)
+  }
+
+  work(edit show, if is_right_down { 0.0 } else { 0.0049 }, 0.0, 7)
+  lift(edit show, 0)
+  show.set_controls(Controls { winch: 1.0 })
+  expect show.is_being_laid_out()
+  while show.is_being_laid_out() { show.advance(step_seconds) }
+  expect show.model.rig.cables.all(cable => show.model.tension(cable) == 0.0)
+}
+
 fn tangled(design: Design) -> Show {
   var show = Show(design)
   tangle(edit show, 1)
@@ -481,6 +531,7 @@ test "whatever touches a heap has it laid out, and whatever doesn't leaves it to
     ([:haul(0, 1, 1), :let_go], true),
     ([:nudge(0)], true),
     ([:snip(0)], true),
+    ([:tie(0, 19)], true),
     ([:tie(0, 19), :snip(45)], true),
     ([:wind(20), :wind(0)], true),
     ([:wind(1), :haul(0, 1, 1), :let_go], true),
@@ -506,27 +557,22 @@ test "a heap that the press has come down on is laid out" {
   expect show.is_being_laid_out()
 }
 
-test "a heap is wound as it lies if she has tied it, is holding it or has the press down" {
+test "a heap is wound as it lies if she's holding it or has the press down" {
   var show = tangled(:tripod)
-  for prank in each<List<Prank>>(
-    [:tie(1, 6)],
-    [:snip(0), :tie(0, 6)],
-    [:haul(0, 1, 1)],
-    [:press(9)],
-  ) {
-    pull(edit show, prank)
-  }
-
+  pull(edit show, each<Prank>(:haul(0, 1, 1), :press(9)))
   pull(edit show, :wind(255))
   expect not show.is_being_laid_out()
   play(edit show, 1)
   expect show.model.winch.is_near(0.2, 0.001)
 }
 
-test "once it's begun, laying out ends the same way whatever she does, unless she ties a cable" {
+test "once it's begun, laying out ends the same way whatever she does" {
   var show = tangled(:tripod)
   work(edit show, 1.0, 0.0, 1)
-  pull(edit show, each<Prank>(:wind(0), :press(255), :haul(0, 1, 1), :snip(3), :pluck(12)))
+  pull(
+    edit show,
+    each<Prank>(:wind(0), :press(255), :haul(0, 1, 1), :snip(3), :pluck(12), :tie(1, 6)),
+  )
   for _ in 0..600 {
     if not show.is_being_laid_out() { break }
     expect show.verdict() == :moving
@@ -537,19 +583,20 @@ test "once it's begun, laying out ends the same way whatever she does, unless sh
   expect show.model.winch == 0.0 and show.model.press_height == rafters_height
 }
 
-test "a tie stops the laying out at once, and the frame stays in one piece" {
+test "a tie doesn't stop the laying out, and the frame stays in one piece" {
   var show = tangled(each(Design.all))
   show.set_controls(Controls { winch: 1.0 })
-  show.advance(each(0.4, 0.75, 1.1))
+  delay = each(0.4, 0.75, 1.1)
+  show.advance(delay)
   expect show.is_being_laid_out()
   show.tie(:tip(0, :head), :stake(2))
-  expect not show.is_being_laid_out()
+  expect show.is_being_laid_out()
   for _ in 0..30 {
     show.advance(0.1)
     expect_in_one_piece(show)
   }
 
-  expect show.model.winch.is_near(0.6, 0.001)
+  expect show.model.winch.is_near((delay + 3.0 - 1.5) / 5.0, 0.001)
 }
 
 test "a frame with every possible cable can be squashed, and calms down" {

@@ -22,7 +22,7 @@ pub fn patter(show: Show) -> Text {
   if show.model.winch < 1.0 { return "Every turn takes in a little more cable…" }
   match show.verdict() {
     :moving => "Steady, now…"
-    _ if show.design.blueprint().is_tangled(rig) =>
+    _ if show.is_as_it_came() and not show.design.blueprint().is_in_shape(rig) =>
       "It's come to rest out of shape. Let it down and wind it again."
     :floppy(_) => "It can still flop. Try tying a cable that pulls against the arrows."
     :firm if not are_any_touching(rig.poles) and rig.height() > 0.9 * show.full_height =>
