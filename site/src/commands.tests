@@ -1,9 +1,9 @@
-import test_tabs { BrowserTab, TestColor, open_tab, wait }
+import test_tabs { BrowserTab, TestColor, css, open_tab, wait }
 import ./rules/samples
 import ./rules/space { up, vector }
 import ./scene/camera { Camera }
 import ./scene/fittings { stake_head }
-import ./visitor { color_near, figure, open_heap, reading, ring, tripod_stake }
+import ./visitor { color_near, figure, open_heap, open_standing, reading, ring, tripod_stake }
 
 with test_tabs
 
@@ -59,6 +59,22 @@ test "the browser asks before a reload, but only once a cable has been tied or s
   press_each(tab, names)
   tab.reload()
   expect tab.browser_messages() == List.filled(asked, "Leave site?")
+}
+
+test "a tower's cable is mended by tying its knobs again" {
+  set_time_limit(240s)
+  tab = open_standing("Tower")
+  tab.press("4")
+  for _ in 0..=15 { tab.press("n") }
+  tab.press("x")
+  wait(10s)
+  expect reading(tab, "height") == "5.4 m"
+
+  // The aim goes from 15 back to knob 6, then to knob 1, and then to the last cable.
+  press_each(tab, "3 b b b b b b b b b x b b b b b x 2 b b")
+  wait(15s)
+  expect tab.texts(css(".gauges dd")) == ["6.0 m", "50 cm apart", "45 of 45", "212 N"]
+  expect reading(tab, "cable") == "1.82 m · 212 N" and reading(tab, "patter").starts_with("Ta-da!")
 }
 
 test "every cable can be snipped, which leaves each pole three ways to slide" {

@@ -18,6 +18,9 @@ pub data Cable {
   to: Joint,
   // Its unstretched length when the winch is fully wound.
   wound_length: F64,
+  // How much longer than that it still is, while it's being taken in. It's negative while it's
+  // being let out.
+  excess: F64 = 0.0,
   // The winch lets it out to this length, unless it's longer already.
   let_out_length: F64 = 0.0,
   // With a gear of 2, it's fully wound when the winch is halfway.
@@ -30,8 +33,20 @@ pub fn Cable.joins(self, a: Joint, b: Joint) -> Bool {
 
 // `winch` goes from 0, let out, to 1, wound.
 pub fn Cable.rest_length(self, winch: F64) -> F64 {
-  payout = max(@let_out_length - @wound_length, 0.0)
-  @wound_length + payout * max(1.0 - winch * @gear, 0.0)
+  so_far = @wound_length + @excess
+  so_far + max(@let_out_length - so_far, 0.0) * max(1.0 - winch * @gear, 0.0)
+}
+
+// Takes in or lets out up to `stride` meters, toward its length.
+pub fn Cable.reel(edit self, stride: F64) {
+  claim is_same_cable(self, old self)
+
+  @excess -= @excess.clamp(-stride, stride)
+}
+
+// Whether they differ only in how much is still to be taken in or let out.
+pub spec fn is_same_cable(a: Cable, b: Cable) -> Bool {
+  identical(a, Cable { ..b, excess: a.excess })
 }
 
 // How far to let out a cable whose joints are these distances apart where it's cut, and in a heap.

@@ -1,5 +1,5 @@
 // The poles, the stakes and the cables between them. Only this file can change which there are.
-import ./cable { Cable, Joint }
+import ./cable { Cable, Joint, is_same_cable }
 import ./pole { EndVectors, Pole }
 import ./space { Vector, distance, zero }
 
@@ -55,6 +55,10 @@ pub fn Rig.velocity(self, joint: Joint) -> Vector {
 
 pub fn Rig.span(self, cable: Cable) -> F64 { distance(@place(cable.from), @place(cable.to)) }
 
+pub fn Rig.cable_between(self, a: Joint, b: Joint) -> Int? {
+  @cables.find_where(cable => cable.joins(a, b))
+}
+
 pub fn Rig.tie(edit self, cable: Cable) {
   spec is_new = not (old @cables).any(other => other.joins(cable.from, cable.to))
   claim succeeds == (@has(cable.from) and @has(cable.to) and cable.from != cable.to and is_new)
@@ -73,6 +77,21 @@ pub fn Rig.snip(edit self, index: Int) {
   claim identical(@poles, old @poles) and identical(@stakes, old @stakes)
 
   _ = @cables.remove(index)
+}
+
+pub fn Rig.is_reeling(self) -> Bool { @cables.any(cable => cable.excess != 0.0) }
+
+pub fn Rig.reel(edit self, stride: F64) {
+  claim has_same_cables(self, old self)
+  claim identical(@poles, old @poles) and identical(@stakes, old @stakes)
+
+  for edit cable in @cables { cable.reel(stride) }
+}
+
+// Whether each cable has the same joints and the same length in both.
+pub spec fn has_same_cables(a: Rig, b: Rig) -> Bool {
+  a.cables.size == b.cables.size
+    and (every i in 0..a.cables.size { is_same_cable(a.cables[i], b.cables[i]) })
 }
 
 // Whether two rigs are made of the same parts, wherever their poles may be.

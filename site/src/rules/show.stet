@@ -9,7 +9,7 @@ import ./machinery { Controls }
 import ./model { Grip, Model, step_seconds }
 import ./motion { reach }
 import ./pole { EndVectors }
-import ./rig { Refusal, has_same_parts, has_same_poles_and_stakes }
+import ./rig { Refusal, has_same_cables, has_same_parts, has_same_poles_and_stakes }
 import ./space { Vector, distance }
 import ./survey { find_flops, gliding_flops, soft_flops, with_plain_ways }
 
@@ -21,6 +21,9 @@ const calm_speed = 0.25
 const lively_speed = 0.6
 const pluck_speed = 5.0
 const nudge_speed = 4.0
+
+// A cable goes to a new length at this many meters a second.
+const reeling_speed = 0.5
 
 const seconds_between_surveys = 0.4
 
@@ -79,7 +82,8 @@ pub fn Show.set_controls(edit self, controls: Controls) {
 }
 
 pub fn Show.advance(edit self, seconds: F64) {
-  claim has_same_parts(@model.rig, old @model.rig)
+  claim has_same_cables(@model.rig, old @model.rig)
+  claim has_same_poles_and_stakes(@model.rig, old @model.rig)
 
   // A frame only comes to be called firm when a search of it, as it is now, finds nothing.
   claim if @verdict() == :firm and old @verdict() != :firm { find_flops(@model).is_empty() }
@@ -95,6 +99,7 @@ pub fn Show.advance(edit self, seconds: F64) {
   var model = copy @model
   @spare_seconds += seconds
   while @spare_seconds >= step_seconds {
+    if model.rig.is_reeling() { model.rig.reel(reeling_speed * step_seconds) }
     @layout.step(edit model, @controls, @full_height)
     @spare_seconds -= step_seconds
   }
@@ -124,7 +129,7 @@ pub fn Show.hold(edit self, grip: Grip?) {
   @model.grip = grip
 }
 
-// The new cable is cut so that it would be snug where it's tied, if the winch were fully wound.
+// Tying two joints that came joined mends that cable.
 pub fn Show.tie(edit self, from: Joint, to: Joint) {
   spec before = old @model.rig
   spec is_new = not before.cables.any(cable => cable.joins(from, to))
@@ -132,7 +137,7 @@ pub fn Show.tie(edit self, from: Joint, to: Joint) {
   claim if fails { identical(self, old self) }
   claim if succeeds {
     @model.rig.cables.last() is some(added)
-      and (added.from, added.to) == (from, to)
+      and added.joins(from, to)
       and identical(@model.rig.cables, before.cables + [added])
   }
 
@@ -140,15 +145,29 @@ pub fn Show.tie(edit self, from: Joint, to: Joint) {
   claim if succeeds { @verdict() == :moving }
 
   if not @model.rig.has(from) or not @model.rig.has(to) { fail Refusal.no_such_joint }
-  span = distance(@model.rig.place(from), @model.rig.place(to))
-  wound_length = max(span - snug_tension / cable_stiffness, span / 2.0)
-  lying = distance(@layout.fresh.place(from), @layout.fresh.place(to))
 
   // It's tried on a copy, so that a refusal leaves the flops marked.
   var rig = copy @model.rig
-  rig.tie(Cable { from, to, wound_length, let_out_length: let_out_length_for(span, lying) })
+  rig.tie(@new_cable(from, to))
   @disturb()
   @model.rig = rig
+}
+
+// It starts as long as would be snug where it's tied, if the winch were fully wound.
+fn Show.new_cable(self, from: Joint, to: Joint) -> Cable {
+  span = distance(@model.rig.place(from), @model.rig.place(to))
+  snug_length = max(span - snug_tension / cable_stiffness, span / 2.0)
+  if @as_it_came(from, to) is some(own) {
+    return Cable { ..own, excess: snug_length - own.wound_length }
+  }
+
+  lying = distance(@layout.fresh.place(from), @layout.fresh.place(to))
+  Cable { from, to, wound_length: snug_length, let_out_length: let_out_length_for(span, lying) }
+}
+
+// The cable that the frame came with between these joints.
+fn Show.as_it_came(self, a: Joint, b: Joint) -> Cable? {
+  @layout.fresh.cables[try @layout.fresh.cable_between(a, b)]
 }
 
 pub fn Show.snip(edit self, index: Int) {
@@ -198,6 +217,7 @@ spec fn Show.is_calm(self) -> Bool { @is_calm_with(@model) }
 fn Show.is_calm_with(self, model: Model) -> Bool {
   top_speed = reach(model.rig.poles.map(pole => pole.velocity))
   model.grip is none
+    and not model.rig.is_reeling()
     and not @layout.is_under_way(model, @controls)
     and @controls.are_met_by(model, @full_height)
     and top_speed < (if @is_surveyed { lively_speed } else { calm_speed })
@@ -216,7 +236,7 @@ spec fn Show.is_just_surveyed(self) -> Bool {
 
 // Flops that still hold are kept unless something new is found, so that arrows don't jump about.
 fn Show.survey(edit self, take model: Model, still_floppy: [Flop]) {
-  proved require has_same_parts(model.rig, @model.rig)
+  proved require has_same_poles_and_stakes(model.rig, @model.rig)
   proved require every flop in still_floppy { flop.holds_in(model) }
   claim identical(@model, model) and @is_just_surveyed()
 

@@ -251,6 +251,37 @@ test "a cable of hers doesn't keep the Big Top from coming down, or from rising 
   expect show.model.rig.cables[72].wound_length.to_fixed(2) == "7.34"
 }
 
+test "a mended cable starts snug, and is taken in at 0.5 m a second until it's as it came" {
+  var show = raised(:tower)
+  own = copy show.model.rig.cables[15]
+  show.snip(15)
+  play(edit show, 10)
+  expect show.model.rig.height().to_fixed(1) == "5.4"
+  show.tie(:tip(0, :head), :tip(3, :foot))
+  span = show.model.rig.span(own)
+  expect show.model.rig.cables[44].rest_length(1.0).is_near(span - 0.04, 1e-9)
+  play(edit show, 1)
+  expect show.model.rig.cables[44].rest_length(1.0).is_near(span - 0.54, 0.001)
+  play(edit show, 14)
+  expect show.model.rig.cables[44] == own and show.is_as_it_came()
+  expect show.model.tension(own).is_near(212.0, 3.0)
+  expect_standing(show)
+}
+
+test "any one cable of a standing frame that's snipped and mended brings back its proper shape" {
+  set_time_limit(240s)
+  var show = raised(each(Design.all))
+  proper = copy show.model.rig
+  index = each(0..proper.cables.size)
+  show.snip(index)
+  play(edit show, 10)
+  show.tie(proper.cables[index].to, proper.cables[index].from)
+  play(edit show, 20)
+  expect_standing(show)
+  expect proper.joints()
+    .all(joint => distance(show.model.rig.place(joint), proper.place(joint)) < 0.05)
+}
+
 test "a tie that's refused leaves the flops marked" {
   var show = Show(:tripod)
   play(edit show, 6)

@@ -18,6 +18,8 @@ test "the ringmaster only cheers a frame that's standing" {
   expect after_a_while(edit show).starts_with("Ta-da! 3 poles")
   show.snip(9)
   expect after_a_while(edit show).starts_with("It can still flop")
+  show.tie(:tip(0, :head), :tip(1, :foot))
+  expect after_a_while(edit show).starts_with("Ta-da! 3 poles")
 }
 
 test "a frame that's tied down in its heap isn't cheered" {
