@@ -31,6 +31,7 @@ pub data Lacing { from: Group, to: Group, step: Int, tension: F64, gear: F64 }
 
 pub data Blueprint { sides: Int, tiers: List<Tier>, stakes: Circle, lacings: List<Lacing> }
 
+// Its cables come a lacing at a time.
 pub fn Blueprint.heap(self) -> Model {
   sketch = @sketch()
   var rig = Rig(sketch.poles.map(laid_down), sketch.stakes)

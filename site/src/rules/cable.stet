@@ -25,6 +25,8 @@ pub data Cable {
   let_out_length: F64 = 0.0,
   // With a gear of 2, it's fully wound when the winch is halfway.
   gear: F64 = 1.0,
+  // Whether its length is one that she set.
+  is_tuned: Bool = false,
 }
 
 pub fn Cable.joins(self, a: Joint, b: Joint) -> Bool {

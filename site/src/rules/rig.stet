@@ -79,6 +79,15 @@ pub fn Rig.snip(edit self, index: Int) {
   _ = @cables.remove(index)
 }
 
+// The cable stays as long as it is for now, and is left to be reeled to its new length.
+pub fn Rig.set_length(edit self, index: Int, wound_length: F64, is_tuned: Bool) {
+  require 0 <= index < @cables.size
+
+  edit cable = @cables[index]
+  cable.excess += cable.wound_length - wound_length
+  (cable.wound_length, cable.is_tuned) = (wound_length, is_tuned)
+}
+
 pub fn Rig.is_reeling(self) -> Bool { @cables.any(cable => cable.excess != 0.0) }
 
 pub fn Rig.reel(edit self, stride: F64) {

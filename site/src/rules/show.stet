@@ -5,6 +5,7 @@ import ./designs { Design }
 import ./flop { Flop }
 import ./glide { can_glide, can_glide_every_way }
 import ./layout { Layout }
+import ./length { Centimeters, meters_in }
 import ./machinery { Controls }
 import ./model { Grip, Model, step_seconds }
 import ./motion { reach }
@@ -28,6 +29,8 @@ const reeling_speed = 0.5
 const seconds_between_surveys = 0.4
 
 pub type Verdict = moving | firm | floppy(ways: Int)
+
+pub type Tuning = to(Centimeters) | as_it_came
 
 pub type Show {
   pub readonly design: Design,
@@ -157,7 +160,7 @@ pub fn Show.tie(edit self, from: Joint, to: Joint) {
 fn Show.new_cable(self, from: Joint, to: Joint) -> Cable {
   span = distance(@model.rig.place(from), @model.rig.place(to))
   snug_length = max(span - snug_tension / cable_stiffness, span / 2.0)
-  if @as_it_came(from, to) is some(own) {
+  if @first_cable(from, to) is some(own) {
     return Cable { ..own, excess: snug_length - own.wound_length }
   }
 
@@ -166,8 +169,43 @@ fn Show.new_cable(self, from: Joint, to: Joint) -> Cable {
 }
 
 // The cable that the frame came with between these joints.
-fn Show.as_it_came(self, a: Joint, b: Joint) -> Cable? {
+pub fn Show.first_cable(self, a: Joint, b: Joint) -> Cable? {
   @layout.fresh.cables[try @layout.fresh.cable_between(a, b)]
+}
+
+// For each cable, whether it's tuned along with the chosen one.
+pub fn Show.tuned_with(self, chosen: Int, with_matches: Bool) -> List<Bool> {
+  sides = @design.blueprint().sides
+  lacings = @model.rig.cables.map(cable => {
+    @layout.fresh.cable_between(cable.from, cable.to).map(index => index / sides)
+  })
+
+  List.filled_by(lacings.size, index => {
+    index == chosen
+      or (with_matches and lacings[index] is not none and lacings[index] == lacings[chosen])
+  })
+}
+
+// Returns whether any cable changed. An extra one has no length that it came with.
+pub fn Show.tune(edit self, chosen: Int, tuning: Tuning, with_matches: Bool) -> ignorable Bool {
+  require 0 <= chosen < @model.rig.cables.size
+
+  var rig = copy @model.rig
+  for index, is_included in @tuned_with(chosen, with_matches) {
+    if not is_included { continue }
+    cable = @model.rig.cables[index]
+    match tuning {
+      :to(length) => rig.set_length(index, meters_in(length), true)
+      :as_it_came => if @first_cable(cable.from, cable.to) is some(own) {
+        rig.set_length(index, own.wound_length, false)
+      }
+    }
+  }
+
+  if rig.cables == @model.rig.cables { return false }
+  @disturb()
+  @model.rig = rig
+  true
 }
 
 pub fn Show.snip(edit self, index: Int) {

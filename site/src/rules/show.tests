@@ -282,6 +282,101 @@ test "any one cable of a standing frame that's snipped and mended brings back it
     .all(joint => distance(show.model.rig.place(joint), proper.place(joint)) < 0.05)
 }
 
+fn hardest_pull(show: Show) -> F64 {
+  show.model.rig.cables.map(cable => show.model.tension(cable)).max() else 0.0
+}
+
+fn lengths(show: Show) -> List<F64> { show.model.rig.cables.map(cable => cable.wound_length) }
+
+test "a tuned cable goes to its length at 0.5 m a second, while the frame is said to be settling" {
+  var show = raised(:tripod)
+  first = lengths(show)[9]
+  length = each<Centimeters>(300, 1500)
+  goal = F64(length) / 100.0
+  show.tune(9, :to(length), false)
+  for tenth in 1..((goal - first).abs() * 20.0).to_int_clamped() {
+    show.advance(0.1)
+    gone = (show.model.rig.cables[9].rest_length(1.0) - first).abs()
+    expect gone.is_near(0.05 * F64(tenth), 0.001) and show.verdict() == :moving
+  }
+
+  play(edit show, 10)
+  expect show.model.rig.cables[9].rest_length(1.0) == goal and show.verdict() != :moving
+}
+
+test "a cable that's tuned short lies slack in the heap, which is laid out and rises as it's tuned" {
+  var show = Show(:tripod)
+  play(edit show, 10)
+  show.tune(9, :to(10), false)
+  play(edit show, 10)
+  expect tight_count(show) == 0
+  show.tune(9, :to(300), false)
+  play(edit show, 10)
+  show.set_controls(Controls { winch: 1.0 })
+  expect show.is_being_laid_out()
+  play(edit show, 15)
+  expect show.model.rig.height().to_fixed(1) == "3.8" and hardest_pull(show).is_near(510.0, 3.0)
+}
+
+test "a tripod that's tuned low comes down slack, and stands again as it did" {
+  var show = raised(:tripod)
+  show.tune(9, :to(300), true)
+  show.tune(12, :to(360), true)
+  for _ in 0..2 {
+    work(edit show, 1.0, 0.0, 15)
+    expect show.model.rig.height().to_fixed(1) == "3.0" and tight_count(show) == 15
+    expect hardest_pull(show).is_near(199.0, 3.0)
+    work(edit show, 0.0, 0.0, 15)
+    expect tight_count(show) == 0
+  }
+}
+
+// Where a joint goes when the frame is turned by this many sides.
+fn turned(joint: Joint, by: Int, sides: Int) -> Joint {
+  match joint {
+    :tip(pole, end) => :tip(pole - pole % sides + (pole + by) % sides, end)
+    :stake(stake) => :stake((stake + by) % sides)
+  }
+}
+
+test "the cables that match are those that repeat round the frame, whichever have been snipped" (
+  design: Design,
+  pranks: FewPranks,
+  choice: u8,
+) {
+  var show = Show(design)
+  (fresh, sides) = (copy show.model.rig, if design == :dome { 6 } else { 3 })
+  for prank in pranks {
+    if prank is :snip(_) | :tie(_, _) | :mend(_) { pull(edit show, prank) }
+  }
+
+  before = copy show.model.rig
+  chosen = before.cables[Int(choice) % before.cables.size]
+  is_own = fresh.cables.any(cable => cable.joins(chosen.from, chosen.to))
+  repeats = List.filled_by(if is_own { sides } else { 1 }, by => {
+    (turned(chosen.from, by, sides), turned(chosen.to, by, sides))
+  })
+
+  show.tune(Int(choice) % before.cables.size, :to(777), true)
+  expect lengths(show) == before.cables.map(cable => {
+    if repeats.any(((a, b)) => cable.joins(a, b)) { 7.77 } else { cable.wound_length }
+  })
+
+  show.tune(Int(choice) % before.cables.size, :as_it_came, true)
+  expect if is_own {
+    lengths(show) == before.cables.map(cable => cable.wound_length)
+  } else {
+    lengths(show).has(7.77)
+  }
+}
+
+test "a tuning that changes nothing leaves the flops marked, and isn't a touch" {
+  var show = Show(:tripod)
+  play(edit show, 6)
+  before = copy show
+  expect not show.tune(9, :as_it_came, true) and show == before
+}
+
 test "a tie that's refused leaves the flops marked" {
   var show = Show(:tripod)
   play(edit show, 6)
@@ -377,6 +472,8 @@ type Prank =
   | haul(u8, i8, i8)
   | let_go
   | nudge(u8)
+  | mend(u8)
+  | tune(u8, Tuning, Bool)
 
 fn pull(edit show: Show, prank: Prank) {
   joints = show.model.rig.joints()
@@ -393,6 +490,14 @@ fn pull(edit show: Show, prank: Prank) {
     })
     :let_go => show.hold(none)
     :nudge(flop) => if not show.flops.is_empty() { show.nudge(Int(flop) % show.flops.size) }
+    :mend(cable) => {
+      own = show.layout.fresh.cables[Int(cable) % show.layout.fresh.cables.size]
+      if show.model.rig.cable_between(own.from, own.to) is some(index) { show.snip(index) }
+      show.tie(own.to, own.from)
+    }
+    :tune(cable, tuning, with_matches) => if cable_count > 0 {
+      show.tune(Int(cable) % cable_count, tuning, with_matches)
+    }
   }
 }
 
@@ -476,7 +581,7 @@ test "whatever was done to it, a frame with just its own cables stands 15 s afte
   var show = Show(design)
   own_cables = show.model.rig.cables.size
   for prank in pranks {
-    if prank is :snip(_) { continue }
+    if prank is :snip(_) | :mend(_) | :tune(_, _, _) { continue }
     play(edit show, 2)
     pull(edit show, prank)
   }
@@ -562,6 +667,7 @@ test "whatever touches a heap has it laid out, and whatever doesn't leaves it to
     ([:haul(0, 1, 1), :let_go], true),
     ([:nudge(0)], true),
     ([:snip(0)], true),
+    ([:tune(0, :to(400), false)], true),
     ([:tie(0, 19)], true),
     ([:tie(0, 19), :snip(45)], true),
     ([:wind(20), :wind(0)], true),
@@ -602,7 +708,15 @@ test "once it's begun, laying out ends the same way whatever she does" {
   work(edit show, 1.0, 0.0, 1)
   pull(
     edit show,
-    each<Prank>(:wind(0), :press(255), :haul(0, 1, 1), :snip(3), :pluck(12), :tie(1, 6)),
+    each<Prank>(
+      :wind(0),
+      :press(255),
+      :haul(0, 1, 1),
+      :snip(3),
+      :pluck(12),
+      :tie(1, 6),
+      :tune(9, :to(10), true),
+    ),
   )
   for _ in 0..600 {
     if not show.is_being_laid_out() { break }

@@ -20,12 +20,15 @@ pub fn patter(show: Show) -> Text {
   }
 
   if show.model.winch < 1.0 { return "Every turn takes in a little more cable…" }
+
+  // A frame that she has tuned may be meant to be low.
+  is_tall_enough = rig.height() > 0.9 * show.full_height or rig.cables.any(cable => cable.is_tuned)
   match show.verdict() {
     :moving => "Steady, now…"
     _ if show.is_as_it_came() and not show.design.blueprint().is_in_shape(rig) =>
       "It's come to rest out of shape. Let it down and wind it again."
     :floppy(_) => "It can still flop. Try tying a cable that pulls against the arrows."
-    :firm if not are_any_touching(rig.poles) and rig.height() > 0.9 * show.full_height =>
+    :firm if not are_any_touching(rig.poles) and is_tall_enough =>
       "Ta-da! {rig.poles.size} poles, and not one touches another. Now squash it, or strum it."
     :firm => "It's come to rest out of shape. Pull it about, undo, or fetch a fresh heap."
   }

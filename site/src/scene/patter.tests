@@ -1,4 +1,5 @@
 import ../rules/designs { Design }
+import ../rules/length { Centimeters }
 import ../rules/machinery { Controls }
 import ../rules/model { Model }
 import ../rules/samples { standing, tangle }
@@ -30,6 +31,23 @@ test "a frame that's tied down in its heap isn't cheered" {
 
   show.set_controls(Controls { winch: 1.0 })
   expect after_a_while(edit show).starts_with("It's come to rest")
+}
+
+test "a tuned frame is cheered at any height, unless it flops or its poles touch" {
+  (cable, length, said) = each<(Int, Centimeters, Str)>(
+    (12, 360, "Ta-da!"),
+    (12, 1500, "It can still flop"),
+    (9, 10, "It's come to rest out of shape. Pull"),
+  )
+
+  var show = Show(:tripod)
+  show.tune(9, :to(300), true)
+  show.tune(cable, :to(length), true)
+  _ = after_a_while(edit show)
+  _ = after_a_while(edit show)
+  show.set_controls(Controls { winch: 1.0 })
+  expect after_a_while(edit show).starts_with(said)
+  expect length != 360 or show.model.rig.height() < 0.9 * show.full_height
 }
 
 // Nothing is laid out, since the press is down as the winch starts.
