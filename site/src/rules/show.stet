@@ -102,7 +102,7 @@ pub fn Show.advance(edit self, seconds: F64) {
   var model = copy @model
   @spare_seconds += seconds
   while @spare_seconds >= step_seconds {
-    if model.rig.is_reeling() { model.rig.reel(reeling_speed * step_seconds) }
+    if model.rig.is_reeling() { model.rig.reel(@reeling_stride(model)) }
     @layout.step(edit model, @controls, @full_height)
     @spare_seconds -= step_seconds
   }
@@ -122,6 +122,13 @@ pub fn Show.advance(edit self, seconds: F64) {
   has_come_loose = @is_surveyed and @flops.size < 3 and gliding_flops(model).size > @flops.size
   if is_due or has_lost_flops or has_come_loose { return @survey(model, still_floppy) }
   (@model, @flops) = (model, still_floppy)
+}
+
+// A cable can take half a minute to reach its length, but a frame whose cables are as they came has
+// to stand within 15 s. So laying that one out finishes its cables at once.
+fn Show.reeling_stride(self, model: Model) -> F64 {
+  is_hurried = @layout.is_under_way(model, @controls) and @is_as_it_came()
+  if is_hurried { F64.infinity() } else { reeling_speed * step_seconds }
 }
 
 pub fn Show.hold(edit self, grip: Grip?) {

@@ -571,7 +571,7 @@ test "whatever is done to a frame, the flops that it has left are marked, and on
 // The button and the key set the winch in one go, and the crank and the slider a notch at a time.
 type Notches = Int where 1 <= it <= 50
 
-test "whatever was done to it, a frame with just its own cables stands 15 s after it's wound up" (
+test "whatever was done to it, a frame with its cables as they came stands 15 s after it's wound" (
   design: Design,
   pranks: FewPranks,
   pause: u8,
@@ -579,15 +579,18 @@ test "whatever was done to it, a frame with just its own cables stands 15 s afte
 ) {
   set_time_limit(240s)
   var show = Show(design)
-  own_cables = show.model.rig.cables.size
   for prank in pranks {
-    if prank is :snip(_) | :mend(_) | :tune(_, _, _) { continue }
+    if prank is :snip(_) { continue }
     play(edit show, 2)
     pull(edit show, prank)
   }
 
   play(edit show, 2)
-  while show.model.rig.cables.size > own_cables { show.snip(own_cables) }
+  for index, cable in reverse copy show.model.rig.cables {
+    if show.first_cable(cable.from, cable.to) is none { show.snip(index) }
+  }
+
+  for index in 0..show.model.rig.cables.size { show.tune(index, :as_it_came, false) }
   if show.model.grip is not none { show.hold(none) }
   show.set_controls(Controls {})
   while show.model.winch > 0.0 { show.advance(0.1) }
@@ -598,6 +601,24 @@ test "whatever was done to it, a frame with just its own cables stands 15 s afte
   }
 
   expect_standing(show)
+}
+
+test "a frame that's wound while its cables are far from as they came still stands within 15 s" {
+  set_time_limit(120s)
+  var show = Show(each(Design.all))
+  last = show.model.rig.cables.size - 1
+  show.tune(last, :to(each<Centimeters>(10, 1500)), true)
+  play(edit show, 30)
+  show.tune(last, :as_it_came, true)
+  work(edit show, 1.0, 0.0, 15)
+  expect_standing(show)
+}
+
+test "laying out doesn't hurry the cables of a frame that she has changed" {
+  var show = Show(:tripod)
+  show.tune(9, :to(1500), false)
+  work(edit show, 1.0, 0.0, 2)
+  expect show.model.rig.cables[9].rest_length(1.0).is_near(4.52, 0.01)
 }
 
 // The gauge still reads 0% at the second setting.
