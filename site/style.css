@@ -93,8 +93,8 @@ hgroup p {
 aside {
   display: flex;
   flex-direction: column;
-  gap: 0.8rem;
-  padding: 1rem 1.2rem;
+  gap: 0.6rem;
+  padding: 0.8rem 1.2rem;
   overflow-y: auto;
   border-left: 1px solid var(--rule);
   background: #170f27;
@@ -133,7 +133,7 @@ main button[aria-pressed="true"] {
 
 aside section, .gauges {
   margin: 0;
-  padding-top: 0.8rem;
+  padding-top: 0.6rem;
   border-top: 1px solid var(--rule);
 }
 
@@ -226,6 +226,38 @@ aside p {
 }
 
 .tools p { margin-top: 0.5rem }
+
+.tools .refused { color: #ff9aa8 }
+
+.tuning {
+  display: grid;
+  gap: 0.4rem;
+  margin-bottom: 0.4rem;
+  outline: none;
+}
+
+.tuning .input {
+  flex: 0 0 6.6rem;
+  min-width: 0;
+  padding-right: 0.6rem;
+  border-color: var(--rule);
+  background: #0c0820;
+  color: var(--faint);
+}
+
+.tuning .input input {
+  min-width: 0;
+  color: var(--cream);
+  font-variant-numeric: tabular-nums;
+}
+
+.tuning label {
+  flex: none;
+  align-items: center;
+  align-self: center;
+  color: inherit;
+  white-space: nowrap;
+}
 
 /* In its usual corner, a toast would cover Undo. */
 .toasts { --toasts-inset: 4rem 22rem auto auto }

@@ -2,9 +2,10 @@
 import router
 import extra/undo
 import ./rules/designs { Design }
+import ./rules/length { Centimeters }
 import ./rules/machinery { Controls }
 import ./rules/model { Grip }
-import ./rules/show { Show }
+import ./rules/show { Show, Tuning }
 import ./scene/camera { Camera }
 import ./scene/pitch { pitch }
 import ./sound
@@ -26,7 +27,10 @@ var history = undo.History<Show>.new(max_steps: 200)
 pub live can_undo = @history.can_undo()
 pub live can_redo = @history.can_redo()
 
-// Whether a cable has been tied or snipped in any show, since Undo can bring that show back.
+// The cable that was last stepped, and when, if the history hasn't changed since.
+var last_step: (Int, MonotonicTime)? = none
+
+// Whether a cable has been tied, snipped or tuned in any show, since Undo can bring that show back.
 var has_handiwork = false
 
 // A choice lapses once the frame no longer has that flop.
@@ -49,25 +53,46 @@ task run_show {
 task ask_before_leaving {
   run while @has_handiwork
 
-  await router.ask_before_leaving("Leave? The cables that you've tied and snipped won't be kept.")
+  await router.ask_before_leaving("Leave? What you've tied, snipped and tuned won't be kept.")
+}
+
+fn record(take before: Show) {
+  @history.record(before)
+  @last_step = none
 }
 
 pub fn start(design: Design) {
-  @history.record(@show)
+  record(@show)
   @show = Show(design)
 }
 
 pub fn tie(from: Joint, to: Joint) {
   before = copy @show
   @show.tie(from, to)
-  @history.record(before)
+  record(before)
   @has_handiwork = true
 }
 
 pub fn snip(index: Int) {
-  @history.record(@show)
+  record(@show)
   @show.snip(index)
   @has_handiwork = true
+}
+
+pub fn tune(index: Int, tuning: Tuning, with_matches: Bool) {
+  before = copy @show
+  if not @show.tune(index, tuning, with_matches) { return }
+  record(before)
+  @has_handiwork = true
+}
+
+// Steps on the same cable that are under a second apart are undone together.
+pub fn step_to(index: Int, length: Centimeters, with_matches: Bool) {
+  (before, now) = (copy @show, Clock.monotonic())
+  if not @show.tune(index, :to(length), with_matches) { return }
+  is_same_run = @last_step is some((cable, time)) and cable == index and now - time < 1s
+  if not is_same_run { record(before) }
+  (@last_step, @has_handiwork) = ((index, now), true)
 }
 
 pub fn pluck(index: Int) {
@@ -78,7 +103,9 @@ pub fn pluck(index: Int) {
   @show.pluck(index)
 }
 
-pub fn go_back() { @history.undo(edit @show) }
+pub fn go_back() {
+  if @history.undo(edit @show) { @last_step = none }
+}
 
 pub fn go_forward() { @history.redo(edit @show) }
 

@@ -3,6 +3,7 @@ import widgets/shortcuts { Command }
 import ./circus
 import ./hand { Tool }
 import ./rules/designs { Design }
+import ./tuner
 
 // A key turns the ring as far as a drag of this many pixels.
 const turning_stride = 20.0
@@ -20,6 +21,10 @@ pub type Action =
   | aim(step: Int)
   | use_tool
   | haul(dx: F64, dy: F64)
+  | type_length
+  | step_length(centimeters: Int)
+  | restore_length
+  | toggle_matches
   | drop
   | undo
   | redo
@@ -37,6 +42,7 @@ pub const keys: List<Command<Action>> = [
   Command { id: :choose(:strum), label: "Strum", keys: "2" },
   Command { id: :choose(:tie), label: "Tie", keys: "3" },
   Command { id: :choose(:snip), label: "Snip", keys: "4" },
+  Command { id: :choose(:tune), label: "Tune", keys: "5" },
   Command { id: :aim(1), label: "Aim at the next thing", keys: "n" },
   Command { id: :aim(-1), label: "Aim at the one before", keys: "b" },
   Command { id: :use_tool, label: "Use the tool on it", keys: "x" },
@@ -44,6 +50,13 @@ pub const keys: List<Command<Action>> = [
   Command { id: :haul(hauling_stride, 0.0), label: "Haul it right", keys: "l" },
   Command { id: :haul(0.0, -hauling_stride), label: "Haul it up", keys: "i" },
   Command { id: :haul(0.0, hauling_stride), label: "Haul it down", keys: "k" },
+  Command { id: :type_length, label: "Type the cable's length", keys: "t" },
+  Command { id: :step_length(-1), label: "Make it 1 cm shorter", keys: "," },
+  Command { id: :step_length(1), label: "Make it 1 cm longer", keys: "." },
+  Command { id: :step_length(-10), label: "Make it 10 cm shorter", keys: "[" },
+  Command { id: :step_length(10), label: "Make it 10 cm longer", keys: "]" },
+  Command { id: :restore_length, label: "Make it as it came", keys: "o" },
+  Command { id: :toggle_matches, label: "Tune all that match, or one", keys: "m" },
   Command { id: :drop, label: "Drop what's in hand", keys: "escape" },
   Command { id: :undo, label: "Undo", keys: "mod+z" },
   Command { id: :redo, label: "Redo", keys: "mod+shift+z" },
@@ -51,7 +64,7 @@ pub const keys: List<Command<Action>> = [
 
 // A key that's held down goes on with these. Anything else happens once for each press.
 fn is_a_step(chosen: Action) -> Bool {
-  chosen is :turn(_, _) | :zoom(_) | :aim(_) | :haul(_, _) | :undo | :redo
+  chosen is :turn(_, _) | :zoom(_) | :aim(_) | :haul(_, _) | :step_length(_) | :undo | :redo
 }
 
 pub fn run(chosen: Action, is_repeat: Bool) {
@@ -65,7 +78,14 @@ pub fn run(chosen: Action, is_repeat: Bool) {
     :haul(dx, dy) => hand.haul_by_key(dx, dy)
     :turn(dx, dy) => circus.move_camera(dx, dy, 1.0)
     :zoom(factor) => circus.move_camera(0.0, 0.0, factor)
-    :drop => hand.drop_everything()
+    :type_length => if tuner.chosen is not none { Window.focus("length") }
+    :step_length(centimeters) => tuner.step(centimeters)
+    :restore_length => tuner.restore()
+    :toggle_matches => if hand.tool == :tune { tuner.toggle_matches() }
+    :drop => {
+      hand.drop_everything()
+      tuner.let_go()
+    }
     :undo => undo()
     :redo => redo()
   }
@@ -74,6 +94,7 @@ pub fn run(chosen: Action, is_repeat: Bool) {
 // This, `undo` and `redo` replace the show, and the hand mustn't keep hold of the old one.
 pub fn start(design: Design) {
   hand.drop_everything()
+  tuner.let_go()
   circus.start(design)
 }
 

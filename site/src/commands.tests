@@ -3,13 +3,11 @@ import ./rules/samples
 import ./rules/space { up, vector }
 import ./scene/camera { Camera }
 import ./scene/fittings { stake_head }
-import ./visitor { color_near, figure, open_heap, open_standing, reading, ring, tripod_stake }
+import ./visitor {
+  color_near, figure, open_heap, open_standing, press_each, reading, ring, tripod_stake,
+}
 
 with test_tabs
-
-fn press_each(tab: BrowserTab, names: Str) {
-  for name in names.split(' ') { tab.press(name) }
-}
 
 test "the winch and the press work from the keyboard" {
   tab = open_tab("/")
@@ -52,10 +50,17 @@ test "however far she undoes, Redo brings back every step" {
   expect tab.is_disabled("Redo")
 }
 
-test "the browser asks before a reload, but only once a cable has been tied or snipped" {
+test "the browser asks before a reload, but only once a cable has been tied, snipped or tuned" {
   set_time_limit(120s)
   tab = open_heap("Tripod")
-  (names, asked) = each(("w s", 0), ("3 b x b x", 1), ("4 n x", 1))
+  (names, asked) = each(
+    ("w s", 0),
+    ("3 b x b x", 1),
+    ("4 n x", 1),
+    ("5 n x o", 0),
+    ("5 n x ]", 1),
+    ("5 n x t enter", 1),
+  )
   press_each(tab, names)
   tab.reload()
   expect tab.browser_messages() == List.filled(asked, "Leave site?")
@@ -168,8 +173,17 @@ fn screen_after_holding(tool: Str, key: Str, repeats: Int) -> Text {
 test "unless it takes a step each time, a key that's held does what one press does" {
   set_time_limit(120s)
   command = each(keys)
-  if command.id is :turn(_, _) | :zoom(_) | :aim(_) | :haul(_, _) | :undo | :redo { return }
-  tool = if command.id == :use_tool { each("1", "2", "3", "4") } else { "1" }
+  if command.id is :turn(_, _)
+      | :zoom(_)
+      | :aim(_)
+      | :haul(_, _)
+      | :step_length(_)
+      | :undo
+      | :redo {
+    return
+  }
+
+  tool = if command.id == :use_tool { each("1", "2", "3", "4", "5") } else { "1" }
   expect screen_after_holding(tool, command.keys, 1) == screen_after_holding(tool, command.keys, 0)
 }
 

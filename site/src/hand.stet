@@ -8,12 +8,14 @@ import ./rules/model { Grip }
 import ./rules/space { Vector, up, zero }
 import ./scene/camera { Pixel }
 import ./scene/picking { cable_at, cables_crossed, joint_at }
+import ./tuner
 
 pub table Tool | title: Str | hint: Str {
   pull         | "Pull"     | "Drag a brass knob to haul on it. Drag anywhere else to walk round the ring."
   strum        | "Strum"    | "Sweep across the cables, or click one. Tighter ones sing higher."
   tie          | "Tie"      | "Drag from one knob or stake to another to tie a new cable."
   snip         | "Snip"     | "Click a cable to cut it. How many can go before the frame flops?"
+  tune         | "Tune"     | "Click a cable to choose it. Then type its length, or step it by the centimeter."
 }
 
 type Drag = turning | pulling | strumming | tying
@@ -52,13 +54,14 @@ fn find_aimed_joint() -> Joint? {
 
 fn find_aimed_cable() -> Int? {
   count = circus.show.model.rig.cables.size
-  if @tool is not (:strum | :snip) or count == 0 { return none }
+  if @tool is not (:strum | :snip | :tune) or count == 0 { return none }
   if @key_position is some(position) { return position.floor_mod(count) }
   cable_at(circus.camera.lens(), circus.show.model, try @pointer)
 }
 
 pub fn choose(next: Tool) {
   drop_everything()
+  if next != :tune { tuner.let_go() }
   @tool = next
 }
 
@@ -147,6 +150,7 @@ fn use_tool() {
     :strum => circus.pluck(@aimed_cable else return)
     :tie => finish_tying()
     :snip => circus.snip(@aimed_cable else return)
+    :tune => tuner.choose(@aimed_cable else return)
   }
 }
 

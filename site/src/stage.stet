@@ -2,7 +2,7 @@
 import browser
 import ./circus
 import ./hand
-import ./paint/marks { mark_cable, mark_joint, mark_reach }
+import ./paint/marks { label_cable, light_cable, mark_cable, mark_joint, mark_reach }
 import ./paint/brush { Brush }
 import ./paint/cables { paint_glow }
 import ./paint/dressing { paint_dressing }
@@ -11,6 +11,7 @@ import ./paint/frame { paint_frame }
 import ./paint/press { paint_press }
 import ./paint/scenery { paint_scenery }
 import ./scene/camera { Camera }
+import ./tuner
 
 pub view Stage() {
   <canvas
@@ -72,14 +73,27 @@ fn paint_show(brush: Brush, seconds: F64) {
     paint_all_flops(brush, show.model, show.flops)
   }
 
+  if tuner.chosen is some(index) { paint_chosen(brush, index) }
   paint_hand(brush)
+}
+
+fn paint_chosen(brush: Brush, chosen: Int) {
+  model = circus.show.model
+  for index, is_included in circus.show.tuned_with(chosen, tuner.with_matches) {
+    if is_included { light_cable(brush, model, model.rig.cables[index]) }
+  }
+
+  label_cable(brush, model, model.rig.cables[chosen])
 }
 
 fn paint_hand(brush: Brush) {
   model = circus.show.model
   if model.grip is some(grip) { mark_reach(brush, model.rig.place(grip.joint), grip.target) }
   if hand.aimed_joint is some(joint) { mark_joint(brush, model.rig.place(joint)) }
-  if hand.aimed_cable is some(index) { mark_cable(brush, model, model.rig.cables[index]) }
+  if hand.aimed_cable is some(index) and tuner.chosen != index {
+    mark_cable(brush, model, model.rig.cables[index])
+  }
+
   tied = model.rig.place(hand.loose_end else return)
   held = hand.pointer.map(pixel => brush.lens.place_at(pixel, tied)) else tied
   mark_reach(brush, tied, hand.aimed_joint.map(joint => model.rig.place(joint)) else held)

@@ -21,6 +21,22 @@ pub fn open_standing(frame: Str) -> BrowserTab {
   tab
 }
 
+pub fn press_each(tab: BrowserTab, names: Str) {
+  for name in names.split(' ') { tab.press(name) }
+}
+
+// This takes up Tune, and counts from wherever the keys aimed last.
+pub fn choose_cable(tab: BrowserTab, presses: Int) {
+  tab.press("5")
+  for _ in 0..presses { tab.press("n") }
+  tab.press("x")
+}
+
+pub fn type_length(tab: BrowserTab, text: Str) {
+  tab.type("Length in meters", text)
+  tab.click("Set")
+}
+
 pub fn reading(tab: BrowserTab, id: Str) -> Text { tab.texts(css("#{id}")).join(" | ") }
 
 // The number that a reading starts with.

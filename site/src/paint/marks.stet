@@ -23,6 +23,21 @@ pub fn mark_cable(brush: Brush, model: Model, cable: Cable) {
   path = path_of(model, cable)
   brush.line(path, "rgb(255 255 255 / 0.25)", 0.16)
   brush.line(path, "white", 0.045)
+  label_cable(brush, model, cable)
+}
+
+// What she has chosen is lit in blue, so that it's told from what she's only aiming at.
+pub fn light_cable(brush: Brush, model: Model, cable: Cable) {
+  light(brush, path_of(model, cable), 0.055)
+}
+
+fn light(brush: Brush, path: [Vector], width: F64) {
+  brush.line(path, "rgb(70 170 255 / 0.4)", width + 0.14)
+  brush.line(path, "#9cdcff", width)
+}
+
+pub fn label_cable(brush: Brush, model: Model, cable: Cable) {
+  path = path_of(model, cable)
   label(brush, path[(path.size - 1) / 2].mix(path[path.size / 2], 0.5), caption(model, cable))
 }
 

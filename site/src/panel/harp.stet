@@ -3,9 +3,11 @@ import ../circus
 import ../hand
 import ../scene/caption { caption }
 import ../scene/heat { heat, heat_rgb }
+import ../tuner
 
 pub view Harp() {
   live model = circus.show.model
+  live singled = if hand.aimed_cable is none { tuner.chosen } else { hand.aimed_cable }
 
   <figure class="harp">
     <svg
@@ -24,13 +26,13 @@ pub view Harp() {
           height={height}
           fill="rgb({rgb.x} {rgb.y} {rgb.z})"
           class.slack={not @model.is_tight(cable)}
-          opacity={if (hand.aimed_cable else index) == index { 1.0 } else { 0.35 }}
+          opacity={if (@singled else index) == index { 1.0 } else { 0.35 }}
         />
       }
     </svg>
     <figcaption>
       "The pull in each cable "
-      if hand.aimed_cable is some(index) {
+      if @singled is some(index) {
         <span id="cable">{caption(@model, @model.rig.cables[index])}</span>
       }
     </figcaption>

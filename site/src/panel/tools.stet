@@ -2,12 +2,15 @@ import icons { Icon }
 import ../circus
 import ../commands
 import ../hand { Tool }
+import ../tuner
+import ./tuning { Tuning }
 
 table icon_of(tool: Tool) -> icons.Drawing {
   :pull  => icons.hand
   :strum => icons.music
   :tie   => icons.spline
   :snip  => icons.scissors
+  :tune  => icons.ruler
 }
 
 pub view Tools() {
@@ -19,11 +22,19 @@ pub view Tools() {
         </button>
       }
     </div>
-    <p id="hint" role="status">
-      if hand.loose_end is none { {hand.tool.hint} } else { "Now choose where the other end goes." }
-    </p>
+    <p id="hint" role="status" class.refused={tuner.refusal is not none}>{hint()}</p>
+    if hand.tool == :tune { <Tuning/> }
     <SecondChances/>
   </section>
+}
+
+fn hint() -> Text {
+  if hand.loose_end is not none { return "Now choose where the other end goes." }
+  match tuner.refusal {
+    none => hand.tool.hint
+    some(:not_a_number) => "That isn't a number. Type a length in meters, such as 3.25."
+    some(:out_of_range) => "A cable's length has to be from 0.10 to 15.00 m."
+  }
 }
 
 view SecondChances() {
