@@ -40,9 +40,12 @@ canvas {
 .corner {
   position: absolute;
   inset: 1rem 1rem auto auto;
-  display: flex;
+  display: grid;
+  grid-template-columns: repeat(3, auto);
   gap: 0.4rem;
 }
+
+.corner .lister { grid-column: 1 / -1 }
 
 #ring { cursor: grab }
 
@@ -260,7 +263,7 @@ aside p {
 }
 
 /* In its usual corner, a toast would cover Undo. */
-.toasts { --toasts-inset: 4rem 22rem auto auto }
+.toasts { --toasts-inset: 6rem 22rem auto auto }
 
 .harp {
   display: flex;
@@ -282,6 +285,64 @@ aside p {
   float: right;
   color: var(--cream);
   font-variant-numeric: tabular-nums;
+}
+
+/* The cutting list */
+
+aside .cutting {
+  display: flex;
+  flex: none;
+  flex-direction: column;
+  padding-top: 0;
+  border-top: none;
+  outline: none;
+}
+
+.cutting p { min-height: 0 }
+
+.cutting > div {
+  max-height: 14rem;
+  margin: 0;
+  padding: 0;
+  background: none;
+  font-variant-numeric: tabular-nums;
+}
+
+.cutting tr { --row-background: #170f27 }
+
+.cutting tr:has(.row-link:hover) { --row-background: #261b3c }
+
+.cutting tr:has(.row-link[aria-current="true"]) { --row-background: #1d4a73 }
+
+.cutting :is(th, td) {
+  height: 1.9rem;
+  padding: 0 0.5rem;
+}
+
+.cutting th {
+  background: #170f27;
+  color: var(--faint);
+}
+
+.cutting .row-link { background: none }
+
+.cutting .row-link:hover:enabled { filter: none }
+
+/* Where there's room, it has a column of its own, so that it covers neither the ring nor a control. */
+
+@media (min-width: 64rem) {
+  main:has(.cutting) .stage { margin-right: 15rem }
+
+  aside .cutting {
+    position: fixed;
+    inset: 0 21rem 0 auto;
+    width: 15rem;
+    padding: 1rem;
+    border-left: 1px solid var(--rule);
+    background: #170f27;
+  }
+
+  .cutting > div { max-height: 100% }
 }
 
 /* The help */
@@ -323,7 +384,7 @@ dialog.help {
     border-left: none;
   }
 
-  .toasts { --toasts-inset: 4rem 1rem auto auto }
+  .toasts { --toasts-inset: 6rem 1rem auto auto }
 }
 
 @media (max-width: 52rem), (max-height: 32rem) {

@@ -3,8 +3,10 @@ import widgets/toasts
 import widgets/tooltips
 import ./circus
 import ./commands
+import ./cutting_list
 import ./panel/tools { Tools }
 import ./panel/corner { Corner }
+import ./panel/cutting { CuttingList }
 import ./panel/flops { Flops }
 import ./panel/gauges { Gauges }
 import ./panel/harp { Harp }
@@ -38,6 +40,7 @@ view Page() {
       <p id="patter">{patter(circus.show)}</p>
     </div>
     <aside aria-label="Controls">
+      if cutting_list.is_open { <CuttingList/> }
       <Bill/>
       <Winch/>
       <Press/>

@@ -1,6 +1,7 @@
 // What the keys do, and the buttons that need more than one call.
 import widgets/shortcuts { Command }
 import ./circus
+import ./cutting_list
 import ./hand { Tool }
 import ./rules/designs { Design }
 import ./tuner
@@ -25,6 +26,7 @@ pub type Action =
   | step_length(centimeters: Int)
   | restore_length
   | toggle_matches
+  | toggle_list
   | drop
   | undo
   | redo
@@ -57,6 +59,7 @@ pub const keys: List<Command<Action>> = [
   Command { id: :step_length(10), label: "Make it 10 cm longer", keys: "]" },
   Command { id: :restore_length, label: "Make it as it came", keys: "o" },
   Command { id: :toggle_matches, label: "Tune all that match, or one", keys: "m" },
+  Command { id: :toggle_list, label: "Open or close the cutting list", keys: "c" },
   Command { id: :drop, label: "Drop what's in hand", keys: "escape" },
   Command { id: :undo, label: "Undo", keys: "mod+z" },
   Command { id: :redo, label: "Redo", keys: "mod+shift+z" },
@@ -82,19 +85,22 @@ pub fn run(chosen: Action, is_repeat: Bool) {
     :step_length(centimeters) => tuner.step(centimeters)
     :restore_length => tuner.restore()
     :toggle_matches => if hand.tool == :tune { tuner.toggle_matches() }
-    :drop => {
-      hand.drop_everything()
-      tuner.let_go()
-    }
+    :toggle_list => cutting_list.toggle()
+    :drop => let_go()
     :undo => undo()
     :redo => redo()
   }
 }
 
-// This, `undo` and `redo` replace the show, and the hand mustn't keep hold of the old one.
-pub fn start(design: Design) {
+fn let_go() {
   hand.drop_everything()
   tuner.let_go()
+  cutting_list.let_go()
+}
+
+// This, `undo` and `redo` replace the show, and the hand mustn't keep hold of the old one.
+pub fn start(design: Design) {
+  let_go()
   circus.start(design)
 }
 

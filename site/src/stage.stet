@@ -1,8 +1,9 @@
 // Three canvases lie on top of each other: the scenery, the glow of the cables, and the frame.
 import browser
 import ./circus
+import ./cutting_list
 import ./hand
-import ./paint/marks { label_cable, light_cable, mark_cable, mark_joint, mark_reach }
+import ./paint/marks { label_cable, light_cable, light_pole, mark_cable, mark_joint, mark_reach }
 import ./paint/brush { Brush }
 import ./paint/cables { paint_glow }
 import ./paint/dressing { paint_dressing }
@@ -10,6 +11,7 @@ import ./paint/flops { paint_all_flops, paint_one_flop }
 import ./paint/frame { paint_frame }
 import ./paint/press { paint_press }
 import ./paint/scenery { paint_scenery }
+import ./rules/model { Model }
 import ./scene/camera { Camera }
 import ./tuner
 
@@ -73,8 +75,19 @@ fn paint_show(brush: Brush, seconds: F64) {
     paint_all_flops(brush, show.model, show.flops)
   }
 
+  paint_listed(brush, show.model)
   if tuner.chosen is some(index) { paint_chosen(brush, index) }
   paint_hand(brush)
+}
+
+fn paint_listed(brush: Brush, model: Model) {
+  for pole in model.rig.poles {
+    if cutting_list.is_lit(:pole, pole.length) { light_pole(brush, pole) }
+  }
+
+  for cable in model.rig.cables {
+    if cutting_list.is_lit(:cable, cable.wound_length) { light_cable(brush, model, cable) }
+  }
 }
 
 fn paint_chosen(brush: Brush, chosen: Int) {

@@ -1,15 +1,14 @@
-import test_tabs { BrowserTab, TestColor, css, wait }
+import test_tabs { BrowserTab, css, wait }
 import ./hand
 import ./visitor {
-  choose_cable, color_near, open_heap, open_standing, pixel_of, point_at, press_each, reading, ring,
-  tripod_foot, tripod_head, type_length,
+  choose_cable, color_near, lit, open_heap, open_standing, pixel_of, point_at, press_each, reading,
+  ring, tripod_foot, tripod_head, type_length,
 }
 import ./rules/space { up }
 
 with test_tabs
 
 const field = "Length in meters"
-const lit = TestColor { r: 156, g: 220, b: 255, a: 255 }
 
 fn gauges(tab: BrowserTab) -> List<Text> { tab.texts(css(".gauges dd")) }
 

@@ -4,6 +4,7 @@ import ./rules/space { Vector, around }
 import ./scene/camera { Camera, Pixel }
 
 pub const ring = css("#ring")
+pub const lit = TestColor { r: 156, g: 220, b: 255, a: 255 }
 
 pub fn open_heap(frame: Str, resting: Duration = 6s) -> BrowserTab {
   tab = open_tab("/")

@@ -2,6 +2,7 @@
 import browser
 import ../rules/cable { Cable }
 import ../rules/model { Model }
+import ../rules/pole { Pole, pole_radius }
 import ../scene/caption { caption }
 import ../scene/droop { path_of }
 import ../rules/space { Vector }
@@ -29,6 +30,10 @@ pub fn mark_cable(brush: Brush, model: Model, cable: Cable) {
 // What she has chosen is lit in blue, so that it's told from what she's only aiming at.
 pub fn light_cable(brush: Brush, model: Model, cable: Cable) {
   light(brush, path_of(model, cable), 0.055)
+}
+
+pub fn light_pole(brush: Brush, pole: Pole) {
+  light(brush, [pole.place(:foot), pole.place(:head)], 2.0 * pole_radius)
 }
 
 fn light(brush: Brush, path: [Vector], width: F64) {

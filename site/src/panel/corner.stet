@@ -4,6 +4,7 @@ import widgets/dialog
 import widgets/shortcuts
 import ../circus
 import ../commands
+import ../cutting_list
 import ../sound
 
 pub view Corner() {
@@ -23,6 +24,9 @@ pub view Corner() {
       on.click={sound.toggle_mute()}
     />
     <IconButton label="How it works" icon={icons.info} on.click={@shows_help = true}/>
+    <button class="lister" aria-pressed={cutting_list.is_open} on.click={cutting_list.toggle()}>
+      "Cutting list"
+    </button>
   </div>
   if @shows_help { <Help on.close={@shows_help = false}/> }
 }
