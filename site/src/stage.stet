@@ -8,7 +8,7 @@ import ./paint/brush { Brush }
 import ./paint/cables { paint_glow }
 import ./paint/dressing { paint_dressing }
 import ./paint/flops { paint_all_flops, paint_one_flop }
-import ./paint/frame { paint_frame }
+import ./paint/frame { paint_frame, repaint_knobs }
 import ./paint/press { paint_press }
 import ./paint/scenery { paint_scenery }
 import ./rules/model { Model }
@@ -75,6 +75,7 @@ fn paint_show(brush: Brush, seconds: F64) {
     paint_all_flops(brush, show.model, show.flops)
   }
 
+  if not show.flops.is_empty() { repaint_knobs(brush, show.model) }
   paint_listed(brush, show.model)
   if tuner.chosen is some(index) { paint_chosen(brush, index) }
   paint_hand(brush)

@@ -7,6 +7,7 @@ import ./rules/motion { Motion, reach, scaled }
 import ./rules/pole { End, EndVectors }
 import ./rules/samples { run, standing, without }
 import ./rules/space { Vector, around, up, vector }
+import ./scene/camera { Pixel }
 import ./scene/droop { path_of }
 import ./visitor {
   color_near, figure, open_heap, open_standing, pixel_of, reading, ring, tripod_foot, tripod_head,
@@ -102,10 +103,21 @@ fn open_snipped_tower(cable: Int) -> BrowserTab {
 }
 
 // A shaft is too thin to have a solid pixel, so this looks in the middle of the arrowhead.
-fn has_arrow(tab: BrowserTab, tail: Vector, shaft: Vector) -> Bool {
+fn arrowhead(tail: Vector, shaft: Vector) -> Pixel {
   point = pixel_of(tail + shaft)
-  in_head = point + (pixel_of(tail) - point).normalize_or_zero() * 6.0
+  point + (pixel_of(tail) - point).normalize_or_zero() * 6.0
+}
+
+fn has_arrow(tab: BrowserTab, tail: Vector, shaft: Vector) -> Bool {
+  in_head = arrowhead(tail, shaft)
   is_about(tab.color_at(ring, in_head.x, in_head.y), 95, 242, 208)
+}
+
+// A knob is about 7 pixels in radius, and is painted over any arrow.
+fn is_under_knob(model: Model, pixel: Pixel) -> Bool {
+  model.rig.poles.any(
+    pole => End.all.any(end => (pixel_of(pole.place(end)) - pixel).length() < 7.5)
+  )
 }
 
 type Arrows = on_all | on_some(List<Bool>) | on_no_end
@@ -118,7 +130,8 @@ fn arrows_along(tab: BrowserTab, model: Model, motion: Motion, least: F64, most:
       share = shift.at(end).length() / reach(motion)
       if not (least <= share <= most) { continue }
       shaft = shift.at(end).normalize_or_zero() * (0.3 + 0.32 * share)
-      seen.push(has_arrow(tab, model.rig.place(:tip(pole, end)), shaft))
+      tail = model.rig.place(:tip(pole, end))
+      if not is_under_knob(model, arrowhead(tail, shaft)) { seen.push(has_arrow(tab, tail, shaft)) }
     }
   }
 
@@ -171,6 +184,29 @@ test "the tower's heap has arrows that slide all of it, however long it has lain
   expect reading(tab, "verdict") == "Settling…"
   wait(10s)
   expect reading(tab, "verdict").ends_with("ways to flop")
+}
+
+fn is_brass(color: TestColor) -> Bool { color.r >= 160 and color.r > color.g > color.b }
+
+test "a heap's knobs show through its arrows" {
+  set_time_limit(240s)
+  design = each(Design.all)
+  tab = open_heap(design.title, resting: 10s)
+  var model = design.blueprint().heap()
+  run(edit model, 10.0)
+  expect reading(tab, "verdict").ends_with("ways to flop")
+  for is_singled in [false, true] {
+    if is_singled { tab.click("Show one") }
+    wait(200ms)
+    for pole in model.rig.poles {
+      for end in End.all {
+        for (dx, dy) in [(0.0, 0.0), (-3.0, 0.0), (3.0, 0.0), (0.0, -3.0), (0.0, 3.0)] {
+          pixel = pixel_of(pole.place(end))
+          expect is_brass(tab.color_at(ring, pixel.x + dx, pixel.y + dy))
+        }
+      }
+    }
+  }
 }
 
 test "a cable that a snip leaves slack is drawn gray, and drooping" {

@@ -2,7 +2,7 @@
 import browser
 import ../rules/cable { Cable }
 import ../rules/model { Model }
-import ../rules/pole { Pole, pole_radius }
+import ../rules/pole { End, Pole, pole_radius }
 import ../rules/space { Vector, up, vector }
 import ../scene/fittings { knob_radius, stake_head, stake_head_radius }
 import ../scene/shimmer { Shimmers }
@@ -67,6 +67,12 @@ fn paint_stripe(brush: Brush, pole: Pole, number: Int) {
   brush.pen.line_cap = :round
   if number == 0 { paint_knob(brush, ends[0]) }
   if number == stripes - 1 { paint_knob(brush, ends[1]) }
+}
+
+// The arrows go over the frame, and in a heap they'd hide the knobs that she reaches for.
+pub fn repaint_knobs(brush: Brush, model: Model) {
+  knobs = model.rig.poles.flat_map(pole => End.all.map(end => pole.place(end)))
+  for knob in knobs.sorted_by(place => -brush.lens.depth(place)) { paint_knob(brush, knob) }
 }
 
 fn paint_knob(brush: Brush, place: Vector) {
