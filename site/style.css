@@ -348,7 +348,7 @@ aside .cutting {
 /* The help */
 
 dialog.help {
-  width: min(38rem, 92vw);
+  width: min(52rem, 92vw);
   max-width: none;
   border: 1px solid var(--rule);
   background: #1d1331;
