@@ -40,10 +40,10 @@ pub fn Cable.rest_length(self, winch: F64) -> F64 {
 }
 
 // Takes in or lets out up to `stride` meters, toward its length.
-pub fn Cable.reel(edit self, stride: F64) {
-  claim is_same_cable(self, old self)
+pub fn Cable.reeled(self, stride: F64) -> Cable {
+  claim is_same_cable(result, self)
 
-  @excess -= @excess.clamp(-stride, stride)
+  Cable { ..self, excess: @excess - @excess.clamp(-stride, stride) }
 }
 
 // Whether they differ only in how much is still to be taken in or let out.

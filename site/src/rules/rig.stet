@@ -83,9 +83,8 @@ pub fn Rig.snip(edit self, index: Int) {
 pub fn Rig.set_length(edit self, index: Int, wound_length: F64, is_tuned: Bool) {
   require 0 <= index < @cables.size
 
-  edit cable = @cables[index]
-  cable.excess += cable.wound_length - wound_length
-  (cable.wound_length, cable.is_tuned) = (wound_length, is_tuned)
+  excess = @cables[index].excess + (@cables[index].wound_length - wound_length)
+  @cables[index] = Cable { ..@cables[index], wound_length, excess, is_tuned }
 }
 
 pub fn Rig.is_reeling(self) -> Bool { @cables.any(cable => cable.excess != 0.0) }
@@ -94,7 +93,7 @@ pub fn Rig.reel(edit self, stride: F64) {
   claim has_same_cables(self, old self)
   claim identical(@poles, old @poles) and identical(@stakes, old @stakes)
 
-  for edit cable in @cables { cable.reel(stride) }
+  @cables = @cables.map(cable => cable.reeled(stride))
 }
 
 // Whether each cable has the same joints and the same length in both.

@@ -781,3 +781,25 @@ test "a frame with every possible cable can be squashed, and calms down" {
   expect_in_one_piece(show)
   expect show.verdict() == :firm
 }
+
+test "a frame with every possible cable stays in one piece when they're all tuned to a limit" {
+  set_time_limit(240s)
+  var show = raised(each(Design.dome, Design.tripod))
+  for a in show.model.rig.joints() {
+    for b in show.model.rig.joints() {
+      show.tie(a, b) catch _ {}
+    }
+  }
+
+  length = each<Centimeters>(10, 1500)
+  for index in 0..show.model.rig.cables.size { show.tune(index, :to(length), false) }
+  for _ in 0..30 {
+    show.advance(1.0)
+    expect_in_one_piece(show)
+  }
+
+  work(edit show, 0.0, 0.0, 6)
+  show.set_controls(Controls { winch: 1.0 })
+  while show.is_being_laid_out() { show.advance(step_seconds) }
+  expect hardest_pull(show) == 0.0
+}
