@@ -33,6 +33,8 @@ pub data Blueprint { sides: Int, tiers: List<Tier>, stakes: Circle, lacings: Lis
 
 // Its cables come a lacing at a time.
 pub fn Blueprint.heap(self) -> Model {
+  claim result.rig.has_slack_in(result.rig.cables)
+
   sketch = @sketch()
   var rig = Rig(sketch.poles.map(laid_down), sketch.stakes)
   for lacing in @lacings {

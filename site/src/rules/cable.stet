@@ -35,6 +35,9 @@ pub fn Cable.joins(self, a: Joint, b: Joint) -> Bool {
 
 // `winch` goes from 0, let out, to 1, wound.
 pub fn Cable.rest_length(self, winch: F64) -> F64 {
+  // While the gauge reads 0%, it's let out nearly all the way, however short it has been tuned.
+  claim if @is_of_sane_size() and 0.0 <= winch <= 0.005 { result >= @let_out_length - 0.19 }
+
   so_far = @wound_length + @excess
   so_far + max(@let_out_length - so_far, 0.0) * max(1.0 - winch * @gear, 0.0)
 }
@@ -52,7 +55,20 @@ pub spec fn is_same_cable(a: Cable, b: Cable) -> Bool {
 }
 
 // How far to let out a cable whose joints are these distances apart where it's cut, and in a heap.
-pub fn let_out_length_for(standing: F64, lying: F64) -> F64 { max(standing, lying) + spare_length }
+pub fn let_out_length_for(standing: F64, lying: F64) -> F64 {
+  claim leaves_slack(result, lying)
+
+  max(standing, lying) + spare_length
+}
+
+pub spec fn leaves_slack(let_out_length: F64, span: F64) -> Bool {
+  not (let_out_length < span + 0.2)
+}
+
+// No cable in the ring comes near these bounds, within which rounding can be followed.
+pub spec fn Cable.is_of_sane_size(self) -> Bool {
+  0.0 <= @wound_length + @excess <= 20.0 and 0.0 <= @let_out_length <= 20.0 and 0.0 <= @gear <= 1.8
+}
 
 // How hard a cable pulls its ends together, in newtons, when they're `span` apart and are parting
 // at `parting_speed`.

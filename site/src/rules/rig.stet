@@ -1,5 +1,5 @@
 // The poles, the stakes and the cables between them. Only this file can change which there are.
-import ./cable { Cable, Joint, is_same_cable }
+import ./cable { Cable, Joint, is_same_cable, leaves_slack }
 import ./pole { EndVectors, Pole }
 import ./space { Vector, distance, zero }
 
@@ -82,6 +82,10 @@ pub fn Rig.snip(edit self, index: Int) {
 // The cable stays as long as it is for now, and is left to be reeled to its new length.
 pub fn Rig.set_length(edit self, index: Int, wound_length: F64, is_tuned: Bool) {
   require 0 <= index < @cables.size
+  spec changed = Cable { ..old @cables[index], wound_length, is_tuned }
+  claim @cables.size == old @cables.size and is_same_cable(@cables[index], changed)
+  claim every i in 0..@cables.size { i == index or identical(@cables[i], old @cables[i]) }
+  claim identical(@poles, old @poles) and identical(@stakes, old @stakes)
 
   excess = @cables[index].excess + (@cables[index].wound_length - wound_length)
   @cables[index] = Cable { ..@cables[index], wound_length, excess, is_tuned }
@@ -100,6 +104,11 @@ pub fn Rig.reel(edit self, stride: F64) {
 pub spec fn has_same_cables(a: Rig, b: Rig) -> Bool {
   a.cables.size == b.cables.size
     and (every i in 0..a.cables.size { is_same_cable(a.cables[i], b.cables[i]) })
+}
+
+// Whether the winch lets each of these cables out further than its joints are apart in this rig.
+pub spec fn Rig.has_slack_in(self, cables: [Cable]) -> Bool {
+  every cable in cables { leaves_slack(cable.let_out_length, @span(cable)) }
 }
 
 // Whether two rigs are made of the same parts, wherever their poles may be.

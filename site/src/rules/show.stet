@@ -1,6 +1,6 @@
 // One frame in the ring, with the machinery that works it and what's known of its flops.
 import ./blends { is_shown_by, new_ways }
-import ./cable { Cable, Joint, cable_stiffness, let_out_length_for }
+import ./cable { Cable, Joint, cable_stiffness, is_same_cable, let_out_length_for }
 import ./designs { Design }
 import ./flop { Flop }
 import ./glide { can_glide, can_glide_every_way }
@@ -47,6 +47,9 @@ pub type Show {
   // Whatever has been done to it, its poles are as long as they were cut, and no stake has moved.
   claim has_same_poles_and_stakes(@model.rig, @design.blueprint().heap().rig)
   claim identical(@layout.fresh, @design.blueprint().heap().rig)
+  // The winch lets every cable out far enough for a fresh heap.
+  claim @layout.fresh.has_slack_in(@model.rig.cables)
+  claim @layout.fresh.has_slack_in(@layout.fresh.cables)
   // Each flop that's marked gives way in the model as it is now.
   claim every flop in @flops { flop.holds_in(@model) }
   claim @is_surveyed or @flops.is_empty()
@@ -61,6 +64,18 @@ pub fn Show.new(design: Design) -> Show {
   blueprint = design.blueprint()
   model = blueprint.heap()
   Show { design, full_height: blueprint.height(), model, layout: Layout(model.rig) }
+}
+
+// However she has tied or tuned it, no cable pulls in a heap that lies as a fresh one does.
+pub proof fn laid_out_heap_is_slack(show: Show, index: Int) {
+  require identical(show.model.rig.poles, show.layout.fresh.poles), show.model.is_let_down()
+  require 0 <= index < show.model.rig.cables.size
+
+  spec cable = show.model.rig.cables[index]
+
+  require cable.is_of_sane_size(), 0.0 <= show.model.rig.span(cable) <= 20.0
+
+  claim show.model.tension(cable) == 0.0
 }
 
 pub fn Show.is_being_laid_out(self) -> Bool { @layout.is_under_way(@model, @controls) }
@@ -87,6 +102,8 @@ pub fn Show.set_controls(edit self, controls: Controls) {
 pub fn Show.advance(edit self, seconds: F64) {
   claim has_same_cables(@model.rig, old @model.rig)
   claim has_same_poles_and_stakes(@model.rig, old @model.rig)
+
+  claim if @model.rig.is_reeling() { @verdict() == :moving }
 
   // A frame only comes to be called firm when a search of it, as it is now, finds nothing.
   claim if @verdict() == :firm and old @verdict() != :firm { find_flops(@model).is_empty() }
@@ -151,6 +168,10 @@ pub fn Show.tie(edit self, from: Joint, to: Joint) {
       and identical(@model.rig.cables, before.cables + [added])
   }
 
+  claim if succeeds and old @first_cable(from, to) is some(own) {
+    is_same_cable(@model.rig.cables[before.cables.size], own)
+  }
+
   claim identical(@model.rig.poles, before.poles)
   claim if succeeds { @verdict() == :moving }
 
@@ -177,11 +198,23 @@ fn Show.new_cable(self, from: Joint, to: Joint) -> Cable {
 
 // The cable that the frame came with between these joints.
 pub fn Show.first_cable(self, a: Joint, b: Joint) -> Cable? {
+  claim (result is none) == not @layout.fresh.cables.any(cable => cable.joins(a, b))
+  claim if result is some(own) {
+    own.joins(a, b) and (any cable in @layout.fresh.cables { identical(cable, own) })
+  }
+
   @layout.fresh.cables[try @layout.fresh.cable_between(a, b)]
 }
 
 // For each cable, whether it's tuned along with the chosen one.
 pub fn Show.tuned_with(self, chosen: Int, with_matches: Bool) -> List<Bool> {
+  require 0 <= chosen < @model.rig.cables.size
+  spec cable = @model.rig.cables[chosen]
+  claim result.size == @model.rig.cables.size and result[chosen]
+  claim if not with_matches or @first_cable(cable.from, cable.to) is none {
+    every i in 0..result.size { result[i] == (i == chosen) }
+  }
+
   sides = @design.blueprint().sides
   lacings = @model.rig.cables.map(cable => {
     @layout.fresh.cable_between(cable.from, cable.to).map(index => index / sides)
@@ -196,6 +229,17 @@ pub fn Show.tuned_with(self, chosen: Int, with_matches: Bool) -> List<Bool> {
 // Returns whether any cable changed. An extra one has no length that it came with.
 pub fn Show.tune(edit self, chosen: Int, tuning: Tuning, with_matches: Bool) -> ignorable Bool {
   require 0 <= chosen < @model.rig.cables.size
+  spec before = old @model.rig
+  claim identical(@model.rig.poles, before.poles) and @model.rig.cables.size == before.cables.size
+  claim every i, is_included in old @tuned_with(chosen, with_matches) {
+    @is_tuning_of(
+      before.cables[i],
+      @model.rig.cables[i],
+      if is_included { some(tuning) } else { none },
+    )
+  }
+
+  claim if result { @verdict() == :moving and @layout.is_needed } else { identical(self, old self) }
 
   var rig = copy @model.rig
   for index, is_included in @tuned_with(chosen, with_matches) {
@@ -213,6 +257,17 @@ pub fn Show.tune(edit self, chosen: Int, tuning: Tuning, with_matches: Bool) -> 
   @disturb()
   @model.rig = rig
   true
+}
+
+// Tuning keeps a cable's joints, and gives it just the length that's asked for, if any.
+spec fn Show.is_tuning_of(self, before: Cable, after: Cable, tuning: Tuning?) -> Bool {
+  (after.from, after.to) == (before.from, before.to)
+    and match (tuning, @first_cable(before.from, before.to)) {
+      (some(:to(length)), _) => after.wound_length == F64(length) / 100.0
+      (some(:as_it_came), some(own)) =>
+        own.wound_length.is_nan() or after.wound_length == own.wound_length
+      else => identical(after, before)
+    }
 }
 
 pub fn Show.snip(edit self, index: Int) {
@@ -282,6 +337,7 @@ spec fn Show.is_just_surveyed(self) -> Bool {
 // Flops that still hold are kept unless something new is found, so that arrows don't jump about.
 fn Show.survey(edit self, take model: Model, still_floppy: [Flop]) {
   proved require has_same_poles_and_stakes(model.rig, @model.rig)
+  proved require @layout.fresh.has_slack_in(model.rig.cables)
   proved require every flop in still_floppy { flop.holds_in(model) }
   claim identical(@model, model) and @is_just_surveyed()
 
