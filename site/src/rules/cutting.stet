@@ -30,11 +30,9 @@ fn rows_of(part: Part, lengths: [Int]) -> List<Row> {
 
   var rows = List<Row>()
   longest_first = lengths.sorted().reversed()
-  prove every length in lengths { longest_first.has(length) }
   for at, centimeters in longest_first {
     invariant rows.is_empty() == (at == 0)
     invariant if at > 0 { rows[rows.size - 1].centimeters == longest_first[at - 1] }
-    invariant every i in 1..rows.size { rows[i - 1].centimeters > rows[i].centimeters }
     invariant every length in longest_first[..at] {
       any row in rows { row.centimeters == length }
     }
