@@ -196,6 +196,16 @@ test "a key that takes a step goes on stepping while it's held" {
   expect reading(tab, "tight") == "0 of 16"
 }
 
+test "a key that steps a length goes on while it's held, and that's one step to undo" {
+  set_time_limit(120s)
+  tab = open_heap("Tripod")
+  press_each(tab, "5 n x")
+  hold_down(tab, ".", 4)
+  expect reading(tab, "cable") == "3.96 m · slack"
+  tab.press("ctrl+z")
+  expect reading(tab, "cable") == "3.91 m · slack"
+}
+
 test "the help opens and closes" {
   tab = open_tab("/")
   tab.click("How it works")

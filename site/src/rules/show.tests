@@ -507,6 +507,12 @@ fn expect_in_one_piece(show: Show) {
     expect distance(pole.place(:foot), pole.place(:head)).is_near(fresh.poles[index].length, 1e-9)
     expect pole.middle.xz().length() < ring_radius + 0.1 and -0.2 < pole.middle.y < 12.0
   }
+
+  // The proof that a laid-out heap is slack only covers these sizes.
+  for cable in show.model.rig.cables {
+    sizes = [cable.rest_length(1.0), cable.let_out_length, fresh.span(cable)]
+    expect sizes.all(size => 0.0 <= size <= 20.0) and 0.0 <= cable.gear <= 1.8
+  }
 }
 
 test "no rough play stretches a pole or throws it out of the ring" (
