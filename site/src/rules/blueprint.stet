@@ -1,17 +1,15 @@
 // A blueprint is a sketch of a standing frame that repeats around an upright axis. It's only used
 // to cut the parts, lay them in a heap and judge how they stand. Nothing guides them back up but
 // their cables.
-import ./cable { Cable, Joint, cable_stiffness, let_out_length_for }
+import ./cable { Cable, Joint, cable_stiffness }
 import ./model { Model }
 import ./pole { Pole, pole_radius }
 import ./rig { Rig }
 import ./space { Vector, around, distance, up, vector }
+import ./stake { is_allowed, knot_height }
 
 // The heap starts at this much of the sketch's height, and drops from there.
 const flatness = 0.15
-
-// Cables are tied low on a stake, so that they hold a foot down and don't lift it.
-const knot_height = 0.02
 
 // A frame that's in shape stands and sways well within this many meters of its sketch. Every tangle
 // that's been seen had a joint 3 m out.
@@ -33,9 +31,11 @@ pub data Blueprint { sides: Int, tiers: List<Tier>, stakes: Circle, lacings: Lis
 
 // Its cables come a lacing at a time.
 pub fn Blueprint.heap(self) -> Model {
-  claim result.rig.has_slack_in(result.rig.cables)
+  claim result.rig.has_slack_in(result.rig.cables, result.rig.stakes)
+  claim every stake in result.rig.stakes { is_allowed(stake) }
 
   sketch = @sketch()
+  if not sketch.stakes.all(is_allowed) { panic("a stake is sketched where it can't stand") }
   var rig = Rig(sketch.poles.map(laid_down), sketch.stakes)
   for lacing in @lacings {
     for side in 0..@sides {
@@ -43,9 +43,8 @@ pub fn Blueprint.heap(self) -> Model {
       standing = distance(sketch.place(from), sketch.place(to))
       lying = distance(rig.place(from), rig.place(to))
       wound_length = standing - lacing.tension / cable_stiffness
-      let_out_length = let_out_length_for(standing, lying)
-      cable = Cable { from, to, wound_length, let_out_length, gear: lacing.gear }
-      rig.tie(cable) catch _ { panic("a lacing is wrong") }
+      cable = Cable { from, to, wound_length, cut_span: standing, gear: lacing.gear }
+      rig.tie(cable.let_out_for(lying)) catch _ { panic("a lacing is wrong") }
     }
   }
 

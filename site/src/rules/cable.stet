@@ -21,6 +21,8 @@ pub data Cable {
   // How much longer than that it still is, while it's being taken in. It's negative while it's
   // being let out.
   excess: F64 = 0.0,
+  // How far apart its joints were where it was cut.
+  cut_span: F64 = 0.0,
   // The winch lets it out to this length, unless it's longer already.
   let_out_length: F64 = 0.0,
   // With a gear of 2, it's fully wound when the winch is halfway.
@@ -54,11 +56,13 @@ pub spec fn is_same_cable(a: Cable, b: Cable) -> Bool {
   identical(a, Cable { ..b, excess: a.excess })
 }
 
-// How far to let out a cable whose joints are these distances apart where it's cut, and in a heap.
-pub fn let_out_length_for(standing: F64, lying: F64) -> F64 {
-  claim leaves_slack(result, lying)
+// The same cable, with the winch set to leave it slack in a heap where its joints are `lying`
+// apart.
+pub fn Cable.let_out_for(self, lying: F64) -> Cable {
+  claim leaves_slack(result.let_out_length, lying)
+  claim identical(result, Cable { ..self, let_out_length: result.let_out_length })
 
-  max(standing, lying) + spare_length
+  Cable { ..self, let_out_length: max(@cut_span, lying) + spare_length }
 }
 
 pub spec fn leaves_slack(let_out_length: F64, span: F64) -> Bool {

@@ -5,7 +5,7 @@ import ./forces { press_load }
 import ./machinery { Controls }
 import ./model { Model }
 import ./pole { EndVectors, Pole }
-import ./rig { Rig, has_same_parts, has_same_poles_and_stakes }
+import ./rig { Rig, has_same_parts, has_same_poles }
 import ./space { around }
 
 // This is 1.5 s.
@@ -32,7 +32,7 @@ pub fn Layout.is_under_way(self, model: Model, controls: Controls) -> Bool {
 
 // Takes one step of time, in which either the poles are carried or the frame moves by itself.
 pub fn Layout.step(edit self, edit model: Model, controls: Controls, full_height: F64) {
-  proved require has_same_poles_and_stakes(model.rig, @fresh)
+  proved require has_same_poles(model.rig, @fresh)
   claim has_same_parts(model.rig, old model.rig) and identical(@fresh, old @fresh)
 
   // The winch waits for a disturbed heap, which stays disturbed until it lies as a fresh one does.

@@ -55,6 +55,15 @@ pub fn Rig.velocity(self, joint: Joint) -> Vector {
 
 pub fn Rig.span(self, cable: Cable) -> F64 { distance(@place(cable.from), @place(cable.to)) }
 
+// How far apart a cable's joints would be in this rig, if it had these stakes.
+pub fn Rig.span_with(self, cable: Cable, stakes: [Vector]) -> F64 {
+  distance(@place_with(cable.from, stakes), @place_with(cable.to, stakes))
+}
+
+fn Rig.place_with(self, joint: Joint, stakes: [Vector]) -> Vector {
+  if joint is :stake(stake) { stakes[stake] } else { @place(joint) }
+}
+
 pub fn Rig.cable_between(self, a: Joint, b: Joint) -> Int? {
   @cables.find_where(cable => cable.joins(a, b))
 }
@@ -91,6 +100,18 @@ pub fn Rig.set_length(edit self, index: Int, wound_length: F64, is_tuned: Bool) 
   @cables[index] = Cable { ..@cables[index], wound_length, excess, is_tuned }
 }
 
+// Its cables keep their lengths, but are let out as far as they now need to lie slack in `heap`.
+pub fn Rig.move_stake(edit self, index: Int, place: Vector, heap: Rig) {
+  require 0 <= index < @stakes.size
+  claim @stakes.size == old @stakes.size and identical(@stakes[index], place)
+  claim every i in 0..@stakes.size { i == index or identical(@stakes[i], old @stakes[i]) }
+  claim identical(@poles, old @poles) and has_same_cut(self, old self)
+  claim heap.has_slack_in(@cables, @stakes)
+
+  @stakes[index] = place
+  @cables = @cables.map(cable => cable.let_out_for(heap.span_with(cable, @stakes)))
+}
+
 pub fn Rig.is_reeling(self) -> Bool { @cables.any(cable => cable.excess != 0.0) }
 
 pub fn Rig.reel(edit self, stride: F64) {
@@ -106,9 +127,20 @@ pub spec fn has_same_cables(a: Rig, b: Rig) -> Bool {
     and (every i in 0..a.cables.size { is_same_cable(a.cables[i], b.cables[i]) })
 }
 
-// Whether the winch lets each of these cables out further than its joints are apart in this rig.
-pub spec fn Rig.has_slack_in(self, cables: [Cable]) -> Bool {
-  every cable in cables { leaves_slack(cable.let_out_length, @span(cable)) }
+// Whether their cables differ only in how far the winch lets them out.
+pub spec fn has_same_cut(a: Rig, b: Rig) -> Bool {
+  a.cables.size == b.cables.size
+    and (every i, cable in a.cables {
+      identical(cable, Cable { ..b.cables[i], let_out_length: cable.let_out_length })
+    })
+}
+
+// Whether the winch lets each of these cables out further than its joints would be apart in this
+// rig, if it had these stakes.
+pub spec fn Rig.has_slack_in(self, cables: [Cable], stakes: [Vector]) -> Bool {
+  every cable in cables {
+    leaves_slack(cable.let_out_length, @span_with(cable, stakes))
+  }
 }
 
 // Whether two rigs are made of the same parts, wherever their poles may be.
@@ -117,8 +149,11 @@ pub spec fn has_same_parts(a: Rig, b: Rig) -> Bool {
 }
 
 pub spec fn has_same_poles_and_stakes(a: Rig, b: Rig) -> Bool {
-  identical(a.stakes, b.stakes)
-    and a.poles.size == b.poles.size
+  identical(a.stakes, b.stakes) and has_same_poles(a, b)
+}
+
+pub spec fn has_same_poles(a: Rig, b: Rig) -> Bool {
+  a.poles.size == b.poles.size
     and (every i in 0..a.poles.size { identical(a.poles[i].length, b.poles[i].length) })
 }
 
@@ -136,7 +171,7 @@ pub fn Rig.kick(edit self, pole: Int, change: EndVectors) {
 
 // Puts each pole just where it is in `other`.
 pub fn Rig.match_poles(edit self, other: Rig) {
-  proved require has_same_poles_and_stakes(self, other)
+  proved require has_same_poles(self, other)
   claim has_same_parts(self, old self) and identical(@poles, other.poles)
 
   @poles = other.poles

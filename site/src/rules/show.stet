@@ -1,6 +1,6 @@
 // One frame in the ring, with the machinery that works it and what's known of its flops.
 import ./blends { is_shown_by, new_ways }
-import ./cable { Cable, Joint, cable_stiffness, is_same_cable, let_out_length_for }
+import ./cable { Cable, Joint, cable_stiffness, is_same_cable }
 import ./designs { Design }
 import ./flop { Flop }
 import ./glide { can_glide, can_glide_every_way }
@@ -10,8 +10,11 @@ import ./machinery { Controls }
 import ./model { Grip, Model, step_seconds }
 import ./motion { reach }
 import ./pole { EndVectors }
-import ./rig { Refusal, has_same_cables, has_same_parts, has_same_poles_and_stakes }
+import ./rig {
+  Refusal, has_same_cables, has_same_cut, has_same_parts, has_same_poles, has_same_poles_and_stakes,
+}
 import ./space { Vector, distance }
+import ./stake { is_allowed, nearest_allowed }
 import ./survey { find_flops, gliding_flops, soft_flops, with_plain_ways }
 
 // A new cable is tied with this tension, in newtons.
@@ -44,12 +47,14 @@ pub type Show {
   // Time that has passed, but that's too short for a step.
   spare_seconds: F64 = 0.0,
 }
-  // Whatever has been done to it, its poles are as long as they were cut, and no stake has moved.
-  claim has_same_poles_and_stakes(@model.rig, @design.blueprint().heap().rig)
+  // Whatever has been done to it, its poles are as long as they were cut.
+  claim has_same_poles(@model.rig, @design.blueprint().heap().rig)
   claim identical(@layout.fresh, @design.blueprint().heap().rig)
-  // The winch lets every cable out far enough for a fresh heap.
-  claim @layout.fresh.has_slack_in(@model.rig.cables)
-  claim @layout.fresh.has_slack_in(@layout.fresh.cables)
+  // It has all its stakes, and each is on the ground, within 5.8 m of the middle.
+  claim @model.rig.stakes.size == @layout.fresh.stakes.size
+  claim every stake in @model.rig.stakes { is_allowed(stake) }
+  // The winch lets every cable out far enough for a fresh heap, wherever the stakes are.
+  claim @layout.fresh.has_slack_in(@model.rig.cables, @model.rig.stakes)
   // Each flop that's marked gives way in the model as it is now.
   claim every flop in @flops { flop.holds_in(@model) }
   claim @is_surveyed or @flops.is_empty()
@@ -60,13 +65,14 @@ pub type Show {
 
 pub fn Show.new(design: Design) -> Show {
   claim result.design == design and result.verdict() == :moving
+  claim identical(result.model.rig.stakes, result.first_holes())
 
   blueprint = design.blueprint()
   model = blueprint.heap()
   Show { design, full_height: blueprint.height(), model, layout: Layout(model.rig) }
 }
 
-// However she has tied or tuned it, no cable pulls in a heap that lies as a fresh one does.
+// Whatever she has tied, tuned or moved, no cable pulls in a heap that lies as a fresh one does.
 pub proof fn laid_out_heap_is_slack(show: Show, index: Int) {
   require identical(show.model.rig.poles, show.layout.fresh.poles), show.model.is_let_down()
   require 0 <= index < show.model.rig.cables.size
@@ -79,6 +85,8 @@ pub proof fn laid_out_heap_is_slack(show: Show, index: Int) {
 }
 
 pub fn Show.is_being_laid_out(self) -> Bool { @layout.is_under_way(@model, @controls) }
+
+pub fn Show.first_holes(self) -> [Vector] { @layout.fresh.stakes }
 
 // Whether it has all the cables that it came with, at their first lengths, and no others.
 pub fn Show.is_as_it_came(self) -> Bool { @model.rig.is_strung_like(@layout.fresh) }
@@ -156,6 +164,21 @@ pub fn Show.hold(edit self, grip: Grip?) {
   @model.grip = grip
 }
 
+// Puts a stake as near to `wanted` as it can stand.
+pub fn Show.move_stake(edit self, index: Int, wanted: Vector) {
+  require 0 <= index < @model.rig.stakes.size
+  spec before = old @model.rig
+  claim @model.rig.stakes[index] == nearest_allowed(wanted)
+  claim every i, stake in before.stakes { i == index or identical(@model.rig.stakes[i], stake) }
+  claim identical(@model.rig.poles, before.poles) and has_same_cut(@model.rig, before)
+  claim identical(self, old self) or (@verdict() == :moving and @layout.is_needed)
+
+  place = nearest_allowed(wanted)
+  if place == @model.rig.stakes[index] { return }
+  @disturb()
+  @model.rig.move_stake(index, place, @layout.fresh)
+}
+
 // Tying two joints that came joined mends that cable.
 pub fn Show.tie(edit self, from: Joint, to: Joint) {
   spec before = old @model.rig
@@ -169,10 +192,10 @@ pub fn Show.tie(edit self, from: Joint, to: Joint) {
   }
 
   claim if succeeds and old @first_cable(from, to) is some(own) {
-    is_same_cable(@model.rig.cables[before.cables.size], own)
+    is_same_cable(@model.rig.cables[before.cables.size], old @with_slack(own))
   }
 
-  claim identical(@model.rig.poles, before.poles)
+  claim identical(@model.rig.poles, before.poles) and identical(@model.rig.stakes, before.stakes)
   claim if succeeds { @verdict() == :moving }
 
   if not @model.rig.has(from) or not @model.rig.has(to) { fail Refusal.no_such_joint }
@@ -189,11 +212,14 @@ fn Show.new_cable(self, from: Joint, to: Joint) -> Cable {
   span = distance(@model.rig.place(from), @model.rig.place(to))
   snug_length = max(span - snug_tension / cable_stiffness, span / 2.0)
   if @first_cable(from, to) is some(own) {
-    return Cable { ..own, excess: snug_length - own.wound_length }
+    return Cable { ..@with_slack(own), excess: snug_length - own.wound_length }
   }
 
-  lying = distance(@layout.fresh.place(from), @layout.fresh.place(to))
-  Cable { from, to, wound_length: snug_length, let_out_length: let_out_length_for(span, lying) }
+  @with_slack(Cable { from, to, wound_length: snug_length, cut_span: span })
+}
+
+fn Show.with_slack(self, cable: Cable) -> Cable {
+  cable.let_out_for(@layout.fresh.span_with(cable, @model.rig.stakes))
 }
 
 // The cable that the frame came with between these joints.
@@ -231,6 +257,7 @@ pub fn Show.tune(edit self, chosen: Int, tuning: Tuning, with_matches: Bool) -> 
   require 0 <= chosen < @model.rig.cables.size
   spec before = old @model.rig
   claim identical(@model.rig.poles, before.poles) and @model.rig.cables.size == before.cables.size
+  claim identical(@model.rig.stakes, before.stakes)
   claim every i, is_included in old @tuned_with(chosen, with_matches) {
     @is_tuning_of(
       before.cables[i],
@@ -274,7 +301,7 @@ pub fn Show.snip(edit self, index: Int) {
   require 0 <= index < @model.rig.cables.size
   spec before = old @model.rig
   claim identical(@model.rig.cables, before.cables[..index] + before.cables[index + 1..])
-  claim identical(@model.rig.poles, before.poles)
+  claim identical(@model.rig.poles, before.poles) and identical(@model.rig.stakes, before.stakes)
   claim @verdict() == :moving
 
   @disturb()
@@ -337,7 +364,7 @@ spec fn Show.is_just_surveyed(self) -> Bool {
 // Flops that still hold are kept unless something new is found, so that arrows don't jump about.
 fn Show.survey(edit self, take model: Model, still_floppy: [Flop]) {
   proved require has_same_poles_and_stakes(model.rig, @model.rig)
-  proved require @layout.fresh.has_slack_in(model.rig.cables)
+  proved require @layout.fresh.has_slack_in(model.rig.cables, model.rig.stakes)
   proved require every flop in still_floppy { flop.holds_in(model) }
   claim identical(@model, model) and @is_just_surveyed()
 

@@ -1,11 +1,12 @@
 import ./contact { narrowest_gap, ring_radius }
+import ./cutting { cutting_list }
 import ./energy { energy }
 import ./flop { try_pushing }
 import ./model { Fraction, rafters_height }
 import ./motion { displaced, scaled }
 import ./pole { End }
 import ./samples { tangle }
-import ./space { up, vector }
+import ./space { around, up, vector }
 import ./sweep {
   expect_glides_marked_once, expect_loose_poles_marked, moves_as_a_whole, share_outside,
 }
@@ -331,6 +332,92 @@ test "a tripod that's tuned low comes down slack, and stands again as it did" {
   }
 }
 
+// Moves stake 0 to this many meters from the middle, along the line through its first hole.
+fn stake_at(edit show: Show, radius: F64) {
+  hole = show.first_holes()[0]
+  show.move_stake(0, hole * (radius / hole.xz().length()))
+}
+
+test "a stake that's moved pulls on the frame, by cables that keep their lengths" {
+  var show = raised(:tripod)
+  before = copy show
+  (radius, pull, tight) = each((5.1, 442.0, 15), (4.85, 280.0, 15), (3.6, 0.0, 11))
+  stake_at(edit show, radius)
+  expect show.verdict() == :moving
+  play(edit show, 20)
+  expect show.model.tension(show.model.rig.cables[0]).is_near(pull, 5.0)
+  expect tight_count(show) == tight and lengths(show) == lengths(before)
+}
+
+test "laying out leaves a stake where she put it, with its cables slack" {
+  var show = Show(:tower)
+  play(edit show, 10)
+  radius = each(3.4, 5.7)
+  stake_at(edit show, radius)
+  show.set_controls(Controls { winch: 1.0 })
+  expect show.is_being_laid_out()
+  while show.is_being_laid_out() { show.advance(step_seconds) }
+  expect hardest_pull(show) == 0.0
+  play(edit show, 20)
+  expect show.model.rig.stakes[0].xz().length().is_near(radius, 1e-9)
+  expect radius != 3.4 or (show.model.rig.height().to_fixed(1), tight_count(show)) == ("6.0", 41)
+}
+
+test "a cable that's tied or mended while a stake is away is slack in the heap, wherever it goes" {
+  var show = Show(:tripod)
+  own = copy show.model.rig.cables[0]
+  show.snip(0)
+  stake_at(edit show, each(-5.8, 0.0, 5.8))
+  show.tie(own.to, own.from)
+  show.tie(:stake(0), :stake(1))
+  for radius in [5.8, -5.8] {
+    expect hardest_pull(show) == 0.0
+    stake_at(edit show, radius)
+  }
+
+  show.move_stake(0, show.first_holes()[0])
+  expect hardest_pull(show) == 0.0 and Cable { ..show.model.rig.cables[14], excess: 0.0 } == own
+}
+
+test "a stake that's moved and put back leaves every cable just as it was" (
+  design: Design,
+  pranks: FewPranks,
+  x: i8,
+  z: i8,
+) {
+  var show = Show(design)
+  for prank in pranks { pull(edit show, prank) }
+  before = copy show.model.rig
+  pull(edit show, :move_stake(0, x, z))
+  expect cutting_list(show.model.rig) == cutting_list(before)
+  show.move_stake(0, before.stakes[0])
+  expect show.model.rig == before
+}
+
+test "stakes can share a place, even with a cable between them" {
+  var show = raised(:tripod)
+  is_tied_first = each(true, false)
+  if is_tied_first { show.tie(:stake(0), :stake(1)) }
+  for stake in 0..3 { show.move_stake(stake, vector(0.0, 0.0, 0.0)) }
+  if not is_tied_first { show.tie(:stake(0), :stake(1)) }
+  play(edit show, 30)
+  expect_in_one_piece(show)
+  expect show.model.tension(show.model.rig.cables[15]) == 0.0 and show.verdict() is :floppy(_)
+}
+
+test "a stake that's flung to and fro across the ring doesn't throw a pole out of it" {
+  set_time_limit(120s)
+  var show = raised(each(Design.all))
+  frames = each(1, 6, 30)
+  for fling in 0..20 {
+    show.move_stake(0, around(9.0, 240.0 + 170.0 * F64(fling), 0.0))
+    for _ in 0..frames {
+      show.advance(1.0 / 60.0)
+      expect_in_one_piece(show)
+    }
+  }
+}
+
 // Where a joint goes when the frame is turned by this many sides.
 fn turned(joint: Joint, by: Int, sides: Int) -> Joint {
   match joint {
@@ -474,6 +561,7 @@ type Prank =
   | nudge(u8)
   | mend(u8)
   | tune(u8, Tuning, Bool)
+  | move_stake(u8, i8, i8)
 
 fn pull(edit show: Show, prank: Prank) {
   joints = show.model.rig.joints()
@@ -498,6 +586,8 @@ fn pull(edit show: Show, prank: Prank) {
     :tune(cable, tuning, with_matches) => if cable_count > 0 {
       show.tune(Int(cable) % cable_count, tuning, with_matches)
     }
+    :move_stake(stake, x, z) =>
+      show.move_stake(Int(stake) % show.first_holes().size, vector(F64(x), 0.0, F64(z)) / 16.0)
   }
 }
 
@@ -510,7 +600,11 @@ fn expect_in_one_piece(show: Show) {
 
   // The proof that a laid-out heap is slack only covers these sizes.
   for cable in show.model.rig.cables {
-    sizes = [cable.rest_length(1.0), cable.let_out_length, fresh.span(cable)]
+    sizes = [
+      cable.rest_length(1.0),
+      cable.let_out_length,
+      fresh.span_with(cable, show.model.rig.stakes),
+    ]
     expect sizes.all(size => 0.0 <= size <= 20.0) and 0.0 <= cable.gear <= 1.8
   }
 }
@@ -577,7 +671,7 @@ test "whatever is done to a frame, the flops that it has left are marked, and on
 // The button and the key set the winch in one go, and the crank and the slider a notch at a time.
 type Notches = Int where 1 <= it <= 50
 
-test "whatever was done to it, a frame with its cables as they came stands 15 s after it's wound" (
+test "whatever was done to it, a frame that's put back as it came stands 15 s after it's wound" (
   design: Design,
   pranks: FewPranks,
   pause: u8,
@@ -597,6 +691,7 @@ test "whatever was done to it, a frame with its cables as they came stands 15 s 
   }
 
   for index in 0..show.model.rig.cables.size { show.tune(index, :as_it_came, false) }
+  for index, hole in Show(design).first_holes() { show.move_stake(index, hole) }
   if show.model.grip is not none { show.hold(none) }
   show.set_controls(Controls {})
   while show.model.winch > 0.0 { show.advance(0.1) }
@@ -695,6 +790,7 @@ test "whatever touches a heap has it laid out, and whatever doesn't leaves it to
     ([:nudge(0)], true),
     ([:snip(0)], true),
     ([:tune(0, :to(400), false)], true),
+    ([:move_stake(0, 30, 50)], true),
     ([:tie(0, 19)], true),
     ([:tie(0, 19), :snip(45)], true),
     ([:wind(20), :wind(0)], true),
@@ -743,6 +839,7 @@ test "once it's begun, laying out ends the same way whatever she does" {
       :pluck(12),
       :tie(1, 6),
       :tune(9, :to(10), true),
+      :move_stake(0, -90, 0),
     ),
   )
   for _ in 0..600 {
