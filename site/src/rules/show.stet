@@ -88,8 +88,13 @@ pub fn Show.is_being_laid_out(self) -> Bool { @layout.is_under_way(@model, @cont
 
 pub fn Show.first_holes(self) -> [Vector] { @layout.fresh.stakes }
 
-// Whether it has all the cables that it came with, at their first lengths, and no others.
-pub fn Show.is_as_it_came(self) -> Bool { @model.rig.is_strung_like(@layout.fresh) }
+pub fn Show.has_moved_stake(self) -> Bool { @model.rig.stakes != @layout.fresh.stakes }
+
+// Whether it has all the cables that it came with, at their first lengths, and no others, and every
+// stake is in its first hole.
+pub fn Show.is_as_it_came(self) -> Bool {
+  @model.rig.is_strung_like(@layout.fresh) and not @has_moved_stake()
+}
 
 pub fn Show.verdict(self) -> Verdict {
   claim match result {
@@ -149,8 +154,8 @@ pub fn Show.advance(edit self, seconds: F64) {
   (@model, @flops) = (model, still_floppy)
 }
 
-// A cable can take half a minute to reach its length, but a frame whose cables are as they came has
-// to stand within 15 s. So laying that one out finishes its cables at once.
+// A cable can take half a minute to reach its length, but a frame that's as it came has to stand
+// within 15 s. So laying that one out finishes its cables at once.
 fn Show.reeling_stride(self, model: Model) -> F64 {
   is_hurried = @layout.is_under_way(model, @controls) and @is_as_it_came()
   if is_hurried { F64.infinity() } else { reeling_speed * step_seconds }

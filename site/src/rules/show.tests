@@ -722,6 +722,19 @@ test "laying out doesn't hurry the cables of a frame that she has changed" {
   expect show.model.rig.cables[9].rest_length(1.0).is_near(4.52, 0.01)
 }
 
+test "laying out only hurries the cables if every stake is in its first hole" {
+  var show = Show(:tripod)
+  show.tune(9, :to(1500), false)
+  play(edit show, 30)
+  show.tune(9, :as_it_came, false)
+  stake_at(edit show, 5.1)
+  is_put_back = each(true, false)
+  if is_put_back { show.move_stake(0, show.first_holes()[0]) }
+  work(edit show, 1.0, 0.0, 2)
+  expect show.model.rig.cables[9].rest_length(1.0)
+    .is_near(if is_put_back { 3.52 } else { 14.0 }, 0.01)
+}
+
 // The gauge still reads 0% at the second setting.
 test "whatever was done to it, every cable is slack in a heap that's just been laid out" (
   design: Design,

@@ -21,8 +21,8 @@ pub fn patter(show: Show) -> Text {
 
   if show.model.winch < 1.0 { return "Every turn takes in a little more cable…" }
 
-  // A frame that she has tuned may be meant to be low.
-  is_tall_enough = rig.height() > 0.9 * show.full_height or rig.cables.any(cable => cable.is_tuned)
+  may_be_meant_low = rig.cables.any(cable => cable.is_tuned) or show.has_moved_stake()
+  is_tall_enough = rig.height() > 0.9 * show.full_height or may_be_meant_low
   match show.verdict() {
     :moving => "Steady, now…"
     _ if show.is_as_it_came() and not show.design.blueprint().is_in_shape(rig) =>

@@ -50,6 +50,21 @@ test "a tuned frame is cheered at any height, unless it flops or its poles touch
   expect length != 360 or show.model.rig.height() < 0.9 * show.full_height
 }
 
+test "a frame with a stake out of its hole is cheered at any height, on the terms of a tuned one" {
+  (design, factor, said) = each(
+    (Design.tower, -1.3, "Ta-da!"),
+    (Design.tripod, 0.6, "It can still flop"),
+    (Design.dome, -1.3, "It's come to rest out of shape. Pull"),
+  )
+
+  var show = Show(design)
+  show.move_stake(0, show.first_holes()[0] * factor)
+  show.set_controls(Controls { winch: 1.0 })
+  _ = after_a_while(edit show)
+  expect after_a_while(edit show).starts_with(said)
+  expect design != :tower or show.model.rig.height() < 0.9 * show.full_height
+}
+
 // Nothing is laid out, since the press is down as the winch starts.
 fn wound_in_a_tangle(design: Design, seed: u8) -> Show {
   var show = Show(design)
