@@ -6,6 +6,8 @@ import ./rules/length { Centimeters }
 import ./rules/machinery { Controls }
 import ./rules/model { Grip }
 import ./rules/show { Show, Tuning }
+import ./rules/space { Vector }
+import ./rules/stake { nearest_allowed, resting_place }
 import ./scene/camera { Camera }
 import ./scene/pitch { pitch }
 import ./sound
@@ -30,7 +32,11 @@ pub live can_redo = @history.can_redo()
 // The cable that was last stepped, and when, if the history hasn't changed since.
 var last_step: (Int, MonotonicTime)? = none
 
-// Whether a cable has been tied, snipped or tuned in any show, since Undo can bring that show back.
+// The show as it was when she took hold of the stake that's in her hand.
+var before_move: Show? = none
+
+// Whether she has changed a cable or moved a stake in any show, since Undo can bring that show
+// back.
 var has_handiwork = false
 
 // A choice lapses once the frame no longer has that flop.
@@ -44,6 +50,7 @@ task run_show {
     pace = if @is_slow { slow_pace } else { 1.0 }
     seconds = pace * min(now - last_frame, longest_frame) / 1000.0
     @show.advance(seconds)
+    bring_stake_to_hand()
     @shimmers.advance(@show.model, seconds)
     @chosen_flop = @singled_flop
     last_frame = now
@@ -53,7 +60,9 @@ task run_show {
 task ask_before_leaving {
   run while @has_handiwork
 
-  await router.ask_before_leaving("Leave? What you've tied, snipped and tuned won't be kept.")
+  await router.ask_before_leaving(
+    "Leave? What you've tied, snipped, tuned and moved won't be kept."
+  )
 }
 
 fn record(take before: Show) {
@@ -134,7 +143,43 @@ pub fn show_all_flops() { @chosen_flop = none }
 
 pub fn nudge() { @show.nudge(@singled_flop else return) }
 
-pub fn hold(grip: Grip?) { @show.hold(grip) }
+pub fn hold(grip: Grip) { @show.hold(grip) }
+
+pub fn hold_stake(index: Int) {
+  @before_move = @show
+  @show.hold(Grip { joint: :stake(index), target: @show.model.rig.stakes[index] })
+}
+
+pub fn slide_stake(to: Vector) {
+  (index, _) = held_stake() else return
+  @show.hold(Grip { joint: :stake(index), target: nearest_allowed(to) })
+  bring_stake_to_hand()
+}
+
+// A stake's whole move is one step to undo, unless it ends where it began.
+pub fn let_go() {
+  held = held_stake()
+  @show.hold(none)
+  (index, place) = held else return
+  before = @before_move.take() else panic("it's kept while a stake is held")
+  start = before.model.rig.stakes[index]
+  @show.move_stake(index, resting_place(place, start, @show.first_holes()[index]))
+  if @show.model.rig.stakes[index] == start { return }
+  record(before)
+  @has_handiwork = true
+}
+
+// Which stake she holds, and where her hand wants it.
+fn held_stake() -> (Int, Vector)? {
+  grip = try @show.model.grip
+  if grip.joint is :stake(index) { (index, grip.target) } else { none }
+}
+
+// A stake waits for a laying out, as a knob does.
+fn bring_stake_to_hand() {
+  (index, place) = held_stake() else return
+  if not @show.is_being_laid_out() { @show.move_stake(index, place) }
+}
 
 pub fn toggle_slow_motion() { @is_slow = not @is_slow }
 

@@ -6,19 +6,23 @@ import ./circus
 import ./rules/cable { Joint }
 import ./rules/model { Grip }
 import ./rules/space { Vector, up, zero }
+import ./rules/stake { knot_height }
 import ./scene/camera { Pixel }
 import ./scene/picking { cable_at, cables_crossed, joint_at }
 import ./tuner
 
 pub table Tool | title: Str | hint: Str {
-  pull         | "Pull"     | "Drag a brass knob to haul on it. Drag anywhere else to walk round the ring."
+  pull         | "Pull"     | "Drag a knob to haul on it, or a stake to move it. Drag elsewhere to walk round the ring."
   strum        | "Strum"    | "Sweep across the cables, or click one. Tighter ones sing higher."
   tie          | "Tie"      | "Drag from one knob or stake to another to tie a new cable."
   snip         | "Snip"     | "Click a cable to cut it. How many can go before the frame flops?"
   tune         | "Tune"     | "Click a cable to choose it. Then type its length, or step it by the centimeter."
 }
 
-type Drag = turning | pulling | strumming | tying
+type Drag = turning | pulling | sliding | strumming | tying
+
+// A pointer's hold on a stake. The offset leads to its foot, so one held by its head doesn't jump.
+data Grab { pointer: Int, offset: Pixel }
 
 pub var tool = Tool.pull
 pub var pointer: Pixel? = none
@@ -28,6 +32,7 @@ pub var loose_end: Joint? = none
 
 var pointers = gestures.Pointers.new()
 var drag = Drag.turning
+var grab: Grab? = none
 
 // How far the keyboard has stepped through the joints or the cables. It wraps round.
 var key_position: Int? = none
@@ -47,9 +52,9 @@ fn find_aimed_joint() -> Joint? {
   model = circus.show.model
   if model.grip is some(grip) { return grip.joint }
   if @tool is not (:pull | :tie) { return none }
-  usable = model.rig.joints().filter(joint => @tool == :tie or joint is :tip(_, _))
-  if @key_position is some(position) { return usable[position.floor_mod(usable.size)] }
-  joint_at(circus.camera.lens(), model.rig, usable, try @pointer)
+  joints = model.rig.joints()
+  if @key_position is some(position) { return joints[position.floor_mod(joints.size)] }
+  joint_at(circus.camera.lens(), model.rig, joints, try @pointer)
 }
 
 fn find_aimed_cable() -> Int? {
@@ -71,12 +76,13 @@ pub fn aim_by_key(step: Int) {
 
 // A key can't drag, so one press takes hold of a joint and the next finishes the job.
 pub fn use_by_key() {
-  if @drag == :pulling { return end_drag() }
+  if @drag is :pulling | :sliding { return end_drag() }
   if @aimed_joint is some(joint) and @loose_end is none { take_hold(joint, up) } else { use_tool() }
 }
 
 // Moves the hand this many meters across the screen and down it.
 pub fn haul_by_key(dx: F64, dy: F64) {
+  if @drag == :sliding { return }
   target = circus.show.model.grip?.target else return
   lens = circus.camera.lens()
   pull_toward(lens.project(target) + vec2(dx, dy) * lens.scale_at(target))
@@ -84,23 +90,32 @@ pub fn haul_by_key(dx: F64, dy: F64) {
 
 pub fn press(event: PointerEvent) {
   @pointers.press(event)
-  track(event)
+  pixel = track(event)
   end_drag()
 
   // A second finger or another button always turns the ring.
   if @pointers.count() > 1 or event.button != 0 { return }
   if @tool == :strum { @drag = :strumming }
   if @aimed_joint is some(joint) and @loose_end is none { take_hold(joint, zero) }
+  if @drag == :sliding and circus.show.model.grip is some(grip) {
+    @grab = Grab { pointer: event.id, offset: circus.camera.lens().project(grip.target) - pixel }
+  }
 }
 
 pub fn move(event: PointerEvent) {
   pixel = track(event)
+
+  // A few pixels can be a long way over the ground, so this doesn't wait to rule out a tap.
+  if @grab is some(grab) and grab.pointer == event.id {
+    circus.slide_stake(circus.camera.lens().level_place_at(pixel + grab.offset, knot_height))
+  }
+
   motion = @pointers.move(event) else return
   match @drag {
     :turning => circus.move_camera(motion.dx, motion.dy, motion.scale)
     :pulling => pull_toward(pixel)
     :strumming => strum(pixel - vec2(motion.dx, motion.dy), pixel)
-    :tying => {}
+    :sliding | :tying => {}
   }
 }
 
@@ -127,7 +142,7 @@ pub fn drop_everything() {
   end_drag()
 }
 
-fn track(event: PointerEvent) -> ignorable Pixel {
+fn track(event: PointerEvent) -> Pixel {
   pixel = vec2(event.x, event.y)
   @pointer = pixel
   @key_position = none
@@ -138,6 +153,9 @@ fn take_hold(joint: Joint, first_tug: Vector) {
   if @tool == :tie {
     @loose_end = joint
     @drag = :tying
+  } else if joint is :stake(index) {
+    circus.hold_stake(index)
+    @drag = :sliding
   } else {
     circus.hold(Grip { joint, target: circus.show.model.rig.place(joint) + first_tug })
     @drag = :pulling
@@ -162,8 +180,8 @@ fn finish_tying() {
 }
 
 fn end_drag() {
-  if @drag == :pulling { circus.hold(none) }
-  @drag = :turning
+  if @drag is :pulling | :sliding { circus.let_go() }
+  (@drag, @grab) = (:turning, none)
 }
 
 fn pull_toward(pixel: Pixel) {

@@ -1,7 +1,7 @@
 import test_tabs { BrowserTab, TestColor, wait }
 import ./visitor {
-  color_near, figure, open_heap, open_standing, pixel_of, point_at, reading, ring, tripod_foot,
-  tripod_head, tripod_stake,
+  color_near, drag_between, figure, open_heap, open_standing, pixel_of, point_at, reading, ring,
+  tripod_foot, tripod_head, tripod_stake,
 }
 import ./rules/space { Vector, up }
 import ./scene/camera { Camera }
@@ -69,13 +69,6 @@ test "a pull ends when the touch is canceled or a second finger lands" {
 fn click_at(tab: BrowserTab, place: Vector) {
   point_at(tab, place)
   tab.pointer_down()
-  tab.pointer_up()
-}
-
-fn drag_between(tab: BrowserTab, from: Vector, to: Vector) {
-  point_at(tab, from)
-  tab.pointer_down()
-  point_at(tab, to)
   tab.pointer_up()
 }
 

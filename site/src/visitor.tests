@@ -2,6 +2,7 @@
 import test_tabs { BrowserTab, TestColor, css, open_tab, wait }
 import ./rules/space { Vector, around }
 import ./scene/camera { Camera, Pixel }
+import ./scene/fittings { stake_head }
 
 pub const ring = css("#ring")
 pub const lit = TestColor { r: 156, g: 220, b: 255, a: 255 }
@@ -52,6 +53,21 @@ pub fn pixel_of(place: Vector) -> Pixel {
 
 pub fn point_at(tab: BrowserTab, place: Vector) {
   tab.point_at(ring, pixel_of(place).x, pixel_of(place).y)
+}
+
+pub fn drag_between(tab: BrowserTab, from: Vector, to: Vector) {
+  point_at(tab, from)
+  tab.pointer_down()
+  point_at(tab, to)
+  tab.pointer_up()
+}
+
+// Its head is steel blue, and paler while it's aimed at.
+pub fn has_stake_at(tab: BrowserTab, place: Vector) -> Bool {
+  wait(200ms)
+  head = pixel_of(stake_head(place))
+  color = tab.color_at(ring, head.x, head.y)
+  color.a == 255 and 197 <= color.r < color.g < color.b
 }
 
 // A thin line is smeared over two pixels, so this takes the most solid one nearby.

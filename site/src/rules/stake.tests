@@ -15,3 +15,10 @@ test "no place in the ring is nearer to her hand than the one where a stake stop
     expect distance(stop, wanted) <= distance(around(5.8, F64(degrees), 0.02), wanted) + 1e-6
   }
 }
+
+test "a stake stays where it's let go, unless that's by its first hole or where it began" {
+  (hole, start) = (vector(4.0, 0.02, 0.0), vector(3.0, 0.02, 0.0))
+  for (x, expected) in [(4.199, 4.0), (3.801, 4.0), (4.201, 4.201), (3.0001, 3.0), (3.01, 3.01)] {
+    expect resting_place(vector(x, 0.02, 0.0), start, hole) == vector(expected, 0.02, 0.0)
+  }
+}

@@ -12,6 +12,9 @@ const range = 24.0
 const scene_width = 13.6
 const scene_height = 11.2
 
+// A line of sight is taken to fall by at least this much for each meter.
+const least_slope = 0.001
+
 pub data Camera {
   width: F64 = 800.0,
   height: F64 = 600.0,
@@ -59,4 +62,13 @@ pub fn Lens.project(self, place: Vector) -> Pixel {
 pub fn Lens.place_at(self, pixel: Pixel, beside: Vector) -> Vector {
   offset = (pixel - @project(beside)) / @scale_at(beside)
   beside + @right * offset.x - @above * offset.y
+}
+
+// The place at this height that's seen at `pixel`. Above the horizon, it's far off in that
+// direction.
+pub fn Lens.level_place_at(self, pixel: Pixel, height: F64) -> Vector {
+  eye = focus + @backward * range
+  sight = (@place_at(pixel, focus) - eye).normalize_or_zero()
+  place = eye + sight * ((eye.y - height) / max(-sight.y, least_slope))
+  vector(place.x, height, place.z)
 }
