@@ -45,13 +45,13 @@ pub const keys: List<Command<Action>> = [
   Command { id: :choose(:tie), label: "Tie", keys: "3" },
   Command { id: :choose(:snip), label: "Snip", keys: "4" },
   Command { id: :choose(:tune), label: "Tune", keys: "5" },
-  Command { id: :aim(1), label: "Aim at the next thing", keys: "n" },
+  Command { id: :aim(1), label: "Aim at the next knob, stake or cable", keys: "n" },
   Command { id: :aim(-1), label: "Aim at the one before", keys: "b" },
   Command { id: :use_tool, label: "Use the tool on it", keys: "x" },
-  Command { id: :haul(-hauling_stride, 0.0), label: "Haul what's held left", keys: "j" },
+  Command { id: :haul(-hauling_stride, 0.0), label: "Haul a knob or a stake left", keys: "j" },
   Command { id: :haul(hauling_stride, 0.0), label: "Haul it right", keys: "l" },
-  Command { id: :haul(0.0, -hauling_stride), label: "Haul it up", keys: "i" },
-  Command { id: :haul(0.0, hauling_stride), label: "Haul it down", keys: "k" },
+  Command { id: :haul(0.0, -hauling_stride), label: "Haul it up, or a stake away", keys: "i" },
+  Command { id: :haul(0.0, hauling_stride), label: "Haul it down, or a stake nearer", keys: "k" },
   Command { id: :type_length, label: "Type the cable's length", keys: "t" },
   Command { id: :step_length(-1), label: "Make it 1 cm shorter", keys: "," },
   Command { id: :step_length(1), label: "Make it 1 cm longer", keys: "." },

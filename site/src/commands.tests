@@ -4,7 +4,8 @@ import ./rules/space { up, vector }
 import ./scene/camera { Camera }
 import ./scene/fittings { stake_head }
 import ./visitor {
-  color_near, figure, open_heap, open_standing, press_each, reading, ring, tripod_stake,
+  color_near, figure, has_stake_at, open_heap, open_standing, press_each, reading, ring,
+  tripod_stake,
 }
 
 with test_tabs
@@ -50,7 +51,7 @@ test "however far she undoes, Redo brings back every step" {
   expect tab.is_disabled("Redo")
 }
 
-test "the browser asks before a reload, but only once a cable has been tied, snipped or tuned" {
+test "the browser asks before a reload, but only once she has changed a cable or moved a stake" {
   set_time_limit(120s)
   tab = open_heap("Tripod")
   (names, asked) = each(
@@ -60,6 +61,8 @@ test "the browser asks before a reload, but only once a cable has been tied, sni
     ("5 n x o", 0),
     ("5 n x ]", 1),
     ("5 n x t enter", 1),
+    ("b x l x", 1),
+    ("b x l j x", 0),
   )
   press_each(tab, names)
   tab.reload()
@@ -121,6 +124,69 @@ test "keys haul the end that's held in any direction" {
   for _ in 0..3 { tab.press(key) }
   wait(3s)
   expect color_near(tab, goal) == white
+}
+
+const aim_at_stake = "1 n n n n n n n"
+
+// The camera is turned 0.2 from straight on.
+const rightward = vector(0.9801, 0.0, -0.1987)
+const nearer = vector(0.1987, 0.0, 0.9801)
+
+test "keys move a stake, and taking hold of it without moving it leaves the move to redo" {
+  set_time_limit(120s)
+  tab = open_standing("Tripod")
+  (hole, moved) = (tripod_stake(0), tripod_stake(0) + rightward * 0.5)
+  press_each(tab, "{aim_at_stake} x l l x")
+  expect has_stake_at(tab, moved) and not has_stake_at(tab, hole)
+  tab.click("Undo")
+  expect has_stake_at(tab, hole) and not has_stake_at(tab, moved)
+  press_each(tab, "x x")
+  tab.click("Redo")
+  expect has_stake_at(tab, moved) and not has_stake_at(tab, hole)
+}
+
+test "keys slide a stake 25 cm at a time as she sees the ring, and come straight back from the curb" {
+  set_time_limit(120s)
+  tab = open_heap("Tripod", resting: 0s)
+  hole = tripod_stake(0)
+  (names, goal) = each(
+    ("j j j j", hole - rightward),
+    ("i i i i", hole - nearer),
+    ("k k k k", hole + nearer),
+    // This turns the camera by 0.32 for the slide, and then back.
+    ("a a l l l l d d", hole + vector(0.8678, 0.0, -0.4969)),
+    ("k k k k k k k k k k k k i i i i", vector(2.206, 0.02, 5.364) - nearer),
+  )
+
+  press_each(tab, "{aim_at_stake} x {names} x")
+  expect has_stake_at(tab, goal)
+}
+
+test "whatever ends her hold on a stake, the move is one step to undo" {
+  set_time_limit(120s)
+  tab = open_heap("Tripod", resting: 0s)
+  press_each(tab, "{aim_at_stake} x j j j j")
+  match each("escape", "2", "undo", "heap") {
+    "undo" => press_each(tab, "ctrl+z ctrl+shift+z")
+    "heap" => {
+      tab.click("Fresh heap")
+      tab.click("Undo")
+    }
+    key => tab.press(key)
+  }
+
+  // It's no longer in her hand, so this does nothing.
+  tab.press("j")
+  expect has_stake_at(tab, tripod_stake(0) - rightward)
+  tab.click("Undo")
+  expect has_stake_at(tab, tripod_stake(0)) and reading(tab, "tight") == "0 of 15"
+}
+
+test "keys that bring a moved stake back to where she took hold of it don't make a step" {
+  set_time_limit(120s)
+  tab = open_heap("Tripod", resting: 0s)
+  press_each(tab, "{aim_at_stake} x j j j j x x l i i j k k x ctrl+z")
+  expect has_stake_at(tab, tripod_stake(0))
 }
 
 test "keys turn, tilt and zoom the ring" {
@@ -210,6 +276,7 @@ test "the help opens and closes" {
   tab = open_tab("/")
   tab.click("How it works")
   expect tab.is_visible("How does it stay up?") and tab.is_visible("Squash, or let go")
+  expect tab.is_visible("Haul it up, or a stake away")
   tab.click("Back to the ring")
   expect not tab.is_visible("How does it stay up?")
 }

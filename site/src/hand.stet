@@ -80,11 +80,11 @@ pub fn use_by_key() {
   if @aimed_joint is some(joint) and @loose_end is none { take_hold(joint, up) } else { use_tool() }
 }
 
-// Moves the hand this many meters across the screen and down it.
+// Moves the hand this many meters across the screen and down it. For a stake, down is nearer.
 pub fn haul_by_key(dx: F64, dy: F64) {
-  if @drag == :sliding { return }
   target = circus.show.model.grip?.target else return
   lens = circus.camera.lens()
+  if @drag == :sliding { return circus.slide_stake(target + lens.level_shift(dx, dy)) }
   pull_toward(lens.project(target) + vec2(dx, dy) * lens.scale_at(target))
 }
 

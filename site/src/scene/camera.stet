@@ -72,3 +72,8 @@ pub fn Lens.level_place_at(self, pixel: Pixel, height: F64) -> Vector {
   place = eye + sight * ((eye.y - height) / max(-sight.y, least_slope))
   vector(place.x, height, place.z)
 }
+
+// A level step of this many meters to the right, and this many toward the camera.
+pub fn Lens.level_shift(self, rightward: F64, nearer: F64) -> Vector {
+  @right * rightward + @right.cross(up) * nearer
+}

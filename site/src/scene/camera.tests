@@ -24,3 +24,9 @@ test "a pixel above the horizon is on the ground far ahead, and not behind the c
   place = lens.level_place_at(vec2(500.0, each(200.0, 0.0, -5000.0)), 0.02)
   expect place.x > 0.0 and -30000.0 < place.z < -100.0 and place.y == 0.02
 }
+
+test "a level step is to the right and nearer as the camera sees it, however it's tilted" {
+  (yaw, expected) = each((0.0, vector(1.0, 0.0, 2.0)), (90.0.to_radians(), vector(2.0, 0.0, -1.0)))
+  lens = Camera { yaw, pitch: each(0.05, 1.45) }.lens()
+  expect (lens.level_shift(1.0, 2.0) - expected).length() < 1e-9
+}
