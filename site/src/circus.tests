@@ -1,5 +1,5 @@
 // Moving a stake, as a visitor does it.
-import test_tabs { BrowserTab, wait }
+import test_tabs { BrowserTab, TestColor, wait }
 import ./rules/space { around, up }
 import ./scene/fittings { stake_head }
 import ./visitor {
@@ -80,13 +80,21 @@ test "a stake that's dragged in lets the frame flop, until its cables are tuned"
     and reading(tab, "patter").starts_with("Ta-da!")
 }
 
-test "a stake drops back into its first hole from 15 cm, but not from 25" {
+fn has_hole_at(tab: BrowserTab, place: Vector) -> Bool {
+  wait(200ms)
+  tab.color_at(ring, pixel_of(place).x, pixel_of(place).y)
+    == TestColor { r: 5, g: 3, b: 12, a: 255 }
+}
+
+test "a stake's first hole is marked, and it drops back in from 15 cm, but not from 25" {
   set_time_limit(120s)
   tab = open_standing("Tripod")
   drag_between(tab, out(4.6), out(3.6))
   wait(5s)
+  expect has_hole_at(tab, out(4.6))
   drag_between(tab, out(3.6), out(4.45))
   wait(15s)
+  expect has_stake_at(tab, out(4.6)) and not has_hole_at(tab, out(4.6))
   expect_first_cable(tab, 120.0)
   drag_between(tab, out(4.6), out(4.85))
   wait(15s)

@@ -3,7 +3,7 @@ import browser
 import ./circus
 import ./cutting_list
 import ./hand
-import ./paint/marks { label_cable, light_cable, light_pole, mark_cable, mark_joint, mark_reach }
+import ./paint/marks { label_cable, light_cable, light_pole, mark_cable, mark_hole, mark_joint, mark_reach }
 import ./paint/brush { Brush }
 import ./paint/cables { paint_glow }
 import ./paint/dressing { paint_dressing }
@@ -66,6 +66,10 @@ fn keep_frame_painted(canvas: HTMLCanvasElement) {
 
 fn paint_show(brush: Brush, seconds: F64) {
   show = circus.show
+  for index, hole in show.first_holes() {
+    if show.model.rig.stakes[index] != hole { mark_hole(brush, hole) }
+  }
+
   paint_dressing(brush, show, seconds)
   paint_frame(brush, show.model, circus.shimmers)
   paint_press(brush, show.model.press_height)

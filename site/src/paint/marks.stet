@@ -5,7 +5,8 @@ import ../rules/model { Model }
 import ../rules/pole { Pole, pole_radius }
 import ../scene/caption { caption }
 import ../scene/droop { path_of }
-import ../rules/space { Vector }
+import ../rules/space { Vector, circle_of }
+import ../rules/stake { dropping_distance }
 import ./brush { Brush }
 
 pub fn mark_joint(brush: Brush, place: Vector) {
@@ -18,6 +19,14 @@ pub fn mark_reach(brush: Brush, from: Vector, to: Vector) {
   brush.line([from, to], "white", 0.035)
   brush.pen.set_line_dash(List<F64>())
   mark_joint(brush, from)
+}
+
+// The rim shows how near its stake has to be to drop back in.
+pub fn mark_hole(brush: Brush, hole: Vector) {
+  rim = circle_of(dropping_distance, 0.0).map(offset => hole + offset)
+  brush.polygon(rim, "rgb(197 205 230 / 0.25)")
+  brush.line(rim, "#c5cde6", 0.02)
+  brush.polygon(circle_of(0.09, 0.0).map(offset => hole + offset), "#05030c")
 }
 
 pub fn mark_cable(brush: Brush, model: Model, cable: Cable) {

@@ -11,7 +11,7 @@ const furthest = 5.8
 const margin = 1e-9
 
 // A stake that's let go this near its first hole drops back in.
-const dropping_distance = 0.2
+pub const dropping_distance = 0.2
 
 // Going out and back leaves a rounding error, so a move that's shorter than this counts as none.
 const least_move = 0.001
