@@ -3,7 +3,9 @@ import browser
 import ./circus
 import ./cutting_list
 import ./hand
-import ./paint/marks { label_cable, light_cable, light_pole, mark_cable, mark_hole, mark_joint, mark_reach }
+import ./paint/marks {
+  label_cable, light_cable, light_pole, mark_cable, mark_hole, mark_joint, mark_reach,
+}
 import ./paint/brush { Brush }
 import ./paint/cables { paint_glow }
 import ./paint/dressing { paint_dressing }

@@ -32,6 +32,7 @@ pub data Blueprint { sides: Int, tiers: List<Tier>, stakes: Circle, lacings: Lis
 // Its cables come a lacing at a time.
 pub fn Blueprint.heap(self) -> Model {
   claim result.rig.has_slack_in(result.rig.cables, result.rig.stakes)
+  claim result.rig.is_let_out_for_itself()
   claim every stake in result.rig.stakes { is_allowed(stake) }
 
   sketch = @sketch()

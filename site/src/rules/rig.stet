@@ -143,6 +143,13 @@ pub spec fn Rig.has_slack_in(self, cables: [Cable], stakes: [Vector]) -> Bool {
   }
 }
 
+// Whether each cable is let out just as far as it needs for the way that this rig lies.
+pub spec fn Rig.is_let_out_for_itself(self) -> Bool {
+  every cable in @cables {
+    identical(cable, cable.let_out_for(@span_with(cable, @stakes)))
+  }
+}
+
 // Whether two rigs are made of the same parts, wherever their poles may be.
 pub spec fn has_same_parts(a: Rig, b: Rig) -> Bool {
   identical(a.cables, b.cables) and has_same_poles_and_stakes(a, b)

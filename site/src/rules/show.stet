@@ -1,11 +1,12 @@
 // One frame in the ring, with the machinery that works it and what's known of its flops.
 import ./blends { is_shown_by, new_ways }
 import ./cable { Cable, Joint, cable_stiffness, is_same_cable }
+import ./cutting { cutting_list }
 import ./designs { Design }
 import ./flop { Flop }
 import ./glide { can_glide, can_glide_every_way }
 import ./layout { Layout }
-import ./length { Centimeters, meters_in }
+import ./length { Centimeters, centimeters_in, meters_in }
 import ./machinery { Controls }
 import ./model { Grip, Model, step_seconds }
 import ./motion { reach }
@@ -55,6 +56,7 @@ pub type Show {
   claim every stake in @model.rig.stakes { is_allowed(stake) }
   // The winch lets every cable out far enough for a fresh heap, wherever the stakes are.
   claim @layout.fresh.has_slack_in(@model.rig.cables, @model.rig.stakes)
+  claim @layout.fresh.is_let_out_for_itself()
   // Each flop that's marked gives way in the model as it is now.
   claim every flop in @flops { flop.holds_in(@model) }
   claim @is_surveyed or @flops.is_empty()
@@ -82,6 +84,10 @@ pub proof fn laid_out_heap_is_slack(show: Show, index: Int) {
   require cable.is_of_sane_size(), 0.0 <= show.model.rig.span(cable) <= 20.0
 
   claim show.model.tension(cable) == 0.0
+
+  spec lying = show.layout.fresh.span_with(cable, show.model.rig.stakes)
+  prove identical(show.model.rig.span(cable), lying)
+  prove cable.let_out_length >= lying + 0.2
 }
 
 pub fn Show.is_being_laid_out(self) -> Bool { @layout.is_under_way(@model, @controls) }
@@ -176,12 +182,20 @@ pub fn Show.move_stake(edit self, index: Int, wanted: Vector) {
   claim @model.rig.stakes[index] == nearest_allowed(wanted)
   claim every i, stake in before.stakes { i == index or identical(@model.rig.stakes[i], stake) }
   claim identical(@model.rig.poles, before.poles) and has_same_cut(@model.rig, before)
+  claim if cutting_list(before) returns rows {
+    if cutting_list(@model.rig) returns rows_now { rows_now == rows }
+  }
+
   claim identical(self, old self) or (@verdict() == :moving and @layout.is_needed)
 
   place = nearest_allowed(wanted)
   if place == @model.rig.stakes[index] { return }
   @disturb()
   @model.rig.move_stake(index, place, @layout.fresh)
+  prove identical(
+    @model.rig.cables.map(cable => centimeters_in(cable.wound_length)),
+    before.cables.map(cable => centimeters_in(cable.wound_length)),
+  )
 }
 
 // Tying two joints that came joined mends that cable.
@@ -198,6 +212,9 @@ pub fn Show.tie(edit self, from: Joint, to: Joint) {
 
   claim if succeeds and old @first_cable(from, to) is some(own) {
     is_same_cable(@model.rig.cables[before.cables.size], old @with_slack(own))
+      and (if identical(before.stakes, @layout.fresh.stakes) {
+        identical(old @with_slack(own), own)
+      })
   }
 
   claim identical(@model.rig.poles, before.poles) and identical(@model.rig.stakes, before.stakes)
