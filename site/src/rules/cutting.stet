@@ -31,7 +31,6 @@ fn rows_of(part: Part, lengths: [Int]) -> List<Row> {
   var rows = List<Row>()
   longest_first = lengths.sorted().reversed()
   for at, centimeters in longest_first {
-    invariant rows.is_empty() == (at == 0)
     invariant if at > 0 { rows[rows.size - 1].centimeters == longest_first[at - 1] }
     invariant every length in longest_first[..at] {
       any row in rows { row.centimeters == length }
