@@ -104,6 +104,7 @@ test "a stake's first hole is marked, and it drops back in from 15 cm, but not f
 test "a tower is laid out with its stake where she put it, and a fresh heap has it back" {
   set_time_limit(240s)
   tab = open_heap("Tower", resting: 10s)
+  expect reading(tab, "hint").contains("a stake to move it")
   drag_between(tab, out(4.4), out(3.4))
   tab.click("Wind it up")
   expect reading(tab, "patter") == "One moment, while we lay the poles out again…"
