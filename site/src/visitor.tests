@@ -81,3 +81,13 @@ pub fn color_near(tab: BrowserTab, place: Vector) -> TestColor {
 pub fn tripod_foot(side: Int) -> Vector { around(2.02, 120.0 * F64(side), 0.055) }
 pub fn tripod_head(side: Int) -> Vector { around(1.58, 150.3 + 120.0 * F64(side), 3.61) }
 pub fn tripod_stake(side: Int) -> Vector { around(4.6, 60.0 + 120.0 * F64(side), 0.02) }
+
+// Uses a tool by the keys, on the knob, stake or cable that has this number.
+pub fn use_on(tab: BrowserTab, tool: Str, number: Int) {
+  if tab.attribute(css(".tools button", text: tool), "aria-pressed") != "true" { tab.click(tool) }
+
+  // This has the keys count from the first again.
+  tab.point_at(ring, 10.0, 200.0)
+  for _ in 0..=number { tab.press("n") }
+  tab.press("x")
+}
