@@ -269,18 +269,42 @@ test "a mended cable starts snug, and is taken in at 0.5 m a second until it's a
   expect_standing(show)
 }
 
+fn snip_and_mend(edit show: Show, index: Int, delay: F64) {
+  own = copy show.model.rig.cables[index]
+  show.snip(index)
+  show.advance(delay)
+  show.tie(own.to, own.from)
+}
+
+fn expect_shape_of(proper: Show, show: Show) {
+  expect_standing(show)
+  expect proper.model.rig.joints().all(joint => {
+    distance(show.model.rig.place(joint), proper.model.rig.place(joint)) < 0.05
+  })
+}
+
 test "any one cable of a standing frame that's snipped and mended brings back its proper shape" {
   set_time_limit(240s)
   var show = raised(each(Design.all))
-  proper = copy show.model.rig
-  index = each(0..proper.cables.size)
-  show.snip(index)
-  play(edit show, 10)
-  show.tie(proper.cables[index].to, proper.cables[index].from)
+  proper = copy show
+  snip_and_mend(edit show, each(0..show.model.rig.cables.size), 10.0)
   play(edit show, 20)
-  expect_standing(show)
-  expect proper.joints()
-    .all(joint => distance(show.model.rig.place(joint), proper.place(joint)) < 0.05)
+  expect_shape_of(proper, show)
+}
+
+// Each kind of cable is tried all through the fall, with the sides of the frame taking turns.
+test "however soon a cable is mended, the frame has its proper shape 40 s later" {
+  set_time_limit(240s)
+  proper = raised(each(Design.all))
+  blueprint = proper.design.blueprint()
+  for lacing in 0..blueprint.lacings.size {
+    for turn, delay in [0.0, 0.3, 0.6, 1.0, 1.5, 2.0, 3.0, 5.0] {
+      var show = copy proper
+      snip_and_mend(edit show, lacing * blueprint.sides + turn % blueprint.sides, delay)
+      play(edit show, 40)
+      expect_shape_of(proper, show)
+    }
+  }
 }
 
 fn hardest_pull(show: Show) -> F64 {
