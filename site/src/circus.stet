@@ -105,6 +105,7 @@ pub fn step_to(index: Int, length: Centimeters, with_matches: Bool) {
 }
 
 pub fn pluck(index: Int) {
+  call_off_rescue()
   cable = @show.model.rig.cables[index]
   if not @show.model.is_tight(cable) { return }
   sound.play_note(pitch(@show.model.tension(cable), @show.model.rig.span(cable)))
@@ -112,11 +113,17 @@ pub fn pluck(index: Int) {
   @show.pluck(index)
 }
 
+// A rescue is called off both in the show that Redo would bring back and in the one that comes back.
 pub fn go_back() {
+  call_off_rescue()
   if @history.undo(edit @show) { @last_step = none }
+  call_off_rescue()
 }
 
 pub fn go_forward() { @history.redo(edit @show) }
+
+// Whatever changes the show does this itself. This is for a use of a tool that changes nothing.
+pub fn call_off_rescue() { @show.call_off_rescue() }
 
 pub fn set_winch(to: F64) {
   @show.set_controls(Controls { ..@show.controls, winch: to.clamp(0.0, 1.0) })

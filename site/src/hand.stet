@@ -77,6 +77,7 @@ pub fn aim_by_key(step: Int) {
 // A key can't drag, so one press takes hold of a joint and the next finishes the job.
 pub fn use_by_key() {
   if @drag is :pulling | :sliding { return end_drag() }
+  if @aimed_joint is not none { circus.call_off_rescue() }
   if @aimed_joint is some(joint) and @loose_end is none { take_hold(joint, up) } else { use_tool() }
 }
 
@@ -123,8 +124,13 @@ pub fn lift(event: PointerEvent) {
   is_click = @pointers.lift(event)
   if @drag != :tying and is_click and event.button == 0 { use_tool() }
 
-  // Letting go on the first joint leaves the end loose, for a second click to place.
-  if @drag == :tying and @aimed_joint != @loose_end { use_tool() }
+  if @drag == :tying {
+    circus.call_off_rescue()
+
+    // Letting go on the first joint leaves the end loose, for a second click to place.
+    if @aimed_joint != @loose_end { use_tool() }
+  }
+
   end_drag()
 }
 

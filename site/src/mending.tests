@@ -1,8 +1,10 @@
 // Snipping one of the Tripod's leg cables and tying it again, as a visitor does it.
-import test_tabs { BrowserTab, css, wait }
-import ./visitor { open_standing, reading, use_on }
+import test_tabs { BrowserTab, becomes_true, css, wait }
+import ./visitor { open_standing, point_at, reading, tripod_stake, use_on }
 
 with test_tabs
+
+const rescue = "That mend left it out of shape. Allow us to let it down and wind it again…"
 
 fn snip_and_mend(tab: BrowserTab, cable: Int, delay: Duration) {
   (from, to) = [(1, 2), (3, 4), (5, 0)][cable - 9]
@@ -35,5 +37,73 @@ test "the tripod stands after a mend in slow motion" {
   snip_and_mend(tab, 9, 10s)
   tab.click("Slow motion")
   wait(40s)
+  expect_standing(tab)
+}
+
+fn open_rescue() -> BrowserTab {
+  tab = open_standing("Tripod")
+  snip_and_mend(tab, 9, 2s)
+  expect becomes_true(15s, () => reading(tab, "patter") == rescue)
+  tab
+}
+
+test "the ringmaster says so while it's let down and wound, and looking about doesn't stop that" {
+  set_time_limit(120s)
+  tab = open_rescue()
+  for key in ["a", "e", "1", "n", "escape"] { tab.press(key) }
+  var wound = List<Text>()
+  for _ in 0..11 {
+    wait(1s)
+    expect reading(tab, "patter") == rescue and reading(tab, "verdict") == "Settling…"
+    wound.push(reading(tab, "wound"))
+  }
+
+  expect wound[0] == "80%" and wound[5] == "0%" and wound[10] != "0%"
+  wait(10s)
+  expect_standing(tab)
+}
+
+test "using the winch, the press or a tool calls it off, and the winch stays where it's got to" {
+  set_time_limit(240s)
+  tab = open_rescue()
+  wait(2s)
+  var setting = tab.value("Winch")
+  match each("Winch", "Press", "Pull", "Strum", "Tie", "Snip", "Tune", "click") {
+    "Winch" => {
+      setting = "80"
+      tab.type("Winch", setting)
+    }
+    "Press" => tab.type("Press", "1")
+    "click" => {
+      point_at(tab, tripod_stake(1))
+      tab.pointer_down()
+      tab.pointer_up()
+    }
+    tool => use_on(tab, tool, 0)
+  }
+
+  expect reading(tab, "patter") != rescue
+  wait(10s)
+  expect tab.value("Winch") == setting and reading(tab, "wound") == "{setting}%"
+}
+
+test "Undo calls it off, whether it goes back from that frame or to it" {
+  set_time_limit(120s)
+  tab = open_rescue()
+  wait(2s)
+  setting = tab.value("Winch")
+  for button in each(["Undo", "Redo"], ["Fresh heap", "Undo"]) { tab.click(button) }
+  wait(10s)
+  expect reading(tab, "wound") == "{setting}%" and reading(tab, "tight").ends_with(" of 15")
+}
+
+test "a mend that's undone and made again still brings the tripod back" {
+  set_time_limit(120s)
+  tab = open_rescue()
+  tab.click("Undo")
+  use_on(tab, "Tie", 1)
+  use_on(tab, "Tie", 2)
+  expect becomes_true(15s, () => reading(tab, "patter") == rescue)
+  wait(25s)
   expect_standing(tab)
 }

@@ -31,6 +31,7 @@ fn find_chosen() -> Int? {
 }
 
 pub fn choose(index: Int) {
+  circus.call_off_rescue()
   picked = circus.show.model.rig.cables[index]
   @choice = (circus.show.design, picked.from, picked.to)
 }

@@ -24,6 +24,11 @@ pub fn Controls.drive(self, edit model: Model, full_height: F64) {
   model.press_height = toward(model.press_height, goal, speed * step_seconds)
 }
 
+// Moves the winch's control toward `goal`, as far as the winch itself can go in this time.
+pub fn Controls.crank(edit self, goal: Fraction, seconds: F64) {
+  @winch = toward(@winch, goal, seconds / seconds_to_wind)
+}
+
 pub fn Controls.are_met_by(self, model: Model, full_height: F64) -> Bool {
   model.winch == @winch and model.press_height == @press_height(full_height)
 }

@@ -36,6 +36,11 @@ pub type Verdict = moving | firm | floppy(ways: Int)
 
 pub type Tuning = to(Centimeters) | as_it_came
 
+// A cable that's mended while its frame is falling can lock it in a tangle. A frame that was
+// standing until that snip is then let down and wound again for her. These are the stages, in
+// order.
+type Rescue = off | snipped | mended | letting_down | winding
+
 pub type Show {
   pub readonly design: Design,
   pub readonly full_height: F64,
@@ -43,6 +48,7 @@ pub type Show {
   pub readonly controls: Controls = Controls {},
   pub readonly flops: List<Flop> = [],
   layout: Layout,
+  rescue: Rescue = :off,
   is_surveyed: Bool = false,
   calm_seconds: F64 = 0.0,
   // Time that has passed, but that's too short for a step.
@@ -92,6 +98,16 @@ pub proof fn laid_out_heap_is_slack(show: Show, index: Int) {
 
 pub fn Show.is_being_laid_out(self) -> Bool { @layout.is_under_way(@model, @controls) }
 
+pub fn Show.is_being_rescued(self) -> Bool {
+  @rescue is :letting_down | :winding
+    or (@rescue == :mended and @is_surveyed and not @is_standing_as_it_came())
+}
+
+// The winch's control stays wherever it has got to. A snipped cable still waits for its mend.
+pub fn Show.call_off_rescue(edit self) {
+  if @rescue != :snipped { @rescue = :off }
+}
+
 pub fn Show.first_holes(self) -> [Vector] { @layout.fresh.stakes }
 
 pub fn Show.has_moved_stake(self) -> Bool { @model.rig.stakes != @layout.fresh.stakes }
@@ -100,6 +116,10 @@ pub fn Show.has_moved_stake(self) -> Bool { @model.rig.stakes != @layout.fresh.s
 // stake is in its first hole.
 pub fn Show.is_as_it_came(self) -> Bool {
   @model.rig.is_strung_like(@layout.fresh) and not @has_moved_stake()
+}
+
+fn Show.is_standing_as_it_came(self) -> Bool {
+  @is_as_it_came() and @design.blueprint().is_in_shape(@model.rig)
 }
 
 pub fn Show.verdict(self) -> Verdict {
@@ -113,8 +133,9 @@ pub fn Show.verdict(self) -> Verdict {
 }
 
 pub fn Show.set_controls(edit self, controls: Controls) {
-  claim identical(self, Show { ..old self, controls })
+  claim identical(self, Show { ..old self, controls, rescue: @rescue })
 
+  @call_off_rescue()
   @controls = controls
 }
 
@@ -135,6 +156,7 @@ pub fn Show.advance(edit self, seconds: F64) {
     @is_just_surveyed() or identical(@calm_seconds, old @calm_seconds + seconds)
   }
 
+  if @is_being_rescued() { @carry_on_rescue(seconds) }
   var model = copy @model
   @spare_seconds += seconds
   while @spare_seconds >= step_seconds {
@@ -160,6 +182,17 @@ pub fn Show.advance(edit self, seconds: F64) {
   (@model, @flops) = (model, still_floppy)
 }
 
+fn Show.carry_on_rescue(edit self, seconds: F64) {
+  @rescue = match @rescue {
+    :mended => :letting_down
+    :letting_down if @model.winch == 0.0 => :winding
+    :winding if @model.winch == 1.0 => :off
+    stage => stage
+  }
+
+  @controls.crank(if @rescue == :letting_down { 0.0 } else { 1.0 }, seconds)
+}
+
 // A cable can take half a minute to reach its length, but a frame that's as it came has to stand
 // within 15 s. So laying that one out finishes its cables at once.
 fn Show.reeling_stride(self, model: Model) -> F64 {
@@ -171,6 +204,7 @@ pub fn Show.hold(edit self, grip: Grip?) {
   claim identical(@model, Model { ..old @model, grip })
   claim @verdict() == :moving
 
+  @call_off_rescue()
   @forget_flops()
   @model.grip = grip
 }
@@ -227,6 +261,8 @@ pub fn Show.tie(edit self, from: Joint, to: Joint) {
   rig.tie(@new_cable(from, to))
   @disturb()
   @model.rig = rig
+  is_left_wound = @controls == Controls { winch: 1.0 } and @model.grip is none
+  @rescue = if @rescue == :snipped and is_left_wound and @is_as_it_came() { :mended } else { :off }
 }
 
 // It starts as long as would be snug where it's tied, if the winch were fully wound.
@@ -327,6 +363,7 @@ pub fn Show.snip(edit self, index: Int) {
   claim @verdict() == :moving
 
   @disturb()
+  @rescue = if @is_standing_as_it_came() { :snipped } else { :off }
   @model.rig.snip(index)
 }
 
@@ -368,6 +405,7 @@ fn Show.is_calm_with(self, model: Model) -> Bool {
   model.grip is none
     and not model.rig.is_reeling()
     and not @layout.is_under_way(model, @controls)
+    and @rescue is not (:letting_down | :winding)
     and @controls.are_met_by(model, @full_height)
     and top_speed < (if @is_surveyed { lively_speed } else { calm_speed })
 }
@@ -404,6 +442,7 @@ fn Show.survey(edit self, take model: Model, still_floppy: [Flop]) {
 }
 
 fn Show.disturb(edit self) {
+  @call_off_rescue()
   @forget_flops()
   @layout.disturb()
 }

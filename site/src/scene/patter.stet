@@ -4,6 +4,10 @@ import ../rules/show { Show }
 
 pub fn patter(show: Show) -> Text {
   (controls, rig) = (show.controls, show.model.rig)
+  if show.is_being_rescued() {
+    return "That mend left it out of shape. Allow us to let it down and wind it again…"
+  }
+
   if show.is_being_laid_out() { return "One moment, while we lay the poles out again…" }
   if rig.cables.is_empty() {
     return "Not a cable left! Tie your own, or fetch a fresh heap."
