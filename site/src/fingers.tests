@@ -1,0 +1,80 @@
+// Taps, drags and pinches on a phone.
+import test_tabs { BrowserTab, wait }
+import vectors { vec2 }
+import ./rules/space { Vector, around }
+import ./scene/camera { Camera, Pixel }
+import ./visitor { figure, open_heap, open_standing, press_each, reading, ring, tripod_stake }
+
+with test_tabs
+
+const empty_space = vec2(60.0, 120.0)
+
+fn on_phone(place: Vector) -> Pixel { Camera { width: 390.0, height: 390.0 }.lens().project(place) }
+
+// This leaves a snip for Redo to bring back.
+fn go_to_phone(tab: BrowserTab, tool: Str) {
+  press_each(tab, "4 n x ctrl+z")
+  tab.click(tool)
+  tab.resize(390, 800)
+  wait(200ms)
+}
+
+fn land(tab: BrowserTab, at: Pixel, slip: Pixel) {
+  tab.finger_down(ring, at.x, at.y)
+  tab.finger_move(ring, at.x + slip.x, at.y + slip.y)
+}
+
+// The first finger is already at `first`. Both go out and back, so the ring is seen as it was.
+fn pinch(tab: BrowserTab, first: Pixel, second: Pixel, lifted_first: Int = 1) {
+  tab.finger_down(ring, second.x, second.y, finger: 2)
+  for (finger, at) in [(1, first), (2, second)] {
+    tab.finger_move(ring, at.x + 25.0, at.y, finger: finger)
+    tab.finger_move(ring, at.x, at.y, finger: finger)
+  }
+
+  tab.finger_up(finger: lifted_first)
+  tab.finger_up(finger: 3 - lifted_first)
+}
+
+fn expect_hardest_pull(tab: BrowserTab, newtons: F64) {
+  wait(8s)
+  expect figure(tab, "tightest").is_near(newtons, 5.0)
+}
+
+fn expect_snip_to_redo(tab: BrowserTab) {
+  expect reading(tab, "tight").ends_with(" of 15") and tab.is_enabled("Redo")
+  tab.press("ctrl+shift+z")
+  expect reading(tab, "tight").ends_with(" of 14")
+  tab.press("ctrl+z")
+}
+
+test "a tap that slips on a stake, or a pinch that begins beside it, leaves it in its hole" {
+  set_time_limit(120s)
+  (tab, stake) = (open_standing("Tripod"), on_phone(tripod_stake(0)))
+  go_to_phone(tab, "Pull")
+  land(tab, stake, vec2(0.0, 4.0))
+  tab.finger_up()
+  expect_hardest_pull(tab, 279.0)
+  expect_snip_to_redo(tab)
+  land(tab, stake + vec2(15.0, 0.0), vec2(0.0, 5.0))
+  pinch(tab, stake + vec2(15.0, 5.0), empty_space)
+  expect_hardest_pull(tab, 279.0)
+  expect_snip_to_redo(tab)
+}
+
+test "a stake that a finger has dragged follows it back to near where it landed" {
+  set_time_limit(120s)
+  tab = open_standing("Tripod")
+  go_to_phone(tab, "Pull")
+  [hole, far, near] = [4.6, 5.8, 5.1].map(meters => on_phone(around(meters, 60.0, 0.02))) else {
+    panic("there are three")
+  }
+
+  expect (near - hole).length() < 10.0
+  land(tab, hole, far - hole)
+  tab.finger_move(ring, near.x, near.y)
+  tab.finger_up()
+  expect_hardest_pull(tab, 448.0)
+  tab.press("ctrl+z")
+  expect_hardest_pull(tab, 279.0)
+}
