@@ -78,3 +78,20 @@ test "a stake that a finger has dragged follows it back to near where it landed"
   tab.press("ctrl+z")
   expect_hardest_pull(tab, 279.0)
 }
+
+// A finger lands on or beside the stake, and slips in each of eight directions.
+test "a finger moves a stake just if it goes over 10 pixels before it lifts or another lands" {
+  set_time_limit(240s)
+  (tab, stake) = (open_heap("Tripod", resting: 0s), on_phone(tripod_stake(each(0..3))))
+  go_to_phone(tab, "Pull")
+  for eighth in 0..8 {
+    landing = stake + around(F64(eighth % 3) * 5.0, F64(eighth) * 100.0, 0.0).xz()
+    for pixels in [4.0, 9.7, 10.3] {
+      slip = around(pixels, F64(eighth) * 45.0, 0.0).xz()
+      land(tab, landing, slip)
+      if eighth % 3 == 0 { tab.finger_up() } else { pinch(tab, landing + slip, empty_space) }
+      expect tab.is_disabled("Redo") == (pixels > 10.0)
+      if pixels > 10.0 { tab.press("ctrl+z") }
+    }
+  }
+}
