@@ -113,7 +113,8 @@ pub fn pluck(index: Int) {
   @show.pluck(index)
 }
 
-// A rescue is called off both in the show that Redo would bring back and in the one that comes back.
+// A rescue is called off both in the show that Redo would bring back and in the one that comes
+// back.
 pub fn go_back() {
   call_off_rescue()
   if @history.undo(edit @show) { @last_step = none }

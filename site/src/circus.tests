@@ -120,6 +120,7 @@ test "a finger moves a stake by its head, and no other stake" {
   tab = open_standing("Tripod")
   (from, by) = (pixel_of(stake_head(out(4.6))), pixel_of(out(4.85)) - pixel_of(out(4.6)))
   tab.finger_down(ring, from.x, from.y)
+  tab.finger_move(ring, from.x, from.y + 20.0)
   tab.finger_move(ring, from.x + by.x, from.y + by.y)
   if each(true, false) { tab.finger_up() } else { tab.cancel_touch() }
   wait(15s)

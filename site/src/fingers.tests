@@ -24,7 +24,7 @@ fn land(tab: BrowserTab, at: Pixel, slip: Pixel) {
   tab.finger_move(ring, at.x + slip.x, at.y + slip.y)
 }
 
-// The first finger is already at `first`. Both go out and back, so the ring is seen as it was.
+// The first finger is already at `first`. Both go out and back, so only its slip moves the camera.
 fn pinch(tab: BrowserTab, first: Pixel, second: Pixel, lifted_first: Int = 1) {
   tab.finger_down(ring, second.x, second.y, finger: 2)
   for (finger, at) in [(1, first), (2, second)] {
@@ -79,19 +79,16 @@ test "a stake that a finger has dragged follows it back to near where it landed"
   expect_hardest_pull(tab, 279.0)
 }
 
-// A finger lands on or beside the stake, and slips in each of eight directions.
+// A finger lands on or beside a stake, and slips in one of eight directions.
 test "a finger moves a stake just if it goes over 10 pixels before it lifts or another lands" {
   set_time_limit(240s)
-  (tab, stake) = (open_heap("Tripod", resting: 0s), on_phone(tripod_stake(each(0..3))))
+  (eighth, pixels) = (each(0..8), each(4.0, 9.7, 10.3))
+  tab = open_heap("Tripod", resting: 0s)
   go_to_phone(tab, "Pull")
-  for eighth in 0..8 {
-    landing = stake + around(F64(eighth % 3) * 5.0, F64(eighth) * 100.0, 0.0).xz()
-    for pixels in [4.0, 9.7, 10.3] {
-      slip = around(pixels, F64(eighth) * 45.0, 0.0).xz()
-      land(tab, landing, slip)
-      if eighth % 3 == 0 { tab.finger_up() } else { pinch(tab, landing + slip, empty_space) }
-      expect tab.is_disabled("Redo") == (pixels > 10.0)
-      if pixels > 10.0 { tab.press("ctrl+z") }
-    }
-  }
+  miss = around(F64(eighth % 4) * 4.0, F64(eighth) * 100.0, 0.0).xz()
+  (landing, slip) =
+    (on_phone(tripod_stake(eighth % 3)) + miss, around(pixels, F64(eighth) * 45.0, 0.0).xz())
+  land(tab, landing, slip)
+  if eighth % 2 == 0 { tab.finger_up() } else { pinch(tab, landing + slip, empty_space) }
+  expect tab.is_disabled("Redo") == (pixels > 10.0)
 }

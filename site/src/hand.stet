@@ -19,10 +19,14 @@ pub table Tool | title: Str | hint: Str {
   tune         | "Tune"     | "Click a cable to choose it. Then type its length, or step it by the centimeter."
 }
 
+// A finger may slip by this many pixels in a tap or at the start of a pinch.
+const finger_slip = 10.0
+
 type Drag = turning | pulling | sliding | strumming | tying
 
 // A pointer's hold on a stake. The offset leads to its foot, so one held by its head doesn't jump.
-data Grab { pointer: Int, offset: Pixel }
+// A finger has a `landing` until it has gone too far from there to be slipping.
+data Grab { pointer: Int, offset: Pixel, landing: Pixel? }
 
 pub var tool = Tool.pull
 pub var pointer: Pixel? = none
@@ -99,18 +103,14 @@ pub fn press(event: PointerEvent) {
   if @tool == :strum { @drag = :strumming }
   if @aimed_joint is some(joint) and @loose_end is none { take_hold(joint, zero) }
   if @drag == :sliding and circus.show.model.grip is some(grip) {
-    @grab = Grab { pointer: event.id, offset: circus.camera.lens().project(grip.target) - pixel }
+    offset = circus.camera.lens().project(grip.target) - pixel
+    @grab = Grab { pointer: event.id, offset, landing: if event.touch { pixel } else { none } }
   }
 }
 
 pub fn move(event: PointerEvent) {
   pixel = track(event)
-
-  // A few pixels can be a long way over the ground, so this doesn't wait to rule out a tap.
-  if @grab is some(grab) and grab.pointer == event.id {
-    circus.slide_stake(circus.camera.lens().level_place_at(pixel + grab.offset, knot_height))
-  }
-
+  if @grab?.pointer == event.id { slide_toward(pixel) }
   motion = @pointers.move(event) else return
   match @drag {
     :turning => circus.move_camera(motion.dx, motion.dy, motion.scale)
@@ -193,6 +193,14 @@ fn end_drag() {
 fn pull_toward(pixel: Pixel) {
   grip = circus.show.model.grip else return
   circus.hold(Grip { ..grip, target: circus.camera.lens().place_at(pixel, grip.target) })
+}
+
+// A few pixels can be a long way over the ground, so only a finger waits to rule out a tap.
+fn slide_toward(pixel: Pixel) {
+  held = @grab else return
+  if held.landing is some(landing) and (pixel - landing).length() <= finger_slip { return }
+  @grab = Grab { ..held, landing: none }
+  circus.slide_stake(circus.camera.lens().level_place_at(pixel + held.offset, knot_height))
 }
 
 fn strum(from: Pixel, to: Pixel) {
