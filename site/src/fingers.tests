@@ -3,7 +3,9 @@ import test_tabs { BrowserTab, wait }
 import vectors { vec2 }
 import ./rules/space { Vector, around }
 import ./scene/camera { Camera, Pixel }
-import ./visitor { figure, open_heap, open_standing, press_each, reading, ring, tripod_stake }
+import ./visitor {
+  figure, open_heap, open_standing, press_each, reading, ring, tripod_head, tripod_stake,
+}
 
 with test_tabs
 
@@ -91,4 +93,27 @@ test "a finger moves a stake just if it goes over 10 pixels before it lifts or a
   land(tab, landing, slip)
   if eighth % 2 == 0 { tab.finger_up() } else { pinch(tab, landing + slip, empty_space) }
   expect tab.is_disabled("Redo") == (pixels > 10.0)
+}
+
+fn tap(tab: BrowserTab, at: Pixel) {
+  tab.finger_down(ring, at.x, at.y)
+  tab.finger_up()
+}
+
+test "a pinch starts no tie, and a loose end from an earlier tap waits through one" {
+  set_time_limit(120s)
+  (tab, knob, stake) =
+    (open_standing("Tripod"), on_phone(tripod_head(0)), on_phone(tripod_stake(0)))
+  go_to_phone(tab, "Tie")
+  tab.finger_down(ring, knob.x, knob.y)
+  pinch(tab, knob, stake + vec2(40.0, 60.0))
+  tap(tab, stake)
+  expect reading(tab, "tight") == "15 of 15" and tab.is_enabled("Redo")
+  tab.press("escape")
+  expect_snip_to_redo(tab)
+  tap(tab, knob)
+  tab.finger_down(ring, empty_space.x, empty_space.y)
+  pinch(tab, empty_space, stake + vec2(40.0, 60.0))
+  tap(tab, stake)
+  expect reading(tab, "tight").ends_with(" of 16")
 }
