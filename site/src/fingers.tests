@@ -1,10 +1,12 @@
 // Taps, drags and pinches on a phone.
 import test_tabs { BrowserTab, wait }
 import vectors { vec2 }
+import ./hand { Tool }
 import ./rules/space { Vector, around }
 import ./scene/camera { Camera, Pixel }
 import ./visitor {
-  figure, open_heap, open_standing, press_each, reading, ring, tripod_head, tripod_stake,
+  figure, open_heap, open_standing, press_each, reading, ring, tripod_foot, tripod_head,
+  tripod_stake,
 }
 
 with test_tabs
@@ -116,4 +118,37 @@ test "a pinch starts no tie, and a loose end from an earlier tap waits through o
   pinch(tab, empty_space, stake + vec2(40.0, 60.0))
   tap(tab, stake)
   expect reading(tab, "tight").ends_with(" of 16")
+}
+
+// The fingers land on a knob, a stake, a cable or nothing. The first slips out and back.
+test "wherever a pinch lands, with any tool, it changes nothing and leaves nothing begun" {
+  set_time_limit(240s)
+  (tool, has_loose_end) = each(Tool.all.map(tool => (tool, false)) + [(Tool.tie, true)])
+  tab = open_standing("Tripod")
+  go_to_phone(tab, tool.title)
+  if has_loose_end { tap(tab, on_phone(tripod_stake(1))) }
+  hint = reading(tab, "hint")
+  on_cable = tripod_head(0).mix(tripod_foot(1), 0.5)
+  places = [tripod_head(0), tripod_stake(0), on_cable].map(on_phone) + [empty_space]
+  for index, first in places {
+    for (second, lifted_first) in [(places[(index + 1) % 4], 1), (places[(index + 3) % 4], 2)] {
+      if lifted_first == 1 {
+        tab.finger_down(ring, first.x, first.y)
+      } else {
+        land(tab, first, vec2(0.0, 9.7))
+        tab.finger_move(ring, first.x, first.y)
+      }
+
+      pinch(tab, first, second, lifted_first: lifted_first)
+      expect reading(tab, "hint") == hint and tab.is_enabled("Redo")
+    }
+  }
+
+  expect_hardest_pull(tab, 279.0)
+  expect reading(tab, "verdict") == "No flops found"
+  expect_snip_to_redo(tab)
+
+  // The only step to undo is the choice of the Tripod.
+  tab.press("ctrl+z")
+  expect reading(tab, "tight") == "0 of 72"
 }
