@@ -96,6 +96,9 @@ pub fn haul_by_key(dx: F64, dy: F64) {
 pub fn press(event: PointerEvent) {
   @pointers.press(event)
   pixel = track(event)
+
+  // The first finger of a pinch didn't mean to start a tie.
+  if @pointers.count() > 1 and @drag == :tying { @loose_end = none }
   end_drag()
 
   // A second finger or another button always turns the ring.
