@@ -1,7 +1,7 @@
 import test_tabs { BrowserTab, css, open_tab, wait }
 import ./rules/forces { press_load }
 import ./rules/samples { run, standing }
-import ./visitor { figure, open_heap, open_standing, reading }
+import ./visitor { figure, open_heap, open_standing, reading, use_on }
 
 with test_tabs
 
@@ -210,6 +210,32 @@ test "the press flattens a frame, which springs back when it's let go" {
   tab.click("Let go")
   wait(6s)
   expect reading(tab, "height") == "3.6 m" and reading(tab, "load") == "0 kg"
+}
+
+test "a tripod that's rigged taller can be pressed lightly, and the press holds its height" {
+  set_time_limit(120s)
+  tab = open_heap("Tripod", resting: 10s)
+  use_on(tab, "Tie", 1)
+  use_on(tab, "Tie", 6)
+  tab.click("Wind it up")
+  wait(15s)
+  expect reading(tab, "height") == "4.3 m"
+  tab.type("Press", "1")
+  wait(5s)
+  expect reading(tab, "height") == "4.3 m" and reading(tab, "load") == "0 kg"
+  tab.type("Press", "10")
+  for _ in 0..2 {
+    wait(5s)
+    expect reading(tab, "height") == "4.0 m"
+  }
+}
+
+test "a tenth of the press's travel puts 98 kg on an unchanged tripod" {
+  set_time_limit(120s)
+  tab = open_standing("Tripod")
+  tab.type("Press", "10")
+  wait(8s)
+  expect reading(tab, "height") == "3.4 m" and reading(tab, "load") == "98 kg"
 }
 
 test "a heap can flop, and a standing frame can't" {
