@@ -31,7 +31,7 @@ pub fn Layout.is_under_way(self, model: Model, controls: Controls) -> Bool {
 }
 
 // Takes one step of time, in which either the poles are carried or the frame moves by itself.
-pub fn Layout.step(edit self, edit model: Model, controls: Controls, full_height: F64) {
+pub fn Layout.step(edit self, edit model: Model, controls: Controls, top: F64) {
   proved require has_same_poles(model.rig, @fresh)
   claim has_same_parts(model.rig, old model.rig) and identical(@fresh, old @fresh)
 
@@ -45,11 +45,11 @@ pub fn Layout.step(edit self, edit model: Model, controls: Controls, full_height
 
   // Any other frame is wound as it lies.
   claim if not old @is_needed or not (old model).is_let_down() {
-    identical(model, left_to_itself(old model, controls, full_height))
+    identical(model, left_to_itself(old model, controls, top))
   }
 
   if not @is_under_way(model, controls) {
-    model = left_to_itself(model, controls, full_height)
+    model = left_to_itself(model, controls, top)
     @steps_taken = 0
 
     // Even a frame that's only been wound and let down can fall in a tangle.
@@ -60,7 +60,7 @@ pub fn Layout.step(edit self, edit model: Model, controls: Controls, full_height
 
   // The winch, the press and her hand all wait. A cable may be stretched on the way, and would
   // fling the poles if they were dropped there.
-  Controls { winch: model.winch, press: 0.0 }.drive(edit model, full_height)
+  Controls { winch: model.winch, press: 0.0 }.drive(edit model, top)
   if @steps_taken + 1 < steps_to_lay_out {
     carry(edit model.rig, @fresh, 1.0 - way_left(@steps_taken + 1) / way_left(@steps_taken))
     @steps_taken += 1
@@ -70,8 +70,8 @@ pub fn Layout.step(edit self, edit model: Model, controls: Controls, full_height
   }
 }
 
-fn left_to_itself(take model: Model, controls: Controls, full_height: F64) -> Model {
-  controls.drive(edit model, full_height)
+fn left_to_itself(take model: Model, controls: Controls, top: F64) -> Model {
+  controls.drive(edit model, top)
   model.step()
   model
 }

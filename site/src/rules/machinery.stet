@@ -13,13 +13,13 @@ const hurrying_speed = 14.0
 
 pub data Controls { winch: Fraction = 0.0, press: Fraction = 0.0 }
 
-// Runs the machinery for one step, on a frame that stands `full_height` tall.
-pub fn Controls.drive(self, edit model: Model, full_height: F64) {
+// Runs the machinery for one step, with the press set for a frame whose top is this high.
+pub fn Controls.drive(self, edit model: Model, top: F64) {
   claim identical(model.rig, old model.rig)
 
   model.winch = toward(model.winch, @winch, step_seconds / seconds_to_wind)
-  goal = @press_height(full_height)
-  is_bearing_down = goal < model.press_height < full_height + headroom
+  goal = @press_height(top)
+  is_bearing_down = goal < model.press_height < top + headroom
   speed = if is_bearing_down { pressing_speed } else { hurrying_speed }
   model.press_height = toward(model.press_height, goal, speed * step_seconds)
 }
@@ -29,13 +29,13 @@ pub fn Controls.crank(edit self, goal: Fraction, seconds: F64) {
   @winch = toward(@winch, goal, seconds / seconds_to_wind)
 }
 
-pub fn Controls.are_met_by(self, model: Model, full_height: F64) -> Bool {
-  model.winch == @winch and model.press_height == @press_height(full_height)
+pub fn Controls.are_met_by(self, model: Model, top: F64) -> Bool {
+  model.winch == @winch and model.press_height == @press_height(top)
 }
 
-fn Controls.press_height(self, full_height: F64) -> F64 {
+fn Controls.press_height(self, top: F64) -> F64 {
   if @press == 0.0 { return rafters_height }
-  lowest_press + (full_height + headroom - lowest_press) * (1.0 - @press)
+  lowest_press + (top + headroom - lowest_press) * (1.0 - @press)
 }
 
 fn toward(value: F64, goal: F64, stride: F64) -> F64 { goal.clamp(value - stride, value + stride) }

@@ -48,6 +48,8 @@ pub type Show {
   pub readonly controls: Controls = Controls {},
   pub readonly flops: List<Flop> = [],
   layout: Layout,
+  // The height of frame that the press is set for, since it last left 0%.
+  pressed_top: F64,
   rescue: Rescue = :off,
   is_surveyed: Bool = false,
   calm_seconds: F64 = 0.0,
@@ -77,7 +79,8 @@ pub fn Show.new(design: Design) -> Show {
 
   blueprint = design.blueprint()
   model = blueprint.heap()
-  Show { design, full_height: blueprint.height(), model, layout: Layout(model.rig) }
+  full_height = blueprint.height()
+  Show { design, full_height, model, layout: Layout(model.rig), pressed_top: full_height }
 }
 
 // Whatever she has tied, tuned or moved, no cable pulls in a heap that lies as a fresh one does.
@@ -133,7 +136,17 @@ pub fn Show.verdict(self) -> Verdict {
 }
 
 pub fn Show.set_controls(edit self, controls: Controls) {
-  claim identical(self, Show { ..old self, controls, rescue: @rescue })
+  claim identical(self, Show { ..old self, controls, rescue: @rescue, pressed_top: @pressed_top })
+  claim if old @controls.press > 0.0 { identical(@pressed_top, old @pressed_top) }
+
+  // An unchanged frame may sway a little above its height, but that doesn't make it taller.
+  if @controls.press == 0.0 and controls.press > 0.0 {
+    @pressed_top = if @is_standing_as_it_came() {
+      @full_height
+    } else {
+      max(@model.rig.height(), @full_height)
+    }
+  }
 
   @call_off_rescue()
   @controls = controls
@@ -161,7 +174,7 @@ pub fn Show.advance(edit self, seconds: F64) {
   @spare_seconds += seconds
   while @spare_seconds >= step_seconds {
     if model.rig.is_reeling() { model.rig.reel(@reeling_stride(model)) }
-    @layout.step(edit model, @controls, @full_height)
+    @layout.step(edit model, @controls, @pressed_top)
     @spare_seconds -= step_seconds
   }
 
@@ -406,7 +419,7 @@ fn Show.is_calm_with(self, model: Model) -> Bool {
     and not model.rig.is_reeling()
     and not @layout.is_under_way(model, @controls)
     and @rescue is not (:letting_down | :winding)
-    and @controls.are_met_by(model, @full_height)
+    and @controls.are_met_by(model, @pressed_top)
     and top_speed < (if @is_surveyed { lively_speed } else { calm_speed })
 }
 
