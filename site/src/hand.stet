@@ -3,6 +3,7 @@ import vectors { vec2 }
 import extra/gestures
 import widgets/toasts
 import ./circus
+import ./mouse { is_main_button_up }
 import ./rules/cable { Joint }
 import ./rules/model { Grip }
 import ./rules/space { Vector, up, zero }
@@ -37,6 +38,9 @@ pub var loose_end: Joint? = none
 var pointers = gestures.Pointers.new()
 var drag = Drag.turning
 var grab: Grab? = none
+
+// The pointer whose press was made with the main button, until that's let go.
+var main_press: Int? = none
 
 // How far the keyboard has stepped through the joints or the cables. It wraps round.
 var key_position: Int? = none
@@ -103,6 +107,7 @@ pub fn press(event: PointerEvent) {
 
   // A second finger or another button always turns the ring.
   if @pointers.count() > 1 or event.button != 0 { return }
+  @main_press = event.id
   if @tool == :strum { @drag = :strumming }
   if @aimed_joint is some(joint) and @loose_end is none { take_hold(joint, zero) }
   if @drag == :sliding and circus.show.model.grip is some(grip) {
@@ -113,6 +118,7 @@ pub fn press(event: PointerEvent) {
 
 pub fn move(event: PointerEvent) {
   pixel = track(event)
+  if @main_press == event.id and is_main_button_up(event) { return lift(event) }
   if @grab?.pointer == event.id { slide_toward(pixel) }
   motion = @pointers.move(event) else return
   match @drag {
@@ -190,7 +196,7 @@ fn finish_tying() {
 
 fn end_drag() {
   if @drag is :pulling | :sliding { circus.let_go() }
-  (@drag, @grab) = (:turning, none)
+  (@drag, @grab, @main_press) = (:turning, none, none)
 }
 
 fn pull_toward(pixel: Pixel) {

@@ -1,4 +1,5 @@
 import ../circus
+import ../mouse { is_main_button_up }
 import ../scene/crank { Crank }
 
 const turns_to_wind = 5.0
@@ -29,7 +30,7 @@ view Wheel() {
   var crank = Crank()
 
   fn follow(event: PointerEvent) {
-    turns = @crank.follow(event) else return
+    turns = @crank.follow(event, is_main_button_up(event)) else return
     circus.set_winch(circus.show.controls.winch + turns / turns_to_wind)
   }
 

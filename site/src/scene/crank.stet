@@ -17,9 +17,11 @@ pub fn Crank.take_hold(edit self, event: PointerEvent) {
 }
 
 // Returns how many turns the pointer has given it, or none if that pointer isn't holding it.
-pub fn Crank.follow(edit self, event: PointerEvent) -> F64? {
+pub fn Crank.follow(edit self, event: PointerEvent, is_main_button_up: Bool) -> F64? {
   claim if old @hold is none { result is none and @hold is none }
+  claim if is_main_button_up { result is none and @hold?.pointer != event.id }
 
+  if is_main_button_up { @let_go(event) }
   last = try @hold
   if last.pointer != event.id { return none }
   turned = (angle_of(event) - last.angle + pi).floor_mod(tau) - pi

@@ -3,7 +3,7 @@ fn turns_from_one_circle(button: Int) -> F64 {
   var crank = Crank(), turns = 0.0
   crank.take_hold(PointerEvent { y: -36.0, button })
   for (x, y) in [(36.0, 0.0), (0.0, 36.0), (-36.0, 0.0), (0.0, -36.0)] {
-    turns += crank.follow(PointerEvent { x, y, button: -1 }) else 0.0
+    turns += crank.follow(PointerEvent { x, y, button: -1 }, false) else 0.0
   }
 
   turns
