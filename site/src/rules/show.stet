@@ -65,6 +65,10 @@ pub type Show {
   // The winch lets every cable out far enough for a fresh heap, wherever the stakes are.
   claim @layout.fresh.has_slack_in(@model.rig.cables, @model.rig.stakes)
   claim @layout.fresh.is_let_out_for_itself()
+  // The page never works the winch for a frame that she has changed, or is holding or pressing.
+  claim if @may_be_rescued() {
+    @is_as_it_came() and @model.grip is none and @controls.press == 0.0
+  }
   // Each flop that's marked gives way in the model as it is now.
   claim every flop in @flops { flop.holds_in(@model) }
   claim @is_surveyed or @flops.is_empty()
@@ -106,8 +110,12 @@ pub fn Show.is_being_rescued(self) -> Bool {
     or (@rescue == :mended and @is_surveyed and not @is_standing_as_it_came())
 }
 
+spec fn Show.may_be_rescued(self) -> Bool { @rescue is not (:off | :snipped) }
+
 // The winch's control stays wherever it has got to. A snipped cable still waits for its mend.
 pub fn Show.call_off_rescue(edit self) {
+  claim not @may_be_rescued() and identical(self, Show { ..old self, rescue: @rescue })
+
   if @rescue != :snipped { @rescue = :off }
 }
 
@@ -137,6 +145,7 @@ pub fn Show.verdict(self) -> Verdict {
 
 pub fn Show.set_controls(edit self, controls: Controls) {
   claim identical(self, Show { ..old self, controls, rescue: @rescue, pressed_top: @pressed_top })
+  claim not @may_be_rescued()
   claim if old @controls.press > 0.0 { identical(@pressed_top, old @pressed_top) }
 
   // An unchanged frame may sway a little above its height, but that doesn't make it taller.
@@ -157,6 +166,19 @@ pub fn Show.advance(edit self, seconds: F64) {
   claim has_same_poles_and_stakes(@model.rig, old @model.rig)
 
   claim if @model.rig.is_reeling() { @verdict() == :moving }
+
+  // Only a rescue moves a control, and that's the winch's. Time never starts one over.
+  claim if not old @may_be_rescued() {
+    identical(@controls, old @controls) and @rescue == old @rescue
+  }
+
+  claim if old @rescue == :winding {
+    @rescue is :winding | :off and @controls.winch >= old @controls.winch
+  }
+
+  claim if old @rescue == :letting_down { @rescue is :letting_down | :winding }
+  claim identical(@controls.press, old @controls.press)
+    and identical(@pressed_top, old @pressed_top)
 
   // A frame only comes to be called firm when a search of it, as it is now, finds nothing.
   claim if @verdict() == :firm and old @verdict() != :firm { find_flops(@model).is_empty() }
@@ -438,6 +460,7 @@ spec fn Show.is_just_surveyed(self) -> Bool {
 fn Show.survey(edit self, take model: Model, still_floppy: [Flop]) {
   proved require has_same_poles_and_stakes(model.rig, @model.rig)
   proved require @layout.fresh.has_slack_in(model.rig.cables, model.rig.stakes)
+  proved require has_same_cables(model.rig, @model.rig) and identical(model.grip, @model.grip)
   proved require every flop in still_floppy { flop.holds_in(model) }
   claim identical(@model, model) and @is_just_surveyed()
 
