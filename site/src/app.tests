@@ -301,6 +301,19 @@ test "on a phone, the stage and the winch fit on the first screen" {
   expect reading(tab, "patter") == "Nothing but poles and string. Now wind the winch!"
 }
 
+test "the smallest window fits the ring and the controls across, either way up" {
+  set_time_limit(120s)
+  tab = open_heap("Tripod", resting: 0s)
+  (width, height) = each((320, 568), (568, 320))
+  tab.resize(width, height)
+  for button in ["Tune", "Wind it up"] { tab.click(button) }
+  wait(1s)
+  expect reading(tab, "wound") == "20%"
+  for part in ["html", "aside", ".tuning"] { expect not tab.overflows_horizontally(css(part)) }
+  box = tab.bounding_box(css("#ring"))
+  expect min(box.width, box.height) > 200.0 and box.y + box.height <= F64(height)
+}
+
 test "random use doesn't break the page" {
   set_time_limit(240s)
   open_heap("Tripod").run_random_steps(40)
