@@ -1,7 +1,7 @@
 import test_tabs { BrowserTab, css, open_tab, wait }
 import ./rules/forces { press_load }
 import ./rules/samples { run, standing }
-import ./visitor { figure, open_heap, open_standing, reading, use_on }
+import ./visitor { figure, open_heap, open_standing, reading, tie, use_on }
 
 with test_tabs
 
@@ -38,7 +38,7 @@ test "the slider stops the winch partway" {
 }
 
 fn lift_first_knob(tab: BrowserTab) {
-  for key in ["1", "n", "x"] { tab.press(key) }
+  use_on(tab, :pull, :knob(0))
   wait(1s)
   tab.press("x")
   wait(3s)
@@ -79,13 +79,8 @@ test "a tower rises after its heap has been nudged" {
 test "a tower that has lost a cable rises as if it hadn't been lifted, and Undo undoes the snip" {
   set_time_limit(240s)
   tab = open_heap("Tower", resting: 0s)
-  tab.press("4")
-  for _ in 0..=9 { tab.press("n") }
-  tab.press("x")
+  use_on(tab, :snip, :cable(9))
   wait(10s)
-
-  // This aims back at the place before the first, where `lift_first_knob` starts.
-  for _ in 0..=9 { tab.press("b") }
   lift_first_knob(tab)
   tab.click("Wind it up")
   wait(25s)
@@ -98,7 +93,7 @@ test "a tower that has lost a cable rises as if it hadn't been lifted, and Undo 
 test "a frame with a cable that she tied is laid out before it's wound" {
   set_time_limit(120s)
   tab = open_heap("Tripod", resting: 10s)
-  for key in "3 n n x n n n n n x".split(' ') { tab.press(key) }
+  tie(tab, :knob(1), :stake(0))
   wait(3s)
   expect reading(tab, "tight") == "0 of 16"
   tab.click("Wind it up")
@@ -215,8 +210,7 @@ test "the press flattens a frame, which springs back when it's let go" {
 test "a tripod that's rigged taller can be pressed lightly, and the press holds its height" {
   set_time_limit(120s)
   tab = open_heap("Tripod", resting: 10s)
-  use_on(tab, "Tie", 1)
-  use_on(tab, "Tie", 6)
+  tie(tab, :knob(1), :stake(0))
   tab.click("Wind it up")
   wait(15s)
   expect reading(tab, "height") == "4.3 m"

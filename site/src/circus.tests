@@ -3,8 +3,8 @@ import test_tabs { BrowserTab, TestColor, wait }
 import ./rules/space { around, up }
 import ./scene/fittings { stake_head }
 import ./visitor {
-  choose_cable, drag_between, figure, has_stake_at, open_heap, open_standing, pixel_of, point_at,
-  press_each, reading, ring, tripod_stake, type_length,
+  aim_at, drag_between, figure, has_stake_at, open_heap, open_standing, pixel_of, point_at, reading,
+  ring, tripod_stake, type_length, use_on,
 }
 
 with test_tabs
@@ -19,8 +19,7 @@ fn expect_gauges(tab: BrowserTab, height: Str, tight: Str, hardest: F64) {
 
 // This takes up Strum to read the Tripod's cable 0, and then Pull again.
 fn expect_first_cable(tab: BrowserTab, pull: F64) {
-  tab.point_at(ring, 400.0, 150.0)
-  press_each(tab, "2 n")
+  aim_at(tab, :strum, :cable(0))
   ["3.91", "m", "·", newtons, "N"] = reading(tab, "cable").split(' ').list() else {
     panic("it reads {reading(tab, "cable")}")
   }
@@ -69,8 +68,8 @@ test "a stake that's dragged in lets the frame flop, until its cables are tuned"
   wait(15s)
   expect reading(tab, "height") == "3.6 m" and reading(tab, "tight") == "11 of 15"
   expect reading(tab, "verdict").ends_with("to flop")
-  for presses in [1, 4] {
-    choose_cable(tab, presses)
+  for cable in [0, 4] {
+    use_on(tab, :tune, :cable(cable))
     type_length(tab, "3.05")
   }
 

@@ -4,8 +4,8 @@ import ./rules/space { up, vector }
 import ./scene/camera { Camera }
 import ./scene/fittings { stake_head }
 import ./visitor {
-  color_near, figure, has_stake_at, open_heap, open_standing, press_each, reading, ring,
-  tripod_stake,
+  Piece, aim_at, color_near, figure, has_stake_at, open_heap, open_standing, press_each, reading,
+  ring, tie, tripod_stake, use_on,
 }
 
 with test_tabs
@@ -16,12 +16,45 @@ test "the winch and the press work from the keyboard" {
   expect tab.value("Winch") == "100" and tab.value("Press") == "0"
 }
 
+// The other tests aim by `aim_at`, which only ever counts up from the first.
+test "N and B step through the cables, and wrap round both ways" {
+  set_time_limit(120s)
+  tab = open_heap("Tripod")
+  tab.press("4")
+  (first, last) = ("3.91 m · slack", "2.63 m · slack")
+  for (key, caption) in [("b", last), ("n", first), ("b", last)] {
+    tab.press(key)
+    expect reading(tab, "cable") == caption
+  }
+
+  aim_at(tab, :snip, :cable(14))
+  tab.press("n")
+  expect reading(tab, "cable") == first
+}
+
+test "B starts from the last stake, and the aim keeps its place when the tool changes" {
+  set_time_limit(120s)
+  tab = open_heap("Tripod")
+
+  // Only the stakes are this far apart. The aim then goes on from last but one to the last cable.
+  press_each(tab, "3 b x b x 4 n")
+  expect reading(tab, "cable") == "7.93 m · slack"
+
+  // Among nine joints, the place after cable 9 is knob 1. Tying that to knob 2 mends cable 9.
+  use_on(tab, :snip, :cable(9))
+  press_each(tab, "3 n x n x")
+  aim_at(tab, :snip, :cable(15))
+  expect reading(tab, "cable").starts_with("3.52 m") and reading(tab, "tight").ends_with(" of 16")
+}
+
 test "cables can be tied, dropped and undone from the keyboard" {
   set_time_limit(120s)
   tab = open_heap("Tripod")
-  press_each(tab, "3 b x b x")
+  tie(tab, :stake(2), :stake(1))
   expect reading(tab, "tight") == "0 of 16"
-  press_each(tab, "b x escape b x")
+  use_on(tab, :tie, :stake(0))
+  tab.press("escape")
+  use_on(tab, :tie, :knob(5))
   expect reading(tab, "tight") == "0 of 16"
   tab.press("ctrl+z")
   expect reading(tab, "tight") == "0 of 15"
@@ -30,16 +63,18 @@ test "cables can be tied, dropped and undone from the keyboard" {
 test "a cable that's undone by mistake can be brought back" {
   set_time_limit(120s)
   tab = open_heap("Tripod")
-  press_each(tab, "3 b x b x ctrl+z ctrl+shift+z")
+  tie(tab, :stake(2), :stake(1))
+  press_each(tab, "ctrl+z ctrl+shift+z")
   expect reading(tab, "tight") == "0 of 16"
 }
 
 test "however far she undoes, Redo brings back every step" {
   set_time_limit(120s)
   tab = open_heap("Tripod")
-  press_each(tab, "3 b x b x 4 x x")
+  tie(tab, :stake(2), :stake(1))
+  for cable in [14, 13] { use_on(tab, :snip, :cable(cable)) }
   tab.click("Ball")
-  tab.press("x")
+  use_on(tab, :snip, :cable(28))
   counts = ["72", "15", "16", "15", "14", "30", "29"]
   steps = each(1..counts.size)
   for _ in 0..steps { tab.click("Undo") }
@@ -54,17 +89,19 @@ test "however far she undoes, Redo brings back every step" {
 test "the browser asks before a reload, but only once she has changed a cable or moved a stake" {
   set_time_limit(120s)
   tab = open_heap("Tripod")
-  (names, asked) = each(
-    ("w s", 0),
-    ("3 b x b x", 1),
-    ("4 n x", 1),
-    ("5 n x o", 0),
-    ("5 n x ]", 1),
-    ("5 n x t enter", 1),
-    ("b x l x", 1),
-    ("b x l j x", 0),
+  (tool, pieces, names, asked) = each<(Tool, List<Piece>, Str?, Int)>(
+    (:pull, [], "w s", 0),
+    (:tie, [:stake(2), :stake(1)], none, 1),
+    (:snip, [:cable(0)], none, 1),
+    (:tune, [:cable(0)], "o", 0),
+    (:tune, [:cable(0)], "]", 1),
+    (:tune, [:cable(0)], "t enter", 1),
+    (:pull, [:stake(2)], "l x", 1),
+    (:pull, [:stake(2)], "l j x", 0),
   )
-  press_each(tab, names)
+
+  for piece in pieces { use_on(tab, tool, piece) }
+  if names is some(afterward) { press_each(tab, afterward) }
   tab.reload()
   expect tab.browser_messages() == List.filled(asked, "Leave site?")
 }
@@ -72,14 +109,11 @@ test "the browser asks before a reload, but only once she has changed a cable or
 test "a tower's cable is mended by tying its knobs again" {
   set_time_limit(240s)
   tab = open_standing("Tower")
-  tab.press("4")
-  for _ in 0..=15 { tab.press("n") }
-  tab.press("x")
+  use_on(tab, :snip, :cable(15))
   wait(10s)
   expect reading(tab, "height") == "5.4 m"
-
-  // The aim goes from 15 back to knob 6, then to knob 1, and then to the last cable.
-  press_each(tab, "3 b b b b b b b b b x b b b b b x 2 b b")
+  tie(tab, :knob(6), :knob(1))
+  aim_at(tab, :strum, :cable(44))
   wait(15s)
   expect tab.texts(css(".gauges dd")) == ["6.0 m", "50 cm apart", "45 of 45", "212 N"]
   expect reading(tab, "cable") == "1.82 m · 212 N" and reading(tab, "patter").starts_with("Ta-da!")
@@ -88,7 +122,7 @@ test "a tower's cable is mended by tying its knobs again" {
 test "every cable can be snipped, which leaves each pole three ways to slide" {
   set_time_limit(120s)
   tab = open_heap("Tripod")
-  press_each(tab, "4 b")
+  aim_at(tab, :snip, :cable(14))
   for _ in 0..16 { press_each(tab, "x n") }
   expect reading(tab, "tight") == "0 of 0" and reading(tab, "tightest") == "0 N"
   wait(10s)
@@ -98,7 +132,7 @@ test "every cable can be snipped, which leaves each pole three ways to slide" {
 test "a key lifts a pole end by a meter, and then lets it fall" {
   set_time_limit(120s)
   tab = open_heap("Tripod")
-  press_each(tab, "n x")
+  use_on(tab, :pull, :knob(0))
   wait(3s)
   expect figure(tab, "height") == 1.0
   tab.press("x")
@@ -117,7 +151,8 @@ test "keys haul the end that's held in any direction" {
   goal = model.rig.place(:tip(0, :foot)) + up + way * 0.75
 
   // The cables to the stakes are cut first, since they'd hold it back.
-  press_each(tab, "4 n x x x x x x 1 x")
+  for _ in 0..6 { use_on(tab, :snip, :cable(0)) }
+  use_on(tab, :pull, :knob(0))
   wait(2s)
   white = TestColor { r: 255, g: 255, b: 255, a: 255 }
   expect color_near(tab, goal) != white
@@ -125,8 +160,6 @@ test "keys haul the end that's held in any direction" {
   wait(3s)
   expect color_near(tab, goal) == white
 }
-
-const aim_at_stake = "1 n n n n n n n"
 
 // The camera is turned 0.2 from straight on.
 const rightward = vector(0.9801, 0.0, -0.1987)
@@ -136,7 +169,8 @@ test "keys move a stake, and taking hold of it without moving it leaves the move
   set_time_limit(120s)
   tab = open_standing("Tripod")
   (hole, moved) = (tripod_stake(0), tripod_stake(0) + rightward * 0.5)
-  press_each(tab, "{aim_at_stake} x l l x")
+  use_on(tab, :pull, :stake(0))
+  press_each(tab, "l l x")
   expect has_stake_at(tab, moved) and not has_stake_at(tab, hole)
   tab.click("Undo")
   expect has_stake_at(tab, hole) and not has_stake_at(tab, moved)
@@ -158,14 +192,16 @@ test "keys slide a stake 25 cm at a time as she sees the ring, and come straight
     ("k k k k k k k k k k k k i i i i", vector(2.206, 0.02, 5.364) - nearer),
   )
 
-  press_each(tab, "{aim_at_stake} x {names} x")
+  use_on(tab, :pull, :stake(0))
+  press_each(tab, "{names} x")
   expect has_stake_at(tab, goal)
 }
 
 test "whatever ends her hold on a stake, the move is one step to undo" {
   set_time_limit(120s)
   tab = open_heap("Tripod", resting: 0s)
-  press_each(tab, "{aim_at_stake} x j j j j")
+  use_on(tab, :pull, :stake(0))
+  press_each(tab, "j j j j")
   match each("escape", "2", "undo", "heap") {
     "undo" => press_each(tab, "ctrl+z ctrl+shift+z")
     "heap" => {
@@ -185,7 +221,8 @@ test "whatever ends her hold on a stake, the move is one step to undo" {
 test "keys that bring a moved stake back to where she took hold of it don't make a step" {
   set_time_limit(120s)
   tab = open_heap("Tripod", resting: 0s)
-  press_each(tab, "{aim_at_stake} x j j j j x x l i i j k k x ctrl+z")
+  use_on(tab, :pull, :stake(0))
+  press_each(tab, "j j j j x x l i i j k k x ctrl+z")
   expect has_stake_at(tab, tripod_stake(0))
 }
 
@@ -219,16 +256,16 @@ fn hold_down(tab: BrowserTab, key: Str, repeats: Int) {
 test "a key that's held a moment too long snips just one cable" {
   set_time_limit(120s)
   tab = open_heap("Tripod")
-  press_each(tab, "4 n")
+  aim_at(tab, :snip, :cable(0))
   hold_down(tab, "x", 5)
   expect reading(tab, "tight") == "0 of 14"
 }
 
-fn screen_after_holding(tool: Str, key: Str, repeats: Int) -> Text {
+fn screen_after_holding(tool: Tool, key: Str, repeats: Int) -> Text {
   tab = open_tab("/")
   tab.set_frame_rate(10)
   tab.click("Tripod")
-  press_each(tab, "{tool} n")
+  aim_at(tab, tool, if tool is :pull | :tie { :knob(0) } else { :cable(0) })
   hold_down(tab, key, repeats)
   wait(1s)
   screen = tab.screen().cut('\n').1 else panic("it has lines")
@@ -249,14 +286,14 @@ test "unless it takes a step each time, a key that's held does what one press do
     return
   }
 
-  tool = if command.id == :use_tool { each("1", "2", "3", "4", "5") } else { "1" }
+  tool = if command.id == :use_tool { each(Tool.all) } else { :pull }
   expect screen_after_holding(tool, command.keys, 1) == screen_after_holding(tool, command.keys, 0)
 }
 
 test "a key that takes a step goes on stepping while it's held" {
   set_time_limit(120s)
   tab = open_heap("Tripod")
-  press_each(tab, "3 b x")
+  use_on(tab, :tie, :stake(2))
   hold_down(tab, "n", 1)
   tab.press("x")
   expect reading(tab, "tight") == "0 of 16"
@@ -265,7 +302,7 @@ test "a key that takes a step goes on stepping while it's held" {
 test "a key that steps a length goes on while it's held, and that's one step to undo" {
   set_time_limit(120s)
   tab = open_heap("Tripod")
-  press_each(tab, "5 n x")
+  use_on(tab, :tune, :cable(0))
   hold_down(tab, ".", 4)
   expect reading(tab, "cable") == "3.96 m · slack"
   tab.press("ctrl+z")

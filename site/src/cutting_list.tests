@@ -2,8 +2,8 @@ import test_tabs { BrowserTab, css, wait }
 import ./rules/space { Vector }
 import ./scene/camera { Camera }
 import ./visitor {
-  choose_cable, lit, open_heap, open_standing, press_each, reading, ring, tripod_foot, tripod_head,
-  type_length,
+  lit, open_heap, open_standing, press_each, reading, ring, tie, tripod_foot, tripod_head,
+  type_length, use_on,
 }
 
 with test_tabs
@@ -18,10 +18,10 @@ test "the list follows the frame as she tunes it, and the ringmaster cheers" {
   tab.click("Cutting list")
   expect rows(tab)
     == ["Pole 4.98 m 3", "Cable 3.91 m 6", "Cable 3.52 m 3", "Cable 3.41 m 3", "Cable 2.63 m 3"]
-  choose_cable(tab, 10)
+  use_on(tab, :tune, :cable(9))
   tab.click("All that match")
   type_length(tab, "3.00")
-  choose_cable(tab, 3)
+  use_on(tab, :tune, :cable(12))
   type_length(tab, "3.60")
   expect rows(tab)
     == ["Pole 4.98 m 3", "Cable 3.91 m 6", "Cable 3.60 m 3", "Cable 3.41 m 3", "Cable 3.00 m 3"]
@@ -36,13 +36,14 @@ test "the list follows the frame as she tunes it, and the ringmaster cheers" {
 test "a snipped cable isn't tuned with its matches, and is listed as it came once it's mended" {
   set_time_limit(120s)
   tab = open_standing("Tripod")
-  press_each(tab, "c 4 n n n n n n n n n n n x 5 b x m")
+  tab.press("c")
+  use_on(tab, :snip, :cable(10))
+  use_on(tab, :tune, :cable(9))
+  tab.press("m")
   type_length(tab, "3.00")
   expect reading(tab, "tight").ends_with(" of 14")
   expect rows(tab)[1..] == ["Cable 3.91 m 6", "Cable 3.41 m 3", "Cable 3.00 m 2", "Cable 2.63 m 3"]
-
-  // The aim is at 9, which among nine joints is knob 0.
-  press_each(tab, "3 n n n x n x")
+  tie(tab, :knob(3), :knob(4))
   expect rows(tab)[1..]
     == ["Cable 3.91 m 6", "Cable 3.52 m 1", "Cable 3.41 m 3", "Cable 3.00 m 2", "Cable 2.63 m 3"]
 }
@@ -80,7 +81,8 @@ test "at 1280 by 800, the tuning controls and the whole list fit without scrolli
   set_time_limit(120s)
   tab = open_heap(each("Big Top", "Tower"), resting: 0s)
   tab.resize(1280, 800)
-  press_each(tab, "5 n x c")
+  use_on(tab, :tune, :cable(0))
+  tab.press("c")
   for box in tab.bounding_boxes(css(".cutting tr, .tuning button, .tuning label, .harp")) {
     expect 0.0 <= box.y and box.y + box.height <= 788.0 and box.x + box.width <= 1280.0
     expect not box.overlaps(tab.bounding_box(ring))

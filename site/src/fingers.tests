@@ -5,8 +5,7 @@ import ./hand { Tool }
 import ./rules/space { Vector, around }
 import ./scene/camera { Camera, Pixel }
 import ./visitor {
-  figure, open_heap, open_standing, press_each, reading, ring, tripod_foot, tripod_head,
-  tripod_stake,
+  figure, open_heap, open_standing, reading, ring, tripod_foot, tripod_head, tripod_stake, use_on,
 }
 
 with test_tabs
@@ -17,7 +16,8 @@ fn on_phone(place: Vector) -> Pixel { Camera { width: 390.0, height: 390.0 }.len
 
 // This leaves a snip for Redo to bring back.
 fn go_to_phone(tab: BrowserTab, tool: Str) {
-  press_each(tab, "4 n x ctrl+z")
+  use_on(tab, :snip, :cable(0))
+  tab.press("ctrl+z")
   tab.click(tool)
   tab.resize(390, 800)
   wait(200ms)

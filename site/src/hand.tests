@@ -1,7 +1,7 @@
 import test_tabs { BrowserTab, TestColor, wait }
 import ./visitor {
-  color_near, drag_between, figure, open_heap, open_standing, pixel_of, point_at, reading, ring,
-  tripod_foot, tripod_head, tripod_stake,
+  aim_at, color_near, drag_between, figure, open_heap, open_standing, pixel_of, point_at, reading,
+  ring, tripod_foot, tripod_head, tripod_stake,
 }
 import ./rules/space { Vector, up }
 import ./scene/camera { Camera }
@@ -160,7 +160,7 @@ test "aiming at a cable shows its length beside its pull, and the winch doesn't 
   point_at(tab, leg_cable())
   expect reading(tab, "cable") == "3.52 m · 279 N"
   tab.press("w")
-  tab.press("b")
+  aim_at(tab, :snip, :cable(14))
   wait(8s)
   expect reading(tab, "cable") == "2.63 m · slack"
 }

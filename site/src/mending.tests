@@ -1,6 +1,7 @@
 // Snipping one of the Tripod's leg cables and tying it again, as a visitor does it.
 import test_tabs { BrowserTab, becomes_true, css, wait }
-import ./visitor { open_standing, point_at, reading, tripod_stake, use_on }
+import ./hand { Tool }
+import ./visitor { open_standing, point_at, reading, tie, tripod_stake, use_on }
 
 with test_tabs
 
@@ -8,10 +9,9 @@ const rescue = "That mend left it out of shape. Allow us to let it down and wind
 
 fn snip_and_mend(tab: BrowserTab, cable: Int, delay: Duration) {
   (from, to) = [(1, 2), (3, 4), (5, 0)][cable - 9]
-  use_on(tab, "Snip", cable)
+  use_on(tab, :snip, :cable(cable))
   wait(delay)
-  use_on(tab, "Tie", from)
-  use_on(tab, "Tie", to)
+  tie(tab, :knob(from), :knob(to))
 }
 
 fn expect_standing(tab: BrowserTab) {
@@ -79,7 +79,10 @@ test "using the winch, the press or a tool calls it off, and the winch stays whe
       tab.pointer_down()
       tab.pointer_up()
     }
-    tool => use_on(tab, tool, 0)
+    title => {
+      tool = Tool.all.first_where(it => it.title == title) else panic("the rest are tools")
+      use_on(tab, tool, if tool is :pull | :tie { :knob(0) } else { :cable(0) })
+    }
   }
 
   expect reading(tab, "patter") != rescue
@@ -101,8 +104,7 @@ test "a mend that's undone and made again still brings the tripod back" {
   set_time_limit(120s)
   tab = open_rescue()
   tab.click("Undo")
-  use_on(tab, "Tie", 1)
-  use_on(tab, "Tie", 2)
+  tie(tab, :knob(1), :knob(2))
   expect becomes_true(15s, () => reading(tab, "patter") == rescue)
   wait(25s)
   expect_standing(tab)

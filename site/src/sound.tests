@@ -1,5 +1,5 @@
-import test_tabs { BrowserTab, role, wait }
-import ./visitor { open_heap, open_standing, reading }
+import test_tabs { role, wait }
+import ./visitor { open_heap, open_standing, reading, use_on }
 
 const mute = role(:button, "Mute")
 
@@ -11,18 +11,12 @@ FakeSpeaker is Speaker {
 
 fn notes() -> List<F64> { Speaker.play.calls.map(call => call.args.frequency.round()) }
 
-fn aim_at_leg_cable(tab: BrowserTab) {
-  tab.click("Strum")
-  for _ in 0..10 { tab.press("n") }
-}
-
 // The cable is 3.7 m long and carries 279 N. That's 357 Hz, and the nearest note is E at 330.
 test "the mute button silences a pluck, until it's pressed again"
     with test_tabs, Speaker = FakeSpeaker {} {
   set_time_limit(120s)
   tab = open_standing("Tripod")
-  aim_at_leg_cable(tab)
-  tab.press("x")
+  use_on(tab, :strum, :cable(9))
   expect notes() == [330.0] and tab.attribute(mute, "aria-pressed") == "false"
   wait(6s)
   tab.click(mute)
@@ -39,7 +33,6 @@ test "the mute button silences a pluck, until it's pressed again"
 test "a slack cable makes no sound" with test_tabs, Speaker = FakeSpeaker {} {
   set_time_limit(120s)
   tab = open_heap("Tripod")
-  aim_at_leg_cable(tab)
-  tab.press("x")
+  use_on(tab, :strum, :cable(9))
   expect notes().is_empty()
 }

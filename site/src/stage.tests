@@ -11,6 +11,7 @@ import ./scene/camera { Pixel }
 import ./scene/droop { path_of }
 import ./visitor {
   color_near, figure, open_heap, open_standing, pixel_of, reading, ring, tripod_foot, tripod_head,
+  use_on,
 }
 
 with test_tabs
@@ -92,9 +93,7 @@ test "every mast's flop is drawn, and the one that's singled out is the one that
 
 fn open_snipped_tower(cable: Int) -> BrowserTab {
   tab = open_standing("Tower")
-  tab.click("Snip")
-  for _ in 0..=cable { tab.press("n") }
-  tab.press("x")
+  use_on(tab, :snip, :cable(cable))
 
   // This takes the aim off the next cable, which would be drawn over the arrows.
   tab.point_at(ring, 50.0, 400.0)

@@ -1,8 +1,8 @@
 import test_tabs { BrowserTab, css, wait }
 import ./hand
 import ./visitor {
-  choose_cable, color_near, lit, open_heap, open_standing, pixel_of, point_at, press_each, reading,
-  ring, tripod_foot, tripod_head, type_length,
+  aim_at, color_near, lit, open_heap, open_standing, pixel_of, point_at, press_each, reading, ring,
+  tie, tripod_foot, tripod_head, type_length, use_on,
 }
 import ./rules/space { up }
 
@@ -15,15 +15,15 @@ fn gauges(tab: BrowserTab) -> List<Text> { tab.texts(css(".gauges dd")) }
 test "a cable is tuned to the length that she types, and put back as it came" {
   set_time_limit(120s)
   tab = open_standing("Tripod")
-  choose_cable(tab, 10)
+  use_on(tab, :tune, :cable(9))
   expect reading(tab, "cable") == "3.52 m · 279 N" and tab.value(field) == "3.52"
   type_length(tab, "3")
   wait(900ms)
   expect reading(tab, "verdict") == "Settling…" and tab.value(field) == "3.00"
   wait(10s)
   expect gauges(tab) == ["3.8 m", "47 cm apart", "15 of 15", "510 N"]
-  for _ in [10, 11] {
-    tab.press("n")
+  for cable in [10, 11] {
+    aim_at(tab, :tune, :cable(cable))
     expect reading(tab, "cable").starts_with("3.52 m")
   }
 
@@ -35,7 +35,7 @@ test "a cable is tuned to the length that she types, and put back as it came" {
 test "quick steps are undone together, and a length that's refused isn't a step" {
   set_time_limit(120s)
   tab = open_standing("Tripod")
-  choose_cable(tab, 10)
+  use_on(tab, :tune, :cable(9))
   for _ in 0..3 {
     tab.click("10 cm shorter")
     wait(300ms)
@@ -70,7 +70,7 @@ test "only steps on one cable, each under a second after the last, count as one"
     (0s, "ctrl+z ctrl+shift+z ]", "3.72"),
   )
 
-  choose_cable(tab, 10)
+  use_on(tab, :tune, :cable(9))
   tab.press("]")
   wait(900ms)
   tab.press("]")
@@ -86,7 +86,7 @@ test "only steps on one cable, each under a second after the last, count as one"
 test "keys alone step, type and restore a length, and the steps stop at the limits" {
   set_time_limit(120s)
   tab = open_heap("Tripod", resting: 0s)
-  choose_cable(tab, 10)
+  use_on(tab, :tune, :cable(9))
   for (names, length) in [
     ("] ] [ . . ,", "3.63"),
     ("t . 1 5 enter [", "0.10"),
@@ -110,9 +110,11 @@ test "keys alone step, type and restore a length, and the steps stop at the limi
 test "an extra cable can be tuned, but has no length that it came with" {
   set_time_limit(120s)
   tab = open_heap("Tripod")
-  press_each(tab, "3 b x b x 5 n n x")
+  tie(tab, :stake(2), :stake(1))
+  use_on(tab, :tune, :cable(0))
   expect tab.is_enabled("As it came")
-  press_each(tab, "b x t 2 enter o")
+  use_on(tab, :tune, :cable(15))
+  press_each(tab, "t 2 enter o")
   expect tab.is_disabled("As it came") and tab.value(field) == "2.00"
 }
 

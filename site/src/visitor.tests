@@ -1,5 +1,7 @@
 // What a visitor does and sees, for the page tests to share.
 import test_tabs { BrowserTab, TestColor, css, open_tab, wait }
+import ./hand { Tool }
+import ./rules/designs { Design }
 import ./rules/space { Vector, around }
 import ./scene/camera { Camera, Pixel }
 import ./scene/fittings { stake_head }
@@ -27,11 +29,36 @@ pub fn press_each(tab: BrowserTab, names: Str) {
   for name in names.split(' ') { tab.press(name) }
 }
 
-// This takes up Tune, and counts from wherever the keys aimed last.
-pub fn choose_cable(tab: BrowserTab, presses: Int) {
-  tab.press("5")
-  for _ in 0..presses { tab.press("n") }
+// Each kind counts from 0, in the order that N aims at them.
+pub type Piece = knob(Int) | stake(Int) | cable(Int)
+
+fn count_knobs(tab: BrowserTab) -> Int {
+  titles = tab.texts(css("[aria-label=Frame] [aria-pressed=true]"))
+  design = Design.all.first_where(it => titles.has(it.title)) else panic("one is chosen")
+  2 * design.blueprint().heap().rig.poles.size
+}
+
+// Takes up a tool, unless it's in hand, and aims it by the keys.
+pub fn aim_at(tab: BrowserTab, tool: Tool, piece: Piece) {
+  is_in_hand = tab.attribute(css(".tools button", text: tool.title), "aria-pressed") == "true"
+  if not is_in_hand { tab.press("{Int(tool) + 1}") }
+  position = match piece {
+    :knob(number) | :cable(number) => number
+    :stake(number) => count_knobs(tab) + number
+  }
+
+  // This has the keys count from the first again.
+  tab.point_at(ring, 10.0, 200.0)
+  for _ in 0..=position { tab.press("n") }
+}
+
+pub fn use_on(tab: BrowserTab, tool: Tool, piece: Piece) {
+  aim_at(tab, tool, piece)
   tab.press("x")
+}
+
+pub fn tie(tab: BrowserTab, from: Piece, to: Piece) {
+  for joint in [from, to] { use_on(tab, :tie, joint) }
 }
 
 pub fn type_length(tab: BrowserTab, text: Str) {
@@ -81,13 +108,3 @@ pub fn color_near(tab: BrowserTab, place: Vector) -> TestColor {
 pub fn tripod_foot(side: Int) -> Vector { around(2.02, 120.0 * F64(side), 0.055) }
 pub fn tripod_head(side: Int) -> Vector { around(1.58, 150.3 + 120.0 * F64(side), 3.61) }
 pub fn tripod_stake(side: Int) -> Vector { around(4.6, 60.0 + 120.0 * F64(side), 0.02) }
-
-// Uses a tool by the keys, on the knob, stake or cable that has this number.
-pub fn use_on(tab: BrowserTab, tool: Str, number: Int) {
-  if tab.attribute(css(".tools button", text: tool), "aria-pressed") != "true" { tab.click(tool) }
-
-  // This has the keys count from the first again.
-  tab.point_at(ring, 10.0, 200.0)
-  for _ in 0..=number { tab.press("n") }
-  tab.press("x")
-}
