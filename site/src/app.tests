@@ -1,7 +1,10 @@
 import test_tabs { BrowserTab, css, open_tab, wait }
 import ./rules/forces { press_load }
 import ./rules/samples { run, standing }
-import ./visitor { figure, open_heap, open_standing, reading, tie, use_on }
+import ./visitor {
+  Readings, expect_gauges, figure, open_heap, open_standing, reading, standing_tower,
+  standing_tripod, tie, use_on,
+}
 
 with test_tabs
 
@@ -19,11 +22,11 @@ test "the page opens on the Big Top, and another frame can be chosen" {
 test "the winch raises a heap, and lets it down again" {
   set_time_limit(120s)
   tab = open_heap("Tripod")
-  expect tab.texts(css(".gauges dd"))[..3] == ["0.2 m", "Touching", "0 of 15"]
+  expect_gauges(tab, Readings { height: "0.2 m", gap: "Touching", tight: "0 of 15" })
   tab.click("Wind it up")
   wait(12s)
   expect reading(tab, "wound") == "100%"
-  expect tab.texts(css(".gauges dd")) == ["3.6 m", "60 cm apart", "15 of 15", "279 N"]
+  expect_gauges(tab, standing_tripod)
   tab.click("Let it down")
   wait(8s)
   expect reading(tab, "wound") == "0%" and figure(tab, "height") < 0.5
@@ -44,10 +47,6 @@ fn lift_first_knob(tab: BrowserTab) {
   wait(3s)
 }
 
-fn expect_tower_standing(tab: BrowserTab) {
-  expect tab.texts(css(".gauges dd"))[..3] == ["6.0 m", "50 cm apart", "45 of 45"]
-}
-
 test "a tower rises after one of its knobs has been lifted" {
   set_time_limit(240s)
   tab = open_heap("Tower", resting: 10s)
@@ -62,7 +61,7 @@ test "a tower rises after one of its knobs has been lifted" {
     wait(10s)
   }
 
-  expect_tower_standing(tab)
+  expect_gauges(tab, standing_tower)
 }
 
 test "a tower rises after its heap has been nudged" {
@@ -73,7 +72,7 @@ test "a tower rises after its heap has been nudged" {
   wait(8s)
   tab.click("Wind it up")
   wait(15s)
-  expect_tower_standing(tab)
+  expect_gauges(tab, standing_tower)
 }
 
 test "a tower that has lost a cable rises as if it hadn't been lifted, and Undo undoes the snip" {
@@ -84,8 +83,8 @@ test "a tower that has lost a cable rises as if it hadn't been lifted, and Undo 
   lift_first_knob(tab)
   tab.click("Wind it up")
   wait(25s)
-  expect [reading(tab, "height"), reading(tab, "tight"), reading(tab, "verdict")]
-    == ["6.2 m", "44 of 44", "1 way to flop"]
+  expect_gauges(tab, Readings { height: "6.2 m", tight: "44 of 44" })
+  expect reading(tab, "verdict") == "1 way to flop"
   tab.click("Undo")
   expect reading(tab, "tight") == "0 of 45" and reading(tab, "wound") == "0%"
 }
@@ -101,7 +100,7 @@ test "a frame with a cable that she tied is laid out before it's wound" {
   expect reading(tab, "patter") == "One moment, while we lay the poles out again…"
   expect reading(tab, "wound") == "0%"
   wait(16s)
-  expect reading(tab, "height") == "4.3 m" and reading(tab, "tight") == "16 of 16"
+  expect_gauges(tab, Readings { height: "4.3 m", tight: "16 of 16" })
 }
 
 test "a heap that nobody has touched is wound at once" {

@@ -3,19 +3,14 @@ import test_tabs { BrowserTab, TestColor, wait }
 import ./rules/space { around, up }
 import ./scene/fittings { stake_head }
 import ./visitor {
-  aim_at, drag_between, figure, has_stake_at, open_heap, open_standing, pixel_of, point_at, reading,
-  ring, tripod_stake, type_length, use_on,
+  Readings, aim_at, drag_between, expect_gauges, figure, has_stake_at, is_cheered, open_heap,
+  open_standing, pixel_of, point_at, reading, ring, tripod_stake, type_length, use_on,
 }
 
 with test_tabs
 
 // A place on the line through stake 0's first hole, which is the same for the Tripod and the Tower.
 fn out(meters: F64) -> Vector { around(meters, 60.0, 0.02) }
-
-fn expect_gauges(tab: BrowserTab, height: Str, tight: Str, hardest: F64) {
-  expect reading(tab, "height") == height and reading(tab, "tight") == tight
-  expect figure(tab, "tightest").is_near(hardest, 5.0)
-}
 
 // This takes up Strum to read the Tripod's cable 0, and then Pull again.
 fn expect_first_cable(tab: BrowserTab, pull: F64) {
@@ -42,7 +37,7 @@ test "a stake that's dragged out pulls on the frame, and the whole move is one s
   expect reading(tab, "verdict") == "Settling…" and figure(tab, "tightest") > 400.0
   tab.pointer_up()
   wait(5s)
-  expect_gauges(tab, "3.6 m", "15 of 15", 448.0)
+  expect_gauges(tab, Readings { height: "3.6 m", tight: "15 of 15", pull: 448.0 }, within: 5.0)
   expect_first_cable(tab, 442.0)
   tab.click("Undo")
   expect has_stake_at(tab, out(4.6)) and not has_stake_at(tab, out(5.1))
@@ -57,8 +52,8 @@ test "a stake that's dragged past the curb stops at 5.8 m" {
   tab = open_standing("Tripod")
   drag_between(tab, out(4.6), out(7.5))
   wait(15s)
-  expect has_stake_at(tab, out(5.8)) and reading(tab, "patter").starts_with("Ta-da!")
-  expect_gauges(tab, "3.6 m", "15 of 15", 915.0)
+  expect has_stake_at(tab, out(5.8)) and is_cheered(tab)
+  expect_gauges(tab, Readings { height: "3.6 m", tight: "15 of 15", pull: 915.0 }, within: 5.0)
 }
 
 test "a stake that's dragged in lets the frame flop, until its cables are tuned" {
@@ -66,7 +61,7 @@ test "a stake that's dragged in lets the frame flop, until its cables are tuned"
   tab = open_standing("Tripod")
   drag_between(tab, out(4.6), out(3.6))
   wait(15s)
-  expect reading(tab, "height") == "3.6 m" and reading(tab, "tight") == "11 of 15"
+  expect_gauges(tab, Readings { height: "3.6 m", tight: "11 of 15" })
   expect reading(tab, "verdict").ends_with("to flop")
   for cable in [0, 4] {
     use_on(tab, :tune, :cable(cable))
@@ -74,9 +69,8 @@ test "a stake that's dragged in lets the frame flop, until its cables are tuned"
   }
 
   wait(15s)
-  expect_gauges(tab, "3.6 m", "15 of 15", 281.0)
-  expect reading(tab, "verdict") == "No flops found"
-    and reading(tab, "patter").starts_with("Ta-da!")
+  expect_gauges(tab, Readings { height: "3.6 m", tight: "15 of 15", pull: 281.0 }, within: 5.0)
+  expect reading(tab, "verdict") == "No flops found" and is_cheered(tab)
 }
 
 fn has_hole_at(tab: BrowserTab, place: Vector) -> Bool {
@@ -108,7 +102,7 @@ test "a tower is laid out with its stake where she put it, and a fresh heap has 
   tab.click("Wind it up")
   expect reading(tab, "patter") == "One moment, while we lay the poles out again…"
   wait(20s)
-  expect reading(tab, "height") == "6.0 m" and reading(tab, "tight") == "41 of 45"
+  expect_gauges(tab, Readings { height: "6.0 m", tight: "41 of 45" })
   expect has_stake_at(tab, out(3.4)) and not has_stake_at(tab, out(4.4))
   tab.click("Fresh heap")
   expect has_stake_at(tab, out(4.4)) and not has_stake_at(tab, out(3.4))

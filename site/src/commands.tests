@@ -4,8 +4,8 @@ import ./rules/space { up, vector }
 import ./scene/camera { Camera }
 import ./scene/fittings { stake_head }
 import ./visitor {
-  Piece, aim_at, color_near, figure, has_stake_at, open_heap, open_standing, press_each, reading,
-  ring, tie, tripod_stake, use_on,
+  Piece, Readings, aim_at, color_near, expect_gauges, figure, has_stake_at, is_cheered, open_heap,
+  open_standing, press_each, reading, ring, standing_tower, tie, tripod_stake, use_on,
 }
 
 with test_tabs
@@ -115,8 +115,8 @@ test "a tower's cable is mended by tying its knobs again" {
   tie(tab, :knob(6), :knob(1))
   aim_at(tab, :strum, :cable(44))
   wait(15s)
-  expect tab.texts(css(".gauges dd")) == ["6.0 m", "50 cm apart", "45 of 45", "212 N"]
-  expect reading(tab, "cable") == "1.82 m · 212 N" and reading(tab, "patter").starts_with("Ta-da!")
+  expect_gauges(tab, standing_tower)
+  expect reading(tab, "cable") == "1.82 m · 212 N" and is_cheered(tab)
 }
 
 test "every cable can be snipped, which leaves each pole three ways to slide" {
@@ -124,7 +124,7 @@ test "every cable can be snipped, which leaves each pole three ways to slide" {
   tab = open_heap("Tripod")
   aim_at(tab, :snip, :cable(14))
   for _ in 0..16 { press_each(tab, "x n") }
-  expect reading(tab, "tight") == "0 of 0" and reading(tab, "tightest") == "0 N"
+  expect_gauges(tab, Readings { tight: "0 of 0", pull: 0.0 })
   wait(10s)
   expect reading(tab, "verdict") == "9 ways to flop"
 }

@@ -2,8 +2,8 @@ import test_tabs { BrowserTab, css, wait }
 import ./rules/space { Vector }
 import ./scene/camera { Camera }
 import ./visitor {
-  lit, open_heap, open_standing, press_each, reading, ring, tie, tripod_foot, tripod_head,
-  type_length, use_on,
+  Readings, expect_gauges, is_cheered, lit, open_heap, open_standing, press_each, reading, ring,
+  tie, tripod_foot, tripod_head, type_length, use_on,
 }
 
 with test_tabs
@@ -26,9 +26,8 @@ test "the list follows the frame as she tunes it, and the ringmaster cheers" {
   expect rows(tab)
     == ["Pole 4.98 m 3", "Cable 3.91 m 6", "Cable 3.60 m 3", "Cable 3.41 m 3", "Cable 3.00 m 3"]
   wait(12s)
-  expect ["height", "tight", "tightest"].map(id => reading(tab, id))
-    == ["3.0 m", "15 of 15", "199 N"]
-  expect reading(tab, "patter").starts_with("Ta-da!")
+  expect_gauges(tab, Readings { height: "3.0 m", tight: "15 of 15", pull: 199.0 })
+  expect is_cheered(tab)
   tab.click("Cutting list")
   expect rows(tab).is_empty()
 }

@@ -5,7 +5,8 @@ import ./hand { Tool }
 import ./rules/space { Vector, around }
 import ./scene/camera { Camera, Pixel }
 import ./visitor {
-  figure, open_heap, open_standing, reading, ring, tripod_foot, tripod_head, tripod_stake, use_on,
+  Readings, expect_gauges, open_heap, open_standing, reading, ring, tripod_foot, tripod_head,
+  tripod_stake, use_on,
 }
 
 with test_tabs
@@ -40,11 +41,6 @@ fn pinch(tab: BrowserTab, first: Pixel, second: Pixel, lifted_first: Int = 1) {
   tab.finger_up(finger: 3 - lifted_first)
 }
 
-fn expect_hardest_pull(tab: BrowserTab, newtons: F64) {
-  wait(8s)
-  expect figure(tab, "tightest").is_near(newtons, 5.0)
-}
-
 fn expect_snip_to_redo(tab: BrowserTab) {
   expect reading(tab, "tight").ends_with(" of 15") and tab.is_enabled("Redo")
   tab.press("ctrl+shift+z")
@@ -58,11 +54,13 @@ test "a tap that slips on a stake, or a pinch that begins beside it, leaves it i
   go_to_phone(tab, "Pull")
   land(tab, stake, vec2(0.0, 4.0))
   tab.finger_up()
-  expect_hardest_pull(tab, 279.0)
+  wait(8s)
+  expect_gauges(tab, Readings { pull: 279.0 }, within: 5.0)
   expect_snip_to_redo(tab)
   land(tab, stake + vec2(15.0, 0.0), vec2(0.0, 5.0))
   pinch(tab, stake + vec2(15.0, 5.0), empty_space)
-  expect_hardest_pull(tab, 279.0)
+  wait(8s)
+  expect_gauges(tab, Readings { pull: 279.0 }, within: 5.0)
   expect_snip_to_redo(tab)
 }
 
@@ -78,9 +76,11 @@ test "a stake that a finger has dragged follows it back to near where it landed"
   land(tab, hole, far - hole)
   tab.finger_move(ring, near.x, near.y)
   tab.finger_up()
-  expect_hardest_pull(tab, 448.0)
+  wait(8s)
+  expect_gauges(tab, Readings { pull: 448.0 }, within: 5.0)
   tab.press("ctrl+z")
-  expect_hardest_pull(tab, 279.0)
+  wait(8s)
+  expect_gauges(tab, Readings { pull: 279.0 }, within: 5.0)
 }
 
 // A finger lands on or beside a stake, and slips in one of eight directions.
@@ -144,7 +144,8 @@ test "wherever a pinch lands, with any tool, it changes nothing and leaves nothi
     }
   }
 
-  expect_hardest_pull(tab, 279.0)
+  wait(8s)
+  expect_gauges(tab, Readings { pull: 279.0 }, within: 5.0)
   expect reading(tab, "verdict") == "No flops found"
   expect_snip_to_redo(tab)
 

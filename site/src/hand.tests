@@ -1,7 +1,7 @@
 import test_tabs { BrowserTab, TestColor, wait }
 import ./visitor {
-  aim_at, color_near, drag_between, figure, open_heap, open_standing, pixel_of, point_at, reading,
-  ring, tripod_foot, tripod_head, tripod_stake,
+  Readings, aim_at, color_near, drag_between, expect_gauges, figure, open_heap, open_standing,
+  pixel_of, point_at, reading, ring, tripod_foot, tripod_head, tripod_stake,
 }
 import ./rules/space { Vector, up }
 import ./scene/camera { Camera }
@@ -63,7 +63,7 @@ test "a pull ends when the touch is canceled or a second finger lands" {
   }
 
   wait(8s)
-  expect reading(tab, "tightest") == "279 N"
+  expect_gauges(tab, Readings { pull: 279.0 })
 }
 
 fn click_at(tab: BrowserTab, place: Vector) {
@@ -176,7 +176,7 @@ test "a snip brings the tripod down, and Undo stands it up as it was" {
   wait(5s)
   expect figure(tab, "height") < 3.0
   tab.click("Undo")
-  expect reading(tab, "height") == "3.6 m" and reading(tab, "tight") == "15 of 15"
+  expect_gauges(tab, Readings { height: "3.6 m", tight: "15 of 15" })
 }
 
 test "the cable that's clicked is the one that goes, so it can be tied again" {

@@ -1,7 +1,10 @@
 // Snipping one of the Tripod's leg cables and tying it again, as a visitor does it.
 import test_tabs { BrowserTab, becomes_true, css, wait }
 import ./hand { Tool }
-import ./visitor { open_standing, point_at, reading, tie, tripod_stake, use_on }
+import ./visitor {
+  expect_gauges, is_cheered, open_standing, point_at, reading, standing_tripod, tie, tripod_stake,
+  use_on,
+}
 
 with test_tabs
 
@@ -14,18 +17,14 @@ fn snip_and_mend(tab: BrowserTab, cable: Int, delay: Duration) {
   tie(tab, :knob(from), :knob(to))
 }
 
-fn expect_standing(tab: BrowserTab) {
-  expect tab.texts(css(".gauges dd")) == ["3.6 m", "60 cm apart", "15 of 15", "279 N"]
-  expect reading(tab, "patter").starts_with("Ta-da!")
-}
-
 test "the tripod stands 40 s after a quick mend, and one Undo goes back to before the tie" {
   set_time_limit(240s)
   (cable, delay) = each((9, 2s), (9, 1s), (9, 4s), (9, 10s), (10, 2s), (11, 2s))
   tab = open_standing("Tripod")
   snip_and_mend(tab, cable, delay)
   wait(40s)
-  expect_standing(tab)
+  expect_gauges(tab, standing_tripod)
+  expect is_cheered(tab)
   tab.click("Undo")
   expect reading(tab, "tight").ends_with(" of 14") and reading(tab, "wound") == "100%"
 }
@@ -37,7 +36,8 @@ test "the tripod stands after a mend in slow motion" {
   snip_and_mend(tab, 9, 10s)
   tab.click("Slow motion")
   wait(40s)
-  expect_standing(tab)
+  expect_gauges(tab, standing_tripod)
+  expect is_cheered(tab)
 }
 
 fn open_rescue() -> BrowserTab {
@@ -60,7 +60,8 @@ test "the ringmaster says so while it's let down and wound, and looking about do
 
   expect wound[0] == "80%" and wound[5] == "0%" and wound[10] != "0%"
   wait(10s)
-  expect_standing(tab)
+  expect_gauges(tab, standing_tripod)
+  expect is_cheered(tab)
 }
 
 test "using the winch, the press or a tool calls it off, and the winch stays where it's got to" {
@@ -107,5 +108,6 @@ test "a mend that's undone and made again still brings the tripod back" {
   tie(tab, :knob(1), :knob(2))
   expect becomes_true(15s, () => reading(tab, "patter") == rescue)
   wait(25s)
-  expect_standing(tab)
+  expect_gauges(tab, standing_tripod)
+  expect is_cheered(tab)
 }

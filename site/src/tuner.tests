@@ -1,16 +1,14 @@
 import test_tabs { BrowserTab, css, wait }
 import ./hand
 import ./visitor {
-  aim_at, color_near, lit, open_heap, open_standing, pixel_of, point_at, press_each, reading, ring,
-  tie, tripod_foot, tripod_head, type_length, use_on,
+  Readings, aim_at, color_near, expect_gauges, lit, open_heap, open_standing, pixel_of, point_at,
+  press_each, reading, ring, standing_tripod, tie, tripod_foot, tripod_head, type_length, use_on,
 }
 import ./rules/space { up }
 
 with test_tabs
 
 const field = "Length in meters"
-
-fn gauges(tab: BrowserTab) -> List<Text> { tab.texts(css(".gauges dd")) }
 
 test "a cable is tuned to the length that she types, and put back as it came" {
   set_time_limit(120s)
@@ -21,7 +19,13 @@ test "a cable is tuned to the length that she types, and put back as it came" {
   wait(900ms)
   expect reading(tab, "verdict") == "Settling…" and tab.value(field) == "3.00"
   wait(10s)
-  expect gauges(tab) == ["3.8 m", "47 cm apart", "15 of 15", "510 N"]
+  expect_gauges(tab, Readings {
+    height: "3.8 m",
+    gap: "47 cm apart",
+    tight: "15 of 15",
+    pull: 510.0,
+  })
+
   for cable in [10, 11] {
     aim_at(tab, :tune, :cable(cable))
     expect reading(tab, "cable").starts_with("3.52 m")
@@ -29,7 +33,7 @@ test "a cable is tuned to the length that she types, and put back as it came" {
 
   tab.click("As it came")
   wait(10s)
-  expect gauges(tab) == ["3.6 m", "60 cm apart", "15 of 15", "279 N"]
+  expect_gauges(tab, standing_tripod)
 }
 
 test "quick steps are undone together, and a length that's refused isn't a step" {

@@ -73,6 +73,42 @@ pub fn figure(tab: BrowserTab, id: Str) -> F64 {
   reading(tab, id).cut(' ').0.to_float() else panic("that reading isn't a number")
 }
 
+pub fn is_cheered(tab: BrowserTab) -> Bool { reading(tab, "patter").starts_with("Ta-da!") }
+
+// What the gauges under the controls should read. One that's left out isn't looked at.
+pub data Readings {
+  height: Text? = none,
+  gap: Text? = none,
+  tight: Text? = none,
+  pull: F64? = none,
+}
+
+pub const standing_tripod = Readings {
+  height: "3.6 m",
+  gap: "60 cm apart",
+  tight: "15 of 15",
+  pull: 279.0,
+}
+
+pub const standing_tower = Readings {
+  height: "6.0 m",
+  gap: "50 cm apart",
+  tight: "45 of 45",
+  pull: 212.0,
+}
+
+// The hardest pull may be out by `within` newtons.
+pub fn expect_gauges(tab: BrowserTab, expected: Readings, within: F64 = 0.0) {
+  [height, gap, tight, pull] = tab.texts(css(".gauges dd")) else panic("there are four")
+  expect height == (expected.height else height)
+  expect gap == (expected.gap else gap)
+  expect tight == (expected.tight else tight)
+  if expected.pull is some(newtons) {
+    shown = pull.strip_suffix(" N")?.to_int() else panic("the hardest pull reads {pull}")
+    expect F64(shown).is_near(newtons, within)
+  }
+}
+
 // The window is sized so that the stage is 800 pixels square.
 pub fn pixel_of(place: Vector) -> Pixel {
   Camera { width: 800.0, height: 800.0 }.lens().project(place)
