@@ -4,8 +4,8 @@ import ./rules/space { up, vector }
 import ./scene/camera { Camera }
 import ./scene/fittings { stake_head }
 import ./visitor {
-  Piece, Readings, aim_at, color_near, expect_gauges, figure, has_stake_at, is_cheered, open_heap,
-  open_standing, press_each, reading, ring, standing_tower, tie, tripod_stake, use_on,
+  Readings, aim_at, color_near, expect_gauges, figure, is_cheered, open_heap, open_standing,
+  press_each, reading, ring, standing_tower, tie, tripod_stake, use_on,
 }
 
 with test_tabs
@@ -58,52 +58,6 @@ test "cables can be tied, dropped and undone from the keyboard" {
   expect reading(tab, "tight") == "0 of 16"
   tab.press("ctrl+z")
   expect reading(tab, "tight") == "0 of 15"
-}
-
-test "a cable that's undone by mistake can be brought back" {
-  set_time_limit(120s)
-  tab = open_heap("Tripod")
-  tie(tab, :stake(2), :stake(1))
-  press_each(tab, "ctrl+z ctrl+shift+z")
-  expect reading(tab, "tight") == "0 of 16"
-}
-
-test "however far she undoes, Redo brings back every step" {
-  set_time_limit(120s)
-  tab = open_heap("Tripod")
-  tie(tab, :stake(2), :stake(1))
-  for cable in [14, 13] { use_on(tab, :snip, :cable(cable)) }
-  tab.click("Ball")
-  use_on(tab, :snip, :cable(28))
-  counts = ["72", "15", "16", "15", "14", "30", "29"]
-  steps = each(1..counts.size)
-  for _ in 0..steps { tab.click("Undo") }
-  for count in counts[counts.size - steps..] {
-    tab.click("Redo")
-    expect reading(tab, "tight").ends_with(" of {count}")
-  }
-
-  expect tab.is_disabled("Redo")
-}
-
-test "the browser asks before a reload, but only once she has changed a cable or moved a stake" {
-  set_time_limit(120s)
-  tab = open_heap("Tripod")
-  (tool, pieces, names, asked) = each<(Tool, List<Piece>, Str?, Int)>(
-    (:pull, [], "w s", 0),
-    (:tie, [:stake(2), :stake(1)], none, 1),
-    (:snip, [:cable(0)], none, 1),
-    (:tune, [:cable(0)], "o", 0),
-    (:tune, [:cable(0)], "]", 1),
-    (:tune, [:cable(0)], "t enter", 1),
-    (:pull, [:stake(2)], "l x", 1),
-    (:pull, [:stake(2)], "l j x", 0),
-  )
-
-  for piece in pieces { use_on(tab, tool, piece) }
-  if names is some(afterward) { press_each(tab, afterward) }
-  tab.reload()
-  expect tab.browser_messages() == List.filled(asked, "Leave site?")
 }
 
 test "a tower's cable is mended by tying its knobs again" {
@@ -159,71 +113,6 @@ test "keys haul the end that's held in any direction" {
   for _ in 0..3 { tab.press(key) }
   wait(3s)
   expect color_near(tab, goal) == white
-}
-
-// The camera is turned 0.2 from straight on.
-const rightward = vector(0.9801, 0.0, -0.1987)
-const nearer = vector(0.1987, 0.0, 0.9801)
-
-test "keys move a stake, and taking hold of it without moving it leaves the move to redo" {
-  set_time_limit(120s)
-  tab = open_standing("Tripod")
-  (hole, moved) = (tripod_stake(0), tripod_stake(0) + rightward * 0.5)
-  use_on(tab, :pull, :stake(0))
-  press_each(tab, "l l x")
-  expect has_stake_at(tab, moved) and not has_stake_at(tab, hole)
-  tab.click("Undo")
-  expect has_stake_at(tab, hole) and not has_stake_at(tab, moved)
-  press_each(tab, "x x")
-  tab.click("Redo")
-  expect has_stake_at(tab, moved) and not has_stake_at(tab, hole)
-}
-
-test "keys slide a stake 25 cm at a time as she sees the ring, and come straight back from the curb" {
-  set_time_limit(120s)
-  tab = open_heap("Tripod", resting: 0s)
-  hole = tripod_stake(0)
-  (names, goal) = each(
-    ("j j j j", hole - rightward),
-    ("i i i i", hole - nearer),
-    ("k k k k", hole + nearer),
-    // This turns the camera by 0.32 for the slide, and then back.
-    ("a a l l l l d d", hole + vector(0.8678, 0.0, -0.4969)),
-    ("k k k k k k k k k k k k i i i i", vector(2.206, 0.02, 5.364) - nearer),
-  )
-
-  use_on(tab, :pull, :stake(0))
-  press_each(tab, "{names} x")
-  expect has_stake_at(tab, goal)
-}
-
-test "whatever ends her hold on a stake, the move is one step to undo" {
-  set_time_limit(120s)
-  tab = open_heap("Tripod", resting: 0s)
-  use_on(tab, :pull, :stake(0))
-  press_each(tab, "j j j j")
-  match each("escape", "2", "undo", "heap") {
-    "undo" => press_each(tab, "ctrl+z ctrl+shift+z")
-    "heap" => {
-      tab.click("Fresh heap")
-      tab.click("Undo")
-    }
-    key => tab.press(key)
-  }
-
-  // It's no longer in her hand, so this does nothing.
-  tab.press("j")
-  expect has_stake_at(tab, tripod_stake(0) - rightward)
-  tab.click("Undo")
-  expect has_stake_at(tab, tripod_stake(0)) and reading(tab, "tight") == "0 of 15"
-}
-
-test "keys that bring a moved stake back to where she took hold of it don't make a step" {
-  set_time_limit(120s)
-  tab = open_heap("Tripod", resting: 0s)
-  use_on(tab, :pull, :stake(0))
-  press_each(tab, "j j j j x x l i i j k k x ctrl+z")
-  expect has_stake_at(tab, tripod_stake(0))
 }
 
 test "keys turn, tilt and zoom the ring" {

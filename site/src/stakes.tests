@@ -1,10 +1,10 @@
 // Moving a stake, as a visitor does it.
 import test_tabs { BrowserTab, TestColor, wait }
-import ./rules/space { around, up }
+import ./rules/space { Vector, around, up, vector }
 import ./scene/fittings { stake_head }
 import ./visitor {
   Readings, aim_at, drag_between, expect_gauges, figure, has_stake_at, is_cheered, open_heap,
-  open_standing, pixel_of, point_at, reading, ring, tripod_stake, type_length, use_on,
+  open_standing, pixel_of, point_at, press_each, reading, ring, tripod_stake, type_length, use_on,
 }
 
 with test_tabs
@@ -176,4 +176,69 @@ test "a stake waits for a laying out, and goes to her hand when that's over or s
   is_let_go = each(true, false)
   if is_let_go { tab.pointer_up() } else { wait(2s) }
   expect has_stake_at(tab, out(5.7)) and (reading(tab, "wound") == "0%") == is_let_go
+}
+
+// The camera is turned 0.2 from straight on.
+const rightward = vector(0.9801, 0.0, -0.1987)
+const nearer = vector(0.1987, 0.0, 0.9801)
+
+test "keys move a stake, and taking hold of it without moving it leaves the move to redo" {
+  set_time_limit(120s)
+  tab = open_standing("Tripod")
+  (hole, moved) = (tripod_stake(0), tripod_stake(0) + rightward * 0.5)
+  use_on(tab, :pull, :stake(0))
+  press_each(tab, "l l x")
+  expect has_stake_at(tab, moved) and not has_stake_at(tab, hole)
+  tab.click("Undo")
+  expect has_stake_at(tab, hole) and not has_stake_at(tab, moved)
+  press_each(tab, "x x")
+  tab.click("Redo")
+  expect has_stake_at(tab, moved) and not has_stake_at(tab, hole)
+}
+
+test "keys slide a stake 25 cm at a time as she sees the ring, and come straight back from the curb" {
+  set_time_limit(120s)
+  tab = open_heap("Tripod", resting: 0s)
+  hole = tripod_stake(0)
+  (names, goal) = each(
+    ("j j j j", hole - rightward),
+    ("i i i i", hole - nearer),
+    ("k k k k", hole + nearer),
+    // This turns the camera by 0.32 for the slide, and then back.
+    ("a a l l l l d d", hole + vector(0.8678, 0.0, -0.4969)),
+    ("k k k k k k k k k k k k i i i i", vector(2.206, 0.02, 5.364) - nearer),
+  )
+
+  use_on(tab, :pull, :stake(0))
+  press_each(tab, "{names} x")
+  expect has_stake_at(tab, goal)
+}
+
+test "whatever ends her hold on a stake, the move is one step to undo" {
+  set_time_limit(120s)
+  tab = open_heap("Tripod", resting: 0s)
+  use_on(tab, :pull, :stake(0))
+  press_each(tab, "j j j j")
+  match each("escape", "2", "undo", "heap") {
+    "undo" => press_each(tab, "ctrl+z ctrl+shift+z")
+    "heap" => {
+      tab.click("Fresh heap")
+      tab.click("Undo")
+    }
+    key => tab.press(key)
+  }
+
+  // It's no longer in her hand, so this does nothing.
+  tab.press("j")
+  expect has_stake_at(tab, tripod_stake(0) - rightward)
+  tab.click("Undo")
+  expect has_stake_at(tab, tripod_stake(0)) and reading(tab, "tight") == "0 of 15"
+}
+
+test "keys that bring a moved stake back to where she took hold of it don't make a step" {
+  set_time_limit(120s)
+  tab = open_heap("Tripod", resting: 0s)
+  use_on(tab, :pull, :stake(0))
+  press_each(tab, "j j j j x x l i i j k k x ctrl+z")
+  expect has_stake_at(tab, tripod_stake(0))
 }
