@@ -223,6 +223,22 @@ test "a tripod that's rigged taller can be pressed lightly, and the press holds 
   }
 }
 
+test "the press's top is taken afresh each time that it leaves 0%, even before the frame is back up" {
+  set_time_limit(120s)
+  tab = open_heap("Tripod", resting: 10s)
+  tie(tab, :knob(1), :stake(0))
+  tab.click("Wind it up")
+  wait(15s)
+  tab.type("Press", "30")
+  wait(8s)
+  tab.type("Press", "0")
+  (pause, height, load) = each((10s, "4.3 m", "0 kg"), (0s, "3.7 m", "86 kg"))
+  wait(pause)
+  tab.type("Press", "1")
+  wait(10s)
+  expect reading(tab, "height") == height and reading(tab, "load") == load
+}
+
 test "a tenth of the press's travel puts 98 kg on an unchanged tripod" {
   set_time_limit(120s)
   tab = open_standing("Tripod")

@@ -47,6 +47,18 @@ test "a snipped cable isn't tuned with its matches, and is listed as it came onc
     == ["Cable 3.91 m 6", "Cable 3.52 m 1", "Cable 3.41 m 3", "Cable 3.00 m 2", "Cable 2.63 m 3"]
 }
 
+test "with every cable snipped, the list has just the poles, and the ringmaster says so" {
+  set_time_limit(120s)
+  tab = open_heap("Tripod", resting: 0s)
+  for _ in 0..15 { use_on(tab, :snip, :cable(0)) }
+  said = "Not a cable left! Tie your own, or fetch a fresh heap."
+  expect reading(tab, "patter") == said
+  tab.click("Wind it up")
+  wait(15s)
+  tab.click("Cutting list")
+  expect reading(tab, "patter") == said and rows(tab) == ["Pole 4.98 m 3"]
+}
+
 // The list takes 240 pixels from the stage.
 fn is_lit_at(tab: BrowserTab, place: Vector) -> Bool {
   pixel = Camera { width: 560.0, height: 800.0 }.lens().project(place)

@@ -1,7 +1,9 @@
 // Undo, Redo and the warning before leaving, as a visitor meets them.
-import test_tabs
+import test_tabs { wait }
 import ./hand { Tool }
-import ./visitor { Piece, open_heap, press_each, reading, tie, use_on }
+import ./visitor {
+  Piece, Readings, expect_gauges, open_heap, open_standing, press_each, reading, tie, use_on,
+}
 
 with test_tabs
 
@@ -29,6 +31,36 @@ test "however far she undoes, Redo brings back every step" {
   }
 
   expect tab.is_disabled("Redo")
+}
+
+test "Undo keeps just 200 steps" {
+  set_time_limit(240s)
+  tab = open_heap("Tripod", resting: 0s)
+  use_on(tab, :snip, :cable(0))
+  for _ in 0..200 { tab.click("Fresh heap") }
+  for _ in 0..200 {
+    expect tab.is_enabled("Undo")
+    tab.click("Undo")
+  }
+
+  expect tab.is_disabled("Undo") and reading(tab, "tight").ends_with(" of 14")
+}
+
+test "Undo and Redo bring back the winch and the press as they were" {
+  set_time_limit(120s)
+  tab = open_standing("Tripod")
+  tab.type("Press", "10")
+  wait(10s)
+  use_on(tab, :snip, :cable(12))
+  for slider in ["Press", "Winch"] { tab.type(slider, "0") }
+  wait(10s)
+  tab.click("Undo")
+  expect reading(tab, "wound") == "100%" and tab.value("Winch") == "100"
+  expect reading(tab, "load") == "98 kg" and tab.value("Press") == "10"
+  expect_gauges(tab, Readings { height: "3.4 m", tight: "15 of 15" })
+  tab.click("Redo")
+  expect reading(tab, "wound") == "0%" and tab.value("Winch") == "0" and tab.value("Press") == "0"
+  expect reading(tab, "tight") == "0 of 14"
 }
 
 test "the browser asks before a reload, but only once she has changed a cable or moved a stake" {

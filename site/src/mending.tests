@@ -64,6 +64,36 @@ test "the ringmaster says so while it's let down and wound, and looking about do
   expect is_cheered(tab)
 }
 
+test "the snail slows it down, and neither that nor the cutting list calls it off" {
+  set_time_limit(120s)
+  tab = open_rescue()
+  for button in ["Slow motion", "Cutting list"] { tab.click(button) }
+  wait(10s)
+  wound = reading(tab, "wound").strip_suffix("%")?.to_int() else panic("it's a percentage")
+  expect 58 <= wound <= 62 and reading(tab, "patter") == rescue
+  tab.click("Slow motion")
+  wait(20s)
+  expect_gauges(tab, standing_tripod)
+  expect is_cheered(tab)
+}
+
+test "a mend is only rescued if the press is at 0% when it's tied" {
+  set_time_limit(240s)
+  tab = open_standing("Tripod")
+  use_on(tab, :snip, :cable(9))
+  wait(2s)
+  tab.type("Press", "1")
+  is_up_first = each(true, false)
+  if is_up_first { tab.type("Press", "0") }
+  tie(tab, :knob(1), :knob(2))
+  if not is_up_first { tab.type("Press", "0") }
+  wait(40s)
+  expect reading(tab, "wound") == "100%"
+  if is_up_first { return expect_gauges(tab, standing_tripod) }
+  expect reading(tab, "height") == "0.3 m"
+  expect reading(tab, "patter") == "It's come to rest out of shape. Let it down and wind it again."
+}
+
 test "using the winch, the press or a tool calls it off, and the winch stays where it's got to" {
   set_time_limit(240s)
   tab = open_rescue()

@@ -4,7 +4,8 @@ import ./rules/space { Vector, around, up, vector }
 import ./scene/fittings { stake_head }
 import ./visitor {
   Readings, aim_at, drag_between, expect_gauges, figure, has_stake_at, is_cheered, open_heap,
-  open_standing, pixel_of, point_at, press_each, reading, ring, tripod_stake, type_length, use_on,
+  open_standing, pixel_of, point_at, press_each, reading, ring, standing_tripod, tripod_stake,
+  type_length, use_on,
 }
 
 with test_tabs
@@ -241,4 +242,20 @@ test "keys that bring a moved stake back to where she took hold of it don't make
   use_on(tab, :pull, :stake(0))
   press_each(tab, "j j j j x x l i i j k k x ctrl+z")
   expect has_stake_at(tab, tripod_stake(0))
+}
+
+test "going to another tab lets go of a stake where it is, as one step to undo" {
+  set_time_limit(120s)
+  tab = open_standing("Tripod")
+  use_on(tab, :pull, :stake(0))
+  press_each(tab, "l l")
+  wait(8s)
+  expect reading(tab, "verdict") == "Settling…"
+  tab.hide()
+  tab.show()
+  wait(8s)
+  expect reading(tab, "verdict") == "No flops found"
+  expect_gauges(tab, Readings { pull: 396.0 }, within: 5.0)
+  tab.click("Undo")
+  expect_gauges(tab, standing_tripod)
 }

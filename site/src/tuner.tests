@@ -87,6 +87,21 @@ test "only steps on one cable, each under a second after the last, count as one"
   expect reading(tab, "tight").ends_with("of 72") == (pause == 900ms)
 }
 
+test "the same cable stays chosen when Undo changes its number" {
+  set_time_limit(120s)
+  tab = open_standing("Tripod")
+  use_on(tab, :snip, :cable(0))
+  use_on(tab, :tune, :cable(8))
+  tab.click("Undo")
+  expect tab.value(field) == "3.52"
+  tab.click("10 cm shorter")
+  wait(10s)
+  aim_at(tab, :tune, :cable(9))
+  expect reading(tab, "cable") == "3.42 m · 318 N"
+  aim_at(tab, :tune, :cable(8))
+  expect reading(tab, "cable").starts_with("3.41 m") and tab.is_disabled("Redo")
+}
+
 test "keys alone step, type and restore a length, and the steps stop at the limits" {
   set_time_limit(120s)
   tab = open_heap("Tripod", resting: 0s)
