@@ -1,6 +1,4 @@
-import ./cable { Cable }
-import ./rig { Rig }
-import ./samples { hanging_pole, level_pole, pole_between, resistance, run }
+import ./samples { Tether, hanging_pole, level_pole, pole_between, resistance, run, tethered_pole }
 import ./space { Vector, up, vector }
 
 const east = vector(1.0, 0.0, 0.0)
@@ -33,21 +31,15 @@ test "a pole's travel is that of the end that goes further" {
   expect travel(lying, pole_between(-east + raised, east + up)).is_near(2.0, 1e-9)
 }
 
-// A level pole that can slide this far west before its tether comes straight.
-fn tethered_pole(slack: F64) -> Model {
-  var rig = Rig(level_pole(0.0).rig.poles, [vector(3.0, 0.055, 0.0)])
-  rig.tie(Cable { from: :stake(0), to: :tip(0, :head), wound_length: 2.0 + slack })
-  Model { rig }
-}
-
 // 0.12 N over 2 cm is 2.4 mJ, which stretches a cable by 1.79 mm.
 test "a tether stops a flop once it has under 18.21 mm of slack" {
-  expect try_pushing(tethered_pole(0.0183), sliding(east))?.is_two_way == true
-  expect try_pushing(tethered_pole(0.0181), sliding(east))?.is_two_way == false
+  (slack, is_two_way) = each((0.0183, true), (0.0181, false))
+  model = tethered_pole([Tether { end: :head, degrees: 0.0, slack }])
+  expect try_pushing(model, sliding(east))?.is_two_way == is_two_way
 }
 
 test "a pole at the end of its tether flops only toward the stake" {
-  model = tethered_pole(0.0)
+  model = tethered_pole([Tether { end: :head, degrees: 0.0 }])
 
   // Stretching the cable by 2 cm takes from 0 to 30 N.
   expect resistance(model, sliding(-east)).is_near(15.0, 1e-6)
@@ -58,10 +50,12 @@ test "a pole at the end of its tether flops only toward the stake" {
 
 // The slide gives back in its first centimeter just the work that it takes in its second.
 test "a slide that eases one tether and then stretches another by a centimeter isn't a flop" {
-  var rig = Rig(level_pole(0.0).rig.poles, [vector(3.0, 0.055, 0.0), vector(-3.0, 0.055, 0.0)])
-  rig.tie(Cable { from: :stake(0), to: :tip(0, :head), wound_length: 1.99 })
-  rig.tie(Cable { from: :stake(1), to: :tip(0, :foot), wound_length: 2.01 })
-  expect try_pushing(Model { rig }, sliding(east)) is none
+  model = tethered_pole([
+    Tether { end: :head, degrees: 0.0, slack: -0.01 },
+    Tether { end: :foot, degrees: 180.0, slack: 0.01 },
+  ])
+
+  expect try_pushing(model, sliding(east)) is none
 }
 
 test "a hanging pole resists a swing as a pendulum does" {

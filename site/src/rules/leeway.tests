@@ -1,28 +1,10 @@
 import ./cable { Cable }
 import ./designs { Design }
 import ./rig { Rig }
-import ./samples { level_pole, pole_between, run, standing, without }
+import ./samples { Tether, level_pole, pole_between, run, standing, tethered_pole, without }
 import ./space { around }
 import ./survey { find_flops, gliding_flops }
 import ./sweep { expect_glides_marked_once }
-
-// A tether runs from an end to a stake that's 2 m away, this many degrees around from x.
-data Tether { end: End, degrees: F64, slack: F64 = 0.0 }
-
-fn tethered_pole(tethers: [Tether]) -> Model {
-  pole = level_pole(0.0).rig.poles[0]
-  stakes = tethers.map(tether => pole.place(tether.end) + around(2.0, tether.degrees, 0.0))
-  var rig = Rig([pole], stakes)
-  for stake, tether in tethers {
-    rig.tie(Cable {
-      from: :stake(stake),
-      to: :tip(0, tether.end),
-      wound_length: 2.0 + tether.slack,
-    })
-  }
-
-  Model { rig }
-}
 
 test "a pole at the end of a slanting tether glides two ways freely, and a third only toward it" {
   flops = gliding_flops(tethered_pole([Tether { end: :head, degrees: 40.0 }]))

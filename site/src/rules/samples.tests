@@ -5,7 +5,7 @@ import ./designs { Design }
 import ./energy { energy }
 import ./model { Grip, Model, step_seconds }
 import ./motion { displaced }
-import ./pole { EndVectors, Pole, pole_radius }
+import ./pole { End, EndVectors, Pole, pole_radius }
 import ./rig { Rig }
 import ./show { Show }
 import ./space { Vector, around, up, vector }
@@ -33,6 +33,25 @@ pub fn level_pole(height: F64) -> Model {
 pub fn hanging_pole(cable_length: F64) -> Model {
   var rig = Rig([pole_between(up * 5.0, up * 7.0)], [up * 8.0])
   rig.tie(Cable { from: :stake(0), to: :tip(0, :head), wound_length: cable_length })
+  Model { rig }
+}
+
+// A tether runs from an end to a stake that's 2 m away, this many degrees around from x.
+pub data Tether { end: End, degrees: F64, slack: F64 = 0.0 }
+
+// A level pole on the ground, with these tethers.
+pub fn tethered_pole(tethers: [Tether]) -> Model {
+  pole = level_pole(0.0).rig.poles[0]
+  stakes = tethers.map(tether => pole.place(tether.end) + around(2.0, tether.degrees, 0.0))
+  var rig = Rig([pole], stakes)
+  for stake, tether in tethers {
+    rig.tie(Cable {
+      from: :stake(stake),
+      to: :tip(0, tether.end),
+      wound_length: 2.0 + tether.slack,
+    })
+  }
+
   Model { rig }
 }
 

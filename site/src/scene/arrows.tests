@@ -1,8 +1,6 @@
-import ../rules/cable { Cable }
 import ../rules/flop { try_pushing }
-import ../rules/model { Model }
 import ../rules/pole { EndVectors }
-import ../rules/samples { level_pole }
+import ../rules/samples { Tether, level_pole, tethered_pole }
 import ../rules/space { vector }
 
 test "a swinging end has an arrow each way, and the end that stays has none" {
@@ -14,9 +12,8 @@ test "a swinging end has an arrow each way, and the end that stays has none" {
 }
 
 test "no arrow points the way that a tether forbids" {
-  var rig = Rig(level_pole(0.0).rig.poles, [vector(3.0, 0.055, 0.0)])
-  rig.tie(Cable { from: :stake(0), to: :tip(0, :head), wound_length: 2.0 })
+  model = tethered_pole([Tether { end: :head, degrees: 0.0 }])
   away = vector(-1.0, 0.0, 0.0)
-  flop = try_pushing(Model { rig }, [EndVectors { foot: away, head: away }]) else panic("it slides")
-  expect arrows_of(rig, flop, 0.1).map(arrow => arrow.point.x > arrow.tail.x) == [true, true]
+  flop = try_pushing(model, [EndVectors { foot: away, head: away }]) else panic("it slides")
+  expect arrows_of(model.rig, flop, 0.1).map(arrow => arrow.point.x > arrow.tail.x) == [true, true]
 }
