@@ -1,13 +1,11 @@
 // Small models whose behavior can be worked out by hand, for the other tests to share.
-import random
 import ./cable { Cable }
 import ./designs { Design }
 import ./energy { energy }
-import ./model { Grip, Model, step_seconds }
+import ./model { Model, step_seconds }
 import ./motion { displaced }
 import ./pole { End, EndVectors, Pole, pole_radius }
 import ./rig { Rig }
-import ./show { Show }
 import ./space { Vector, around, up, vector }
 
 pub fn pole_between(foot: Vector, head: Vector) -> Pole {
@@ -77,16 +75,4 @@ pub fn without(take model: Model, cables: [Int]) -> Model {
   for cable in reverse cables { model.rig.snip(cable) }
   run(edit model, 30.0)
   model
-}
-
-// Hauls four knobs in turn to places all over the ring.
-pub fn tangle(edit show: Show, seed: u8) {
-  var dice = random.new(seed)
-  for _ in 0..4 {
-    joint = show.model.rig.joints()[dice.below(2 * show.model.rig.poles.size)]
-    show.hold(Grip { joint, target: around(7.0 * dice.float(), 360.0 * dice.float(), 2.0) })
-    for _ in 0..10 { show.advance(0.1) }
-  }
-
-  show.hold(none)
 }

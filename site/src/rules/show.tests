@@ -1,36 +1,17 @@
-import ./contact { narrowest_gap, ring_radius }
 import ./cutting { cutting_list }
 import ./energy { energy }
 import ./flop { try_pushing }
 import ./model { Fraction, rafters_height }
 import ./motion { displaced, scaled }
+import ./playing {
+  expect_in_one_piece, expect_standing, hardest_pull, has_shape_of, lengths, lift, play, raised,
+  stake_at, tangle, tight_count, work,
+}
 import ./pole { End }
-import ./samples { tangle }
+import ./pranks { FewPranks, Prank, play_prank }
 import ./space { around, up, vector }
 import ./sweep {
   expect_glides_marked_once, expect_loose_poles_marked, moves_as_a_whole, share_outside,
-}
-
-fn play(edit show: Show, seconds: Int) {
-  for _ in 0..seconds * 10 { show.advance(0.1) }
-}
-
-fn work(edit show: Show, winch: Fraction, press: Fraction, seconds: Int) {
-  show.set_controls(Controls { winch, press })
-  play(edit show, seconds)
-}
-
-fn raised(design: Design) -> Show {
-  var show = Show(design)
-  work(edit show, 1.0, 0.0, 12)
-  show
-}
-
-fn expect_standing(show: Show) {
-  expect show.model.rig.height().is_near(show.full_height, 0.05)
-  expect show.model.rig.cables.all(cable => show.model.is_tight(cable))
-  expect (narrowest_gap(show.model.rig.poles) else 0.0) > 0.2
-  expect show.verdict() == :firm
 }
 
 test "a frame rises however long its heap has lain, and again after it's let down" {
@@ -44,15 +25,6 @@ test "a frame rises however long its heap has lain, and again after it's let dow
     expect show.model.rig.height() < 0.8
     expect show.verdict() is :floppy(_)
   }
-}
-
-// This is what the keys do: it raises a knob by a meter for a second, and lets it fall.
-fn lift(edit show: Show, knob: Int) {
-  joint = show.model.rig.joints()[knob]
-  show.hold(Grip { joint, target: show.model.rig.place(joint) + up })
-  play(edit show, 1)
-  show.hold(none)
-  play(edit show, 3)
 }
 
 test "a heap rises whichever of its knobs has been lifted" {
@@ -265,10 +237,6 @@ test "a cable that's tied before the winch is fully wound is looser, and is cut 
   expect show.model.tension(cable) < 25.0
 }
 
-fn tight_count(show: Show) -> Int {
-  show.model.rig.cables.count(cable => show.model.is_tight(cable))
-}
-
 test "a cable of hers doesn't keep the Big Top from coming down, or from rising again" {
   set_time_limit(120s)
   var show = raised(:dome)
@@ -308,20 +276,14 @@ fn snip_and_mend(edit show: Show, index: Int, delay: F64) {
   show.tie(own.to, own.from)
 }
 
-fn expect_shape_of(proper: Show, show: Show) {
-  expect_standing(show)
-  expect proper.model.rig.joints().all(joint => {
-    distance(show.model.rig.place(joint), proper.model.rig.place(joint)) < 0.05
-  })
-}
-
 test "any one cable of a standing frame that's snipped and mended brings back its proper shape" {
   set_time_limit(240s)
   var show = raised(each(Design.all))
   proper = copy show
   snip_and_mend(edit show, each(0..show.model.rig.cables.size), 10.0)
   play(edit show, 20)
-  expect_shape_of(proper, show)
+  expect_standing(show)
+  expect has_shape_of(show, proper.model, 0.05)
 }
 
 // Each kind of cable is tried all through the fall, with the sides of the frame taking turns.
@@ -334,7 +296,8 @@ test "however soon a cable is mended, the frame has its proper shape 40 s later"
       var show = copy proper
       snip_and_mend(edit show, lacing * blueprint.sides + turn % blueprint.sides, delay)
       play(edit show, 40)
-      expect_shape_of(proper, show)
+      expect_standing(show)
+      expect has_shape_of(show, proper.model, 0.05)
     }
   }
 }
@@ -396,18 +359,12 @@ test "whatever she does, and whenever, the winch is hers from then on" (prank: P
   var show = quickly_mended()
   for _ in 0..tenths { show.advance(0.1) }
   before = copy show
-  pull(edit show, prank)
+  play_prank(edit show, prank)
 
   // Another mend may be rescued in its turn.
   if prank is :mend(_) or show == before { return }
   expect not show.is_being_rescued() and winch_settings(edit show).size == 1
 }
-
-fn hardest_pull(show: Show) -> F64 {
-  show.model.rig.cables.map(cable => show.model.tension(cable)).max() else 0.0
-}
-
-fn lengths(show: Show) -> List<F64> { show.model.rig.cables.map(cable => cable.wound_length) }
 
 test "a tuned cable goes to its length at 0.5 m a second, while the frame is said to be settling" {
   var show = raised(:tripod)
@@ -450,12 +407,6 @@ test "a tripod that's tuned low comes down slack, and stands again as it did" {
     work(edit show, 0.0, 0.0, 15)
     expect tight_count(show) == 0
   }
-}
-
-// Moves stake 0 to this many meters from the middle, along the line through its first hole.
-fn stake_at(edit show: Show, radius: F64) {
-  hole = show.first_holes()[0]
-  show.move_stake(0, hole * (radius / hole.xz().length()))
 }
 
 test "a stake that's moved pulls on the frame, by cables that keep their lengths" {
@@ -506,9 +457,9 @@ test "a stake that's moved and put back leaves every cable just as it was" (
   z: i8,
 ) {
   var show = Show(design)
-  for prank in pranks { pull(edit show, prank) }
+  for prank in pranks { play_prank(edit show, prank) }
   before = copy show.model.rig
-  pull(edit show, :move_stake(0, x, z))
+  play_prank(edit show, :move_stake(0, x, z))
   expect cutting_list(show.model.rig) == cutting_list(before)
   show.move_stake(0, before.stakes[0])
   expect show.model.rig == before
@@ -554,7 +505,7 @@ test "the cables that match are those that repeat round the frame, whichever hav
   var show = Show(design)
   (fresh, sides) = (copy show.model.rig, if design == :dome { 6 } else { 3 })
   for prank in pranks {
-    if prank is :snip(_) | :tie(_, _) | :mend(_) { pull(edit show, prank) }
+    if prank is :snip(_) | :tie(_, _) | :mend(_) { play_prank(edit show, prank) }
   }
 
   before = copy show.model.rig
@@ -670,65 +621,6 @@ test "a frame whose winch is eased off isn't called firm for even a moment once 
   expect loose_moments > 0
 }
 
-type Prank =
-  | wind(u8)
-  | press(u8)
-  | snip(u8)
-  | pluck(u8)
-  | tie(u8, u8)
-  | haul(u8, i8, i8)
-  | let_go
-  | nudge(u8)
-  | mend(u8)
-  | tune(u8, Tuning, Bool)
-  | move_stake(u8, i8, i8)
-
-fn pull(edit show: Show, prank: Prank) {
-  joints = show.model.rig.joints()
-  cable_count = show.model.rig.cables.size
-  match prank {
-    :wind(to) => show.set_controls(Controls { ..show.controls, winch: F64(to) / 255.0 })
-    :press(to) => show.set_controls(Controls { ..show.controls, press: F64(to) / 255.0 })
-    :snip(cable) => if cable_count > 0 { show.snip(Int(cable) % cable_count) }
-    :pluck(cable) => if cable_count > 0 { show.pluck(Int(cable) % cable_count) }
-    :tie(a, b) => show.tie(joints[Int(a) % joints.size], joints[Int(b) % joints.size]) catch _ {}
-    :haul(joint, x, y) => show.hold(Grip {
-      joint: joints[Int(joint) % joints.size],
-      target: vector(F64(x), F64(y), 0.0),
-    })
-    :let_go => show.hold(none)
-    :nudge(flop) => if not show.flops.is_empty() { show.nudge(Int(flop) % show.flops.size) }
-    :mend(cable) => {
-      own = show.layout.fresh.cables[Int(cable) % show.layout.fresh.cables.size]
-      if show.model.rig.cable_between(own.from, own.to) is some(index) { show.snip(index) }
-      show.tie(own.to, own.from)
-    }
-    :tune(cable, tuning, with_matches) => if cable_count > 0 {
-      show.tune(Int(cable) % cable_count, tuning, with_matches)
-    }
-    :move_stake(stake, x, z) =>
-      show.move_stake(Int(stake) % show.first_holes().size, vector(F64(x), 0.0, F64(z)) / 16.0)
-  }
-}
-
-fn expect_in_one_piece(show: Show) {
-  fresh = Show(show.design).model.rig
-  for index, pole in show.model.rig.poles {
-    expect distance(pole.place(:foot), pole.place(:head)).is_near(fresh.poles[index].length, 1e-9)
-    expect pole.middle.xz().length() < ring_radius + 0.1 and -0.2 < pole.middle.y < 12.0
-  }
-
-  // The proof that a laid-out heap is slack only covers these sizes.
-  for cable in show.model.rig.cables {
-    sizes = [
-      cable.rest_length(1.0),
-      cable.let_out_length,
-      fresh.span_with(cable, show.model.rig.stakes),
-    ]
-    expect sizes.all(size => 0.0 <= size <= 20.0) and 0.0 <= cable.gear <= 1.8
-  }
-}
-
 test "no rough play stretches a pole or throws it out of the ring" (
   design: Design,
   pranks: List<Prank>,
@@ -736,7 +628,7 @@ test "no rough play stretches a pole or throws it out of the ring" (
   set_time_limit(120s)
   var show = Show(design)
   for prank in pranks {
-    pull(edit show, prank)
+    play_prank(edit show, prank)
     show.advance(0.5)
     expect_in_one_piece(show)
   }
@@ -767,8 +659,6 @@ test "whichever cable a heap loses, its flops are marked, and only once" {
   expect_flops_marked(show)
 }
 
-type FewPranks = List<Prank> where it.size <= 6
-
 test "whatever is done to a frame, the flops that it has left are marked, and only once" (
   design: Design,
   cut_tethers: u32,
@@ -781,7 +671,7 @@ test "whatever is done to a frame, the flops that it has left are marked, and on
   }
 
   for prank in pranks {
-    pull(edit show, prank)
+    play_prank(edit show, prank)
     play(edit show, 2)
     show.hold(none)
     expect_flops_marked_while_calm(edit show, 6)
@@ -802,7 +692,7 @@ test "whatever was done to it, a frame that's put back as it came stands 15 s af
   for prank in pranks {
     if prank is :snip(_) { continue }
     play(edit show, 2)
-    pull(edit show, prank)
+    play_prank(edit show, prank)
   }
 
   play(edit show, 2)
@@ -864,7 +754,7 @@ test "whatever was done to it, every cable is slack in a heap that's just been l
   set_time_limit(240s)
   var show = raised(design)
   for prank in pranks {
-    pull(edit show, prank)
+    play_prank(edit show, prank)
     play(edit show, 1)
   }
 
@@ -889,7 +779,7 @@ test "a heap is laid out smoothly within 2 s, with the parts that it has, while 
 ) {
   set_time_limit(120s)
   var show = Show(design), frames = 0
-  for cable in snips { pull(edit show, :snip(cable)) }
+  for cable in snips { play_prank(edit show, :snip(cable)) }
   tangle(edit show, seed)
   parts = copy show.model.rig
   show.set_controls(Controls { winch: 1.0 })
@@ -931,7 +821,7 @@ test "whatever touches a heap has it laid out, and whatever doesn't leaves it to
   )
 
   for prank in pranks {
-    pull(edit show, prank)
+    play_prank(edit show, prank)
     play(edit show, 1)
   }
 
@@ -952,8 +842,8 @@ test "a heap that the press has come down on is laid out" {
 
 test "a heap is wound as it lies if she's holding it or has the press down" {
   var show = tangled(:tripod)
-  pull(edit show, each<Prank>(:haul(0, 1, 1), :press(9)))
-  pull(edit show, :wind(255))
+  play_prank(edit show, each<Prank>(:haul(0, 1, 1), :press(9)))
+  play_prank(edit show, :wind(255))
   expect not show.is_being_laid_out()
   play(edit show, 1)
   expect show.model.winch.is_near(0.2, 0.001)
@@ -962,7 +852,7 @@ test "a heap is wound as it lies if she's holding it or has the press down" {
 test "once it's begun, laying out ends the same way whatever she does" {
   var show = tangled(:tripod)
   work(edit show, 1.0, 0.0, 1)
-  pull(
+  play_prank(
     edit show,
     each<Prank>(
       :wind(0),

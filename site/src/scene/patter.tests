@@ -1,26 +1,23 @@
 import ../rules/designs { Design }
 import ../rules/length { Centimeters }
 import ../rules/machinery { Controls }
-import ../rules/model { Model }
-import ../rules/samples { standing, tangle }
-import ../rules/space { distance }
-
-fn after_a_while(edit show: Show) -> Text {
-  for _ in 0..150 { show.advance(0.1) }
-  patter(show)
-}
+import ../rules/playing { has_shape_of, play, tangle, work }
+import ../rules/samples { standing }
 
 test "the ringmaster only cheers a frame that's standing" {
   var show = Show(:tripod)
-  expect after_a_while(edit show).starts_with("Nothing but poles")
-  show.set_controls(Controls { winch: 0.5 })
-  expect after_a_while(edit show).starts_with("Every turn")
-  show.set_controls(Controls { winch: 1.0 })
-  expect after_a_while(edit show).starts_with("Ta-da! 3 poles")
+  play(edit show, 15)
+  expect patter(show).starts_with("Nothing but poles")
+  work(edit show, 0.5, 0.0, 15)
+  expect patter(show).starts_with("Every turn")
+  work(edit show, 1.0, 0.0, 15)
+  expect patter(show).starts_with("Ta-da! 3 poles")
   show.snip(9)
-  expect after_a_while(edit show).starts_with("It can still flop")
+  play(edit show, 15)
+  expect patter(show).starts_with("It can still flop")
   show.tie(:tip(0, :head), :tip(1, :foot))
-  expect after_a_while(edit show).starts_with("Ta-da! 3 poles")
+  play(edit show, 15)
+  expect patter(show).starts_with("Ta-da! 3 poles")
 }
 
 test "a frame that's tied down in its heap isn't cheered" {
@@ -29,8 +26,8 @@ test "a frame that's tied down in its heap isn't cheered" {
     for stake in 0..3 { show.tie(:tip(pole, :head), :stake(stake)) }
   }
 
-  show.set_controls(Controls { winch: 1.0 })
-  expect after_a_while(edit show).starts_with("It's come to rest")
+  work(edit show, 1.0, 0.0, 15)
+  expect patter(show).starts_with("It's come to rest")
 }
 
 test "a tuned frame is cheered at any height, unless it flops or its poles touch" {
@@ -43,10 +40,9 @@ test "a tuned frame is cheered at any height, unless it flops or its poles touch
   var show = Show(:tripod)
   show.tune(9, :to(300), true)
   show.tune(cable, :to(length), true)
-  _ = after_a_while(edit show)
-  _ = after_a_while(edit show)
-  show.set_controls(Controls { winch: 1.0 })
-  expect after_a_while(edit show).starts_with(said)
+  play(edit show, 30)
+  work(edit show, 1.0, 0.0, 15)
+  expect patter(show).starts_with(said)
   expect length != 360 or show.model.rig.height() < 0.9 * show.full_height
 }
 
@@ -59,9 +55,8 @@ test "a frame with a stake out of its hole is cheered at any height, on the term
 
   var show = Show(design)
   show.move_stake(0, show.first_holes()[0] * factor)
-  show.set_controls(Controls { winch: 1.0 })
-  _ = after_a_while(edit show)
-  expect after_a_while(edit show).starts_with(said)
+  work(edit show, 1.0, 0.0, 30)
+  expect patter(show).starts_with(said)
   expect design != :tower or show.model.rig.height() < 0.9 * show.full_height
 }
 
@@ -79,14 +74,9 @@ const advice = "It's come to rest out of shape. Let it down and wind it again."
 
 test "a ball that stands tall in a tangle, with no poles touching, isn't cheered" {
   var show = wound_in_a_tangle(:ball, 16)
-  expect after_a_while(edit show) == advice
+  play(edit show, 15)
+  expect patter(show) == advice
   expect show.model.rig.height() > show.full_height and not are_any_touching(show.model.rig.poles)
-}
-
-fn is_like(show: Show, proper: Model) -> Bool {
-  proper.rig.joints().all(joint => {
-    distance(show.model.rig.place(joint), proper.rig.place(joint)) < 0.2
-  })
 }
 
 test "a frame is cheered if it's in shape, and otherwise gets advice that puts it right" (
@@ -96,8 +86,9 @@ test "a frame is cheered if it's in shape, and otherwise gets advice that puts i
   set_time_limit(240s)
   var show = wound_in_a_tangle(design, seed)
   proper = standing(design)
-  said = after_a_while(edit show)
-  if not is_like(show, proper) {
+  play(edit show, 15)
+  said = patter(show)
+  if not has_shape_of(show, proper, 0.2) {
     expect said == advice
 
     // She only winds again when she's told to.
@@ -108,11 +99,10 @@ test "a frame is cheered if it's in shape, and otherwise gets advice that puts i
     }
 
     expect patter(show).ends_with("Now wind the winch!")
-    show.set_controls(Controls { winch: 1.0 })
-    _ = after_a_while(edit show)
+    work(edit show, 1.0, 0.0, 15)
   }
 
-  expect is_like(show, proper) and patter(show).starts_with("Ta-da!")
+  expect has_shape_of(show, proper, 0.2) and patter(show).starts_with("Ta-da!")
 }
 
 test "a frame that's still swaying after its rise or the press is never called out of shape" {
@@ -132,7 +122,7 @@ test "letting it down isn't advised for a frame that has lost or gained a cable"
   (is_snipped, is_tied) = each((true, false), (false, true), (true, true))
   if is_snipped { show.snip(9) }
   if is_tied { show.tie(:tip(0, :head), :stake(0)) }
-  show.set_controls(Controls { winch: 1.0 })
-  expect after_a_while(edit show) != advice
-  expect show.verdict() != :moving and not is_like(show, standing(:tripod))
+  work(edit show, 1.0, 0.0, 15)
+  expect patter(show) != advice
+  expect show.verdict() != :moving and not has_shape_of(show, standing(:tripod), 0.2)
 }
