@@ -86,21 +86,21 @@ pub fn run(chosen: Action, is_repeat: Bool) {
     :restore_length => tuner.restore()
     :toggle_matches => if hand.tool == :tune { tuner.toggle_matches() }
     :toggle_list => cutting_list.toggle()
-    :drop => let_go()
+    :drop => drop_hold_and_choices()
     :undo => undo()
     :redo => redo()
   }
 }
 
-fn let_go() {
+fn drop_hold_and_choices() {
   hand.drop_everything()
-  tuner.let_go()
-  cutting_list.let_go()
+  tuner.drop_choice()
+  cutting_list.drop_choice()
 }
 
 // This, `undo` and `redo` replace the show, and the hand mustn't keep hold of the old one.
 pub fn start(design: Design) {
-  let_go()
+  drop_hold_and_choices()
   circus.start(design)
 }
 

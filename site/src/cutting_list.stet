@@ -14,7 +14,7 @@ pub fn choose(row: Row) {
   @chosen = if is_chosen(row) { none } else { (row.part, row.centimeters) }
 }
 
-pub fn let_go() { @chosen = none }
+pub fn drop_choice() { @chosen = none }
 
 pub fn is_chosen(row: Row) -> Bool { @chosen == (row.part, row.centimeters) }
 

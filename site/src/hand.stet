@@ -74,7 +74,7 @@ fn find_aimed_cable() -> Int? {
 
 pub fn choose(next: Tool) {
   drop_everything()
-  if next != :tune { tuner.let_go() }
+  if next != :tune { tuner.drop_choice() }
   @tool = next
 }
 

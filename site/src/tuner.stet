@@ -36,7 +36,7 @@ pub fn choose(index: Int) {
   @choice = (circus.show.design, picked.from, picked.to)
 }
 
-pub fn let_go() { @choice = none }
+pub fn drop_choice() { @choice = none }
 
 pub fn toggle_matches() { @with_matches = not @with_matches }
 

@@ -1,7 +1,7 @@
 import extra/data_table
 import ../circus
 import ../cutting_list
-import ../rules/cutting
+import ../rules/cutting { pieces_to_cut }
 import ../rules/length { meters_in }
 
 const columns = [
@@ -11,7 +11,7 @@ const columns = [
 ]
 
 pub view CuttingList() {
-  live rows = cutting.cutting_list(circus.show.model.rig)
+  live rows = pieces_to_cut(circus.show.model.rig)
   live one_page = data_table.Query { page_size: @rows.size }
   live table =
     data_table.table(@rows, row => "{row.part.name} {row.centimeters}", columns, @one_page)

@@ -3,7 +3,7 @@ import ../circus
 import ../commands
 import ../hand { Tool }
 import ../tuner
-import ./tuning { Tuning }
+import ./tuning { TuningForm }
 
 table icon_of(tool: Tool) -> icons.Drawing {
   :pull  => icons.hand
@@ -23,7 +23,7 @@ pub view Tools() {
       }
     </div>
     <p id="hint" role="status" class.refused={tuner.refusal is not none}>{hint()}</p>
-    if hand.tool == :tune { <Tuning/> }
+    if hand.tool == :tune { <TuningForm/> }
     <SecondChances/>
   </section>
 }

@@ -2,7 +2,7 @@
 import browser
 import ../tuner
 
-pub view Tuning() {
+pub view TuningForm() {
   live is_idle = tuner.chosen is none
 
   // The focus leaves the field once a length is set, so that the keys work again.

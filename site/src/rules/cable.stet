@@ -46,13 +46,13 @@ pub fn Cable.rest_length(self, winch: F64) -> F64 {
 
 // Takes in or lets out up to `stride` meters, toward its length.
 pub fn Cable.reeled(self, stride: F64) -> Cable {
-  claim is_same_cable(result, self)
+  claim differs_only_in_excess(result, self)
 
   Cable { ..self, excess: @excess - @excess.clamp(-stride, stride) }
 }
 
 // Whether they differ only in how much is still to be taken in or let out.
-pub spec fn is_same_cable(a: Cable, b: Cable) -> Bool {
+pub spec fn differs_only_in_excess(a: Cable, b: Cable) -> Bool {
   identical(a, Cable { ..b, excess: a.excess })
 }
 

@@ -12,7 +12,7 @@ pub data Row { part: Part, centimeters: Int, count: Int }
 
 pub Row is fields.Fields
 
-pub fn cutting_list(rig: Rig) -> List<Row> {
+pub fn pieces_to_cut(rig: Rig) -> List<Row> {
   rows_of(:pole, rig.poles.map(pole => centimeters_in(pole.length)))
     + rows_of(:cable, rig.cables.map(cable => centimeters_in(cable.wound_length)))
 }

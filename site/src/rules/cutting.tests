@@ -2,7 +2,7 @@ import ./cable { Cable }
 import ./designs { Design }
 
 fn lines(rig: Rig) -> List<Text> {
-  cutting_list(rig).map(row => "{row.part.name} {row.centimeters} x{row.count}")
+  pieces_to_cut(rig).map(row => "{row.part.name} {row.centimeters} x{row.count}")
 }
 
 test "cables that are equal to the centimeter share a row, but never with a pole" {
@@ -19,7 +19,7 @@ test "cables that are equal to the centimeter share a row, but never with a pole
 
 test "a frame's list counts each of its pieces once" {
   rig = each(Design.all).blueprint().heap().rig
-  rows = cutting_list(rig)
+  rows = pieces_to_cut(rig)
   expect rows.filter(row => row.part == :pole).sum(row => row.count) == rig.poles.size
   expect rows.filter(row => row.part == :cable).sum(row => row.count) == rig.cables.size
 }

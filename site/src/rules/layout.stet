@@ -5,7 +5,7 @@ import ./forces { press_load }
 import ./machinery { Controls }
 import ./model { Model }
 import ./pole { EndVectors, Pole }
-import ./rig { Rig, has_same_parts, has_same_poles }
+import ./rig { Rig, only_poles_have_moved, has_same_pole_lengths }
 import ./space { around }
 
 // This is 1.5 s.
@@ -32,8 +32,8 @@ pub fn Layout.is_under_way(self, model: Model, controls: Controls) -> Bool {
 
 // Takes one step of time, in which either the poles are carried or the frame moves by itself.
 pub fn Layout.step(edit self, edit model: Model, controls: Controls, top: F64) {
-  proved require has_same_poles(model.rig, @fresh)
-  claim has_same_parts(model.rig, old model.rig) and identical(@fresh, old @fresh)
+  proved require has_same_pole_lengths(model.rig, @fresh)
+  claim only_poles_have_moved(model.rig, old model.rig) and identical(@fresh, old @fresh)
 
   // The winch waits for a disturbed heap, which stays disturbed until it lies as a fresh one does.
   spec is_left_alone = controls.press == 0.0 and old model.grip is none
@@ -83,7 +83,7 @@ fn way_left(steps_taken: Int) -> F64 {
 
 // Takes each pole this share of the way to its place in `goal`, and holds it there.
 fn carry(edit rig: Rig, goal: Rig, share: F64) {
-  claim has_same_parts(rig, old rig)
+  claim only_poles_have_moved(rig, old rig)
 
   for index, pole in copy rig.poles {
     rig.move(index, shift_toward(pole, goal.poles[index], share))

@@ -25,7 +25,7 @@ pub fn Controls.drive(self, edit model: Model, top: F64) {
 }
 
 // Moves the winch's control toward `goal`, as far as the winch itself can go in this time.
-pub fn Controls.crank(edit self, goal: Fraction, seconds: F64) {
+pub fn Controls.wind_toward(edit self, goal: Fraction, seconds: F64) {
   claim if goal >= old @winch { @winch >= old @winch }
 
   @winch = toward(@winch, goal, seconds / seconds_to_wind)

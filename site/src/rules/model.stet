@@ -2,7 +2,7 @@
 import ./cable { Cable, Joint, tension }
 import ./forces
 import ./pole { pole_mass }
-import ./rig { Rig, has_same_parts }
+import ./rig { Rig, only_poles_have_moved }
 import ./space { Vector }
 
 // The stiffest thing here is the ground, which rings at about 55 Hz. Steps have to be far shorter
@@ -43,7 +43,7 @@ pub fn Model.is_tight(self, cable: Cable) -> Bool { @tension(cable) >= tight_ten
 pub fn Model.is_let_down(self) -> Bool { @winch < 0.005 }
 
 pub fn Model.step(edit self) {
-  claim has_same_parts(@rig, old @rig)
+  claim only_poles_have_moved(@rig, old @rig)
 
   for pole, load in forces.loads(self) {
     @rig.kick(pole, load.times(step_seconds / (pole_mass / 2.0)))

@@ -1,7 +1,7 @@
 // A motion says how far each end of each pole moves.
 import ./model { Model }
 import ./pole { EndVectors }
-import ./rig { has_same_parts }
+import ./rig { only_poles_have_moved }
 
 pub type Motion = List<EndVectors>
 
@@ -29,7 +29,7 @@ pub fn apart_from(motion: [EndVectors], other: [EndVectors]) -> Motion {
 
 // A copy of the model, moved along `motion` until some end has gone `distance`.
 pub fn displaced(take model: Model, motion: [EndVectors], distance: F64) -> Model {
-  claim has_same_parts(result.rig, model.rig)
+  claim only_poles_have_moved(result.rig, model.rig)
   claim identical(result, Model { ..model, rig: result.rig })
 
   factor = distance / reach(motion)

@@ -1,6 +1,6 @@
 // What moving a stake does to a show.
 import ./cable { Cable }
-import ./cutting { cutting_list }
+import ./cutting { pieces_to_cut }
 import ./designs { Design }
 import ./machinery { Controls }
 import ./model { step_seconds }
@@ -59,7 +59,7 @@ test "a stake that's moved and put back leaves every cable just as it was" (
   for prank in pranks { play_prank(edit show, prank) }
   before = copy show.model.rig
   play_prank(edit show, :move_stake(0, x, z))
-  expect cutting_list(show.model.rig) == cutting_list(before)
+  expect pieces_to_cut(show.model.rig) == pieces_to_cut(before)
   show.move_stake(0, before.stakes[0])
   expect show.model.rig == before
 }

@@ -1,5 +1,5 @@
 // The poles, the stakes and the cables between them. Only this file can change which there are.
-import ./cable { Cable, Joint, is_same_cable, leaves_slack }
+import ./cable { Cable, Joint, differs_only_in_excess, leaves_slack }
 import ./pole { EndVectors, Pole }
 import ./space { Vector, distance, zero }
 
@@ -92,7 +92,7 @@ pub fn Rig.snip(edit self, index: Int) {
 pub fn Rig.set_length(edit self, index: Int, wound_length: F64, is_tuned: Bool) {
   require 0 <= index < @cables.size
   spec changed = Cable { ..old @cables[index], wound_length, is_tuned }
-  claim @cables.size == old @cables.size and is_same_cable(@cables[index], changed)
+  claim @cables.size == old @cables.size and differs_only_in_excess(@cables[index], changed)
   claim every i in 0..@cables.size { i == index or identical(@cables[i], old @cables[i]) }
   claim identical(@poles, old @poles) and identical(@stakes, old @stakes)
 
@@ -105,7 +105,7 @@ pub fn Rig.move_stake(edit self, index: Int, place: Vector, heap: Rig) {
   require 0 <= index < @stakes.size
   claim @stakes.size == old @stakes.size and identical(@stakes[index], place)
   claim every i in 0..@stakes.size { i == index or identical(@stakes[i], old @stakes[i]) }
-  claim identical(@poles, old @poles) and has_same_cut(self, old self)
+  claim identical(@poles, old @poles) and cables_differ_only_in_let_out(self, old self)
   claim heap.has_slack_in(@cables, @stakes)
 
   @stakes[index] = place
@@ -115,20 +115,20 @@ pub fn Rig.move_stake(edit self, index: Int, place: Vector, heap: Rig) {
 pub fn Rig.is_reeling(self) -> Bool { @cables.any(cable => cable.excess != 0.0) }
 
 pub fn Rig.reel(edit self, stride: F64) {
-  claim has_same_cables(self, old self)
+  claim cables_differ_only_in_excess(self, old self)
   claim identical(@poles, old @poles) and identical(@stakes, old @stakes)
 
   @cables = @cables.map(cable => cable.reeled(stride))
 }
 
-// Whether each cable has the same joints and the same length in both.
-pub spec fn has_same_cables(a: Rig, b: Rig) -> Bool {
+// Whether their cables are the same, but for how much is still to be taken in or let out.
+pub spec fn cables_differ_only_in_excess(a: Rig, b: Rig) -> Bool {
   a.cables.size == b.cables.size
-    and (every i in 0..a.cables.size { is_same_cable(a.cables[i], b.cables[i]) })
+    and (every i in 0..a.cables.size { differs_only_in_excess(a.cables[i], b.cables[i]) })
 }
 
-// Whether their cables differ only in how far the winch lets them out.
-pub spec fn has_same_cut(a: Rig, b: Rig) -> Bool {
+// Whether their cables are the same, but for how far the winch lets them out.
+pub spec fn cables_differ_only_in_let_out(a: Rig, b: Rig) -> Bool {
   a.cables.size == b.cables.size
     and (every i, cable in a.cables {
       identical(cable, Cable { ..b.cables[i], let_out_length: cable.let_out_length })
@@ -150,36 +150,36 @@ pub spec fn Rig.is_let_out_for_itself(self) -> Bool {
   }
 }
 
-// Whether two rigs are made of the same parts, wherever their poles may be.
-pub spec fn has_same_parts(a: Rig, b: Rig) -> Bool {
-  identical(a.cables, b.cables) and has_same_poles_and_stakes(a, b)
+// Whether two rigs are the same, but for where their poles are and how fast they go.
+pub spec fn only_poles_have_moved(a: Rig, b: Rig) -> Bool {
+  identical(a.cables, b.cables) and has_same_stakes_and_pole_lengths(a, b)
 }
 
-pub spec fn has_same_poles_and_stakes(a: Rig, b: Rig) -> Bool {
-  identical(a.stakes, b.stakes) and has_same_poles(a, b)
+pub spec fn has_same_stakes_and_pole_lengths(a: Rig, b: Rig) -> Bool {
+  identical(a.stakes, b.stakes) and has_same_pole_lengths(a, b)
 }
 
-pub spec fn has_same_poles(a: Rig, b: Rig) -> Bool {
+pub spec fn has_same_pole_lengths(a: Rig, b: Rig) -> Bool {
   a.poles.size == b.poles.size
     and (every i in 0..a.poles.size { identical(a.poles[i].length, b.poles[i].length) })
 }
 
 pub fn Rig.move(edit self, pole: Int, shift: EndVectors) {
-  claim has_same_parts(self, old self)
+  claim only_poles_have_moved(self, old self)
 
   @poles[pole].move(shift)
 }
 
 pub fn Rig.kick(edit self, pole: Int, change: EndVectors) {
-  claim has_same_parts(self, old self)
+  claim only_poles_have_moved(self, old self)
 
   @poles[pole].kick(change)
 }
 
 // Puts each pole just where it is in `other`.
 pub fn Rig.match_poles(edit self, other: Rig) {
-  proved require has_same_poles(self, other)
-  claim has_same_parts(self, old self) and identical(@poles, other.poles)
+  proved require has_same_pole_lengths(self, other)
+  claim only_poles_have_moved(self, old self) and identical(@poles, other.poles)
 
   @poles = other.poles
 }

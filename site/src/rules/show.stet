@@ -1,7 +1,7 @@
 // One frame in the ring, with the machinery that works it and what's known of its flops.
 import ./blends { is_shown_by, new_ways }
-import ./cable { Cable, Joint, cable_stiffness, is_same_cable }
-import ./cutting { cutting_list }
+import ./cable { Cable, Joint, cable_stiffness, differs_only_in_excess }
+import ./cutting { pieces_to_cut }
 import ./designs { Design }
 import ./flop { Flop }
 import ./glide { can_glide, can_glide_every_way }
@@ -12,7 +12,8 @@ import ./model { Grip, Model, step_seconds }
 import ./motion { reach }
 import ./pole { EndVectors }
 import ./rig {
-  Refusal, has_same_cables, has_same_cut, has_same_parts, has_same_poles, has_same_poles_and_stakes,
+  Refusal, cables_differ_only_in_excess, cables_differ_only_in_let_out, only_poles_have_moved,
+  has_same_pole_lengths, has_same_stakes_and_pole_lengths,
 }
 import ./space { Vector, distance }
 import ./stake { is_allowed, nearest_allowed }
@@ -57,7 +58,7 @@ pub type Show {
   spare_seconds: F64 = 0.0,
 }
   // Whatever has been done to it, its poles are as long as they were cut.
-  claim has_same_poles(@model.rig, @design.blueprint().heap().rig)
+  claim has_same_pole_lengths(@model.rig, @design.blueprint().heap().rig)
   claim identical(@layout.fresh, @design.blueprint().heap().rig)
   // It has all its stakes, and each is on the ground, within 5.8 m of the middle.
   claim @model.rig.stakes.size == @layout.fresh.stakes.size
@@ -162,8 +163,8 @@ pub fn Show.set_controls(edit self, controls: Controls) {
 }
 
 pub fn Show.advance(edit self, seconds: F64) {
-  claim has_same_cables(@model.rig, old @model.rig)
-  claim has_same_poles_and_stakes(@model.rig, old @model.rig)
+  claim cables_differ_only_in_excess(@model.rig, old @model.rig)
+  claim has_same_stakes_and_pole_lengths(@model.rig, old @model.rig)
 
   claim if @model.rig.is_reeling() { @verdict() == :moving }
 
@@ -225,7 +226,7 @@ fn Show.carry_on_rescue(edit self, seconds: F64) {
     stage => stage
   }
 
-  @controls.crank(if @rescue == :letting_down { 0.0 } else { 1.0 }, seconds)
+  @controls.wind_toward(if @rescue == :letting_down { 0.0 } else { 1.0 }, seconds)
 }
 
 // A cable can take half a minute to reach its length, but a frame that's as it came has to stand
@@ -250,9 +251,10 @@ pub fn Show.move_stake(edit self, index: Int, wanted: Vector) {
   spec before = old @model.rig
   claim @model.rig.stakes[index] == nearest_allowed(wanted)
   claim every i, stake in before.stakes { i == index or identical(@model.rig.stakes[i], stake) }
-  claim identical(@model.rig.poles, before.poles) and has_same_cut(@model.rig, before)
-  claim if cutting_list(before) returns rows {
-    if cutting_list(@model.rig) returns rows_now { rows_now == rows }
+  claim identical(@model.rig.poles, before.poles)
+    and cables_differ_only_in_let_out(@model.rig, before)
+  claim if pieces_to_cut(before) returns rows {
+    if pieces_to_cut(@model.rig) returns rows_now { rows_now == rows }
   }
 
   claim identical(self, old self) or (@verdict() == :moving and @layout.is_needed)
@@ -280,7 +282,7 @@ pub fn Show.tie(edit self, from: Joint, to: Joint) {
   }
 
   claim if succeeds and old @first_cable(from, to) is some(own) {
-    is_same_cable(@model.rig.cables[before.cables.size], old @with_slack(own))
+    differs_only_in_excess(@model.rig.cables[before.cables.size], old @with_slack(own))
       and (if identical(before.stakes, @layout.fresh.stakes) {
         identical(old @with_slack(own), own)
       })
@@ -404,7 +406,7 @@ pub fn Show.snip(edit self, index: Int) {
 
 // Plucking a cable jerks its ends toward each other, unless it's slack.
 pub fn Show.pluck(edit self, index: Int) {
-  claim has_same_parts(@model.rig, old @model.rig)
+  claim only_poles_have_moved(@model.rig, old @model.rig)
 
   cable = @model.rig.cables[index]
   if not @model.is_tight(cable) { return }
@@ -417,7 +419,7 @@ pub fn Show.pluck(edit self, index: Int) {
 
 // Sets the frame moving along one of its flops.
 pub fn Show.nudge(edit self, index: Int) {
-  claim has_same_parts(@model.rig, old @model.rig)
+  claim only_poles_have_moved(@model.rig, old @model.rig)
 
   push = copy @flops[index].motion
   @disturb()
@@ -458,9 +460,10 @@ spec fn Show.is_just_surveyed(self) -> Bool {
 
 // Flops that still hold are kept unless something new is found, so that arrows don't jump about.
 fn Show.survey(edit self, take model: Model, still_floppy: [Flop]) {
-  proved require has_same_poles_and_stakes(model.rig, @model.rig)
+  proved require has_same_stakes_and_pole_lengths(model.rig, @model.rig)
   proved require @layout.fresh.has_slack_in(model.rig.cables, model.rig.stakes)
-  proved require has_same_cables(model.rig, @model.rig) and identical(model.grip, @model.grip)
+  proved require cables_differ_only_in_excess(model.rig, @model.rig)
+    and identical(model.grip, @model.grip)
   proved require every flop in still_floppy { flop.holds_in(model) }
   claim identical(@model, model) and @is_just_surveyed()
 
