@@ -41,7 +41,12 @@ var has_handiwork = false
 
 // A choice lapses once the frame no longer has that flop.
 var chosen_flop: Int? = none
-pub live singled_flop = if (@chosen_flop else 0) < @show.flops.size { @chosen_flop } else { none }
+
+pub live singled_flop = if (@chosen_flop else 0) < @show.watch.flops.size {
+  @chosen_flop
+} else {
+  none
+}
 
 task run_show {
   var last_frame = await Window.next_frame()
@@ -144,7 +149,7 @@ pub fn toggle_press() {
 
 pub fn single_out_next_flop() {
   next = (@singled_flop else -1) + 1
-  @chosen_flop = if next < @show.flops.size { next } else { 0 }
+  @chosen_flop = if next < @show.watch.flops.size { next } else { 0 }
 }
 
 pub fn show_all_flops() { @chosen_flop = none }

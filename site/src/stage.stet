@@ -76,12 +76,12 @@ fn paint_show(brush: Brush, seconds: F64) {
   paint_frame(brush, show.model, circus.shimmers)
   paint_press(brush, show.model.press_height)
   if circus.singled_flop is some(index) {
-    paint_one_flop(brush, show.model, show.flops[index], (seconds * 3.0).sin())
+    paint_one_flop(brush, show.model, show.watch.flops[index], (seconds * 3.0).sin())
   } else {
-    paint_all_flops(brush, show.model, show.flops)
+    paint_all_flops(brush, show.model, show.watch.flops)
   }
 
-  if not show.flops.is_empty() { repaint_knobs(brush, show.model) }
+  if not show.watch.flops.is_empty() { repaint_knobs(brush, show.model) }
   paint_listed(brush, show.model)
   if tuner.chosen is some(index) { paint_chosen(brush, index) }
   paint_hand(brush)

@@ -16,7 +16,7 @@ pub view Flops() {
     </h2>
     <p>
       if circus.singled_flop is some(index) {
-        "Way {index + 1} of {circus.show.flops.size}. Nudge it, and see how little holds it back."
+        "Way {index + 1} of {circus.show.watch.flops.size}. Nudge it, and see how little holds it back."
       } else {
         "Once the frame is calm, arrows mark where a small push meets almost no resistance."
       }

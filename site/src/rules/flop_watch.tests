@@ -1,19 +1,18 @@
-// Which flops a show has marked as time passes.
 import ./designs { Design }
 import ./energy { energy }
 import ./flop { try_pushing }
 import ./machinery { Controls }
-import ./model { Model }
 import ./motion { displaced, scaled }
 import ./playing { play, raised, work }
 import ./pole { EndVectors }
 import ./pranks { FewPranks, play_prank }
 import ./show { Show }
 import ./space { up }
-import ./survey { find_flops, soft_flops }
 import ./sweep {
   expect_glides_marked_once, expect_loose_poles_marked, moves_as_a_whole, share_outside,
 }
+
+// Which flops a show has marked as time passes.
 
 test "snipping a tripod's leg cable makes it fall and flop" {
   var show = raised(:tripod)
@@ -26,10 +25,10 @@ test "snipping a tripod's leg cable makes it fall and flop" {
 test "a flop that's found one-way while the frame sways is marked both ways at rest" {
   var show = raised(:tower)
   show.snip(15)
-  while show.flops.is_empty() { show.advance(0.1) }
-  expect show.flops.map(flop => flop.is_two_way) == [false]
+  while show.watch.flops.is_empty() { show.advance(0.1) }
+  expect show.watch.flops.map(flop => flop.is_two_way) == [false]
   play(edit show, 30)
-  expect show.flops.map(flop => flop.is_two_way) == [true]
+  expect show.watch.flops.map(flop => flop.is_two_way) == [true]
 }
 
 // The average force that opposes a 2 cm push, felt every 2 mm. Being helped along counts as none.
@@ -50,7 +49,7 @@ test "no arrow on a swaying frame points into real resistance" {
   show.set_controls(controls)
   for _ in 0..8 * 60 {
     show.advance(1.0 / 60.0)
-    for flop in show.flops {
+    for flop in show.watch.flops {
       marked += 1
       expect opposition(show.model, flop.motion) < 0.15
       expect not flop.is_two_way or opposition(show.model, scaled(flop.motion, -1.0)) < 0.15
@@ -102,12 +101,12 @@ test "a pole that's free to move by itself in a leaning heap is marked" {
   var show = Show(:tower)
   show.snip(42)
   work(edit show, 0.2, 0.0, 30)
-  expect_loose_poles_marked(show.model, show.flops)
+  expect_loose_poles_marked(show.model, show.watch.flops)
 }
 
 // Each is marked, or is mostly a blend of those that are.
 fn expect_found_flops_marked(show: Show) {
-  marked = show.flops.map(flop => flop.motion)
+  marked = show.watch.flops.map(flop => flop.motion)
   expect find_flops(show.model).all(flop => share_outside(flop.motion, marked) <= 0.5)
 }
 
@@ -120,7 +119,7 @@ test "a new way to flop is marked, though there are as many old ones" {
 }
 
 fn expect_soft_flops_marked(show: Show) {
-  marked = show.flops.map(flop => flop.motion)
+  marked = show.watch.flops.map(flop => flop.motion)
   expect soft_flops(show.model).all(flop => share_outside(flop.motion, marked) < 0.25)
 }
 
@@ -142,7 +141,7 @@ test "a standing ball that's cut from its stakes has a change of shape, two slid
 
   // A turn is only exact where the frame stood when it was found, and this ends with a search.
   show.advance(0.5)
-  expect show.flops.map(flop => moves_as_a_whole(show.model, flop.motion))
+  expect show.watch.flops.map(flop => moves_as_a_whole(show.model, flop.motion))
     == [false, true, true, true]
 }
 
@@ -167,8 +166,8 @@ test "a frame whose winch is eased off isn't called firm for even a moment once 
 }
 
 fn expect_flops_marked(show: Show) {
-  expect_glides_marked_once(show.model, show.flops)
-  expect_loose_poles_marked(show.model, show.flops)
+  expect_glides_marked_once(show.model, show.watch.flops)
+  expect_loose_poles_marked(show.model, show.watch.flops)
   expect_found_flops_marked(show)
   expect_soft_flops_marked(show)
 }

@@ -33,7 +33,9 @@ pub fn play_prank(edit show: Show, prank: Prank) {
       target: vector(F64(x), F64(y), 0.0),
     })
     :let_go => show.hold(none)
-    :nudge(flop) => if not show.flops.is_empty() { show.nudge(Int(flop) % show.flops.size) }
+    :nudge(flop) => if not show.watch.flops.is_empty() {
+      show.nudge(Int(flop) % show.watch.flops.size)
+    }
     :mend(cable) => {
       first_cables = show.design.blueprint().heap().rig.cables
       own = first_cables[Int(cable) % first_cables.size]

@@ -1,10 +1,8 @@
 // One frame in the ring, with the machinery that works it and what's known of its flops.
-import ./blends { is_shown_by, new_ways }
 import ./cable { Cable, Joint, cable_stiffness, differs_only_in_excess }
 import ./cutting { pieces_to_cut }
 import ./designs { Design }
-import ./flop { Flop }
-import ./glide { can_glide, can_glide_every_way }
+import ./flop_watch { FlopWatch, Verdict }
 import ./layout { Layout }
 import ./length { Centimeters, centimeters_in, meters_in }
 import ./machinery { Controls }
@@ -17,23 +15,16 @@ import ./rig {
 }
 import ./space { Vector, distance }
 import ./stake { is_allowed, nearest_allowed }
-import ./survey { find_flops, gliding_flops, soft_flops, with_plain_ways }
 
 // A new cable is tied with this tension, in newtons.
 const snug_tension = 60.0
 
-// These are in meters a second. A frame counts as calm below the first, until it passes the second.
-const calm_speed = 0.25
-const lively_speed = 0.6
+// These are in meters a second.
 const pluck_speed = 5.0
 const nudge_speed = 4.0
 
 // A cable goes to a new length at this many meters a second.
 const reeling_speed = 0.5
-
-const seconds_between_surveys = 0.4
-
-pub type Verdict = moving | firm | floppy(ways: Int)
 
 pub type Tuning = to(Centimeters) | as_it_came
 
@@ -47,13 +38,11 @@ pub type Show {
   pub readonly full_height: F64,
   pub readonly model: Model,
   pub readonly controls: Controls = Controls {},
-  pub readonly flops: List<Flop> = [],
+  pub readonly watch: FlopWatch = FlopWatch(),
   layout: Layout,
   // The height of frame that the press is set for, since it last left 0%.
   pressed_top: F64,
   rescue: Rescue = :off,
-  is_surveyed: Bool = false,
-  calm_seconds: F64 = 0.0,
   // Time that has passed, but that's too short for a step.
   spare_seconds: F64 = 0.0,
 }
@@ -70,13 +59,7 @@ pub type Show {
   claim if @may_be_rescued() {
     @is_as_it_came() and @model.grip is none and @controls.press == 0.0
   }
-  // Each flop that's marked gives way in the model as it is now.
-  claim every flop in @flops { flop.holds_in(@model) }
-  claim @is_surveyed or @flops.is_empty()
-  // A frame that can slide or turn as a whole is never called firm.
-  claim if @is_surveyed and can_glide(@model) { not @flops.is_empty() }
-  claim if @is_surveyed and can_glide_every_way(@model) { @flops.size >= 3 }
-  claim if @is_surveyed and @flops.is_empty() { gliding_flops(@model).is_empty() }
+  claim @watch.is_true_of(@model)
 
 pub fn Show.new(design: Design) -> Show {
   claim result.design == design and result.verdict() == :moving
@@ -108,7 +91,7 @@ pub fn Show.is_being_laid_out(self) -> Bool { @layout.is_under_way(@model, @cont
 
 pub fn Show.is_being_rescued(self) -> Bool {
   @rescue is :letting_down | :winding
-    or (@rescue == :mended and @is_surveyed and not @is_standing_as_it_came())
+    or (@rescue == :mended and @verdict() != :moving and not @is_standing_as_it_came())
 }
 
 spec fn Show.may_be_rescued(self) -> Bool { @rescue is not (:off | :snipped) }
@@ -134,15 +117,7 @@ fn Show.is_standing_as_it_came(self) -> Bool {
   @is_as_it_came() and @design.blueprint().is_in_shape(@model.rig)
 }
 
-pub fn Show.verdict(self) -> Verdict {
-  claim match result {
-    :floppy(ways) => ways == @flops.size and ways > 0
-    :moving | :firm => @flops.is_empty()
-  }
-
-  if not @is_surveyed { return :moving }
-  if @flops.is_empty() { :firm } else { :floppy(@flops.size) }
-}
+pub fn Show.verdict(self) -> Verdict { @watch.verdict() }
 
 pub fn Show.set_controls(edit self, controls: Controls) {
   claim identical(self, Show { ..old self, controls, rescue: @rescue, pressed_top: @pressed_top })
@@ -181,16 +156,7 @@ pub fn Show.advance(edit self, seconds: F64) {
   claim identical(@controls.press, old @controls.press)
     and identical(@pressed_top, old @pressed_top)
 
-  // A frame only comes to be called firm when a search of it, as it is now, finds nothing.
-  claim if @verdict() == :firm and old @verdict() != :firm { find_flops(@model).is_empty() }
-
-  // A calm frame is searched every 0.4 s, and then has at least as many flops as were found.
-  // Its glides are then among them, and each is marked both ways just if it gives both ways.
-  // Each other way that gave, even one that the search left out, is marked or is a blend of them.
-  claim if @is_calm() and old @calm_seconds + seconds >= 0.4 { @is_just_surveyed() }
-  claim if @is_calm() {
-    @is_just_surveyed() or identical(@calm_seconds, old @calm_seconds + seconds)
-  }
+  claim @watch.has_kept_timetable(old @watch, @model, @is_working_on(@model), seconds)
 
   if @is_being_rescued() { @carry_on_rescue(seconds) }
   var model = copy @model
@@ -201,21 +167,17 @@ pub fn Show.advance(edit self, seconds: F64) {
     @spare_seconds -= step_seconds
   }
 
-  if not @is_calm_with(model) {
-    @forget_flops()
-    @model = model
-    return
-  }
+  @watch.follow(model, @is_working_on(model), seconds)
+  @model = model
+}
 
-  still_floppy = @flops.filter(flop => flop.holds_in(model))
-  has_lost_flops = still_floppy.size < @flops.size
-  @calm_seconds += seconds
-  is_due = @calm_seconds >= seconds_between_surveys
-
-  // A frame that has just become free to glide doesn't wait for the next search.
-  has_come_loose = @is_surveyed and @flops.size < 3 and gliding_flops(model).size > @flops.size
-  if is_due or has_lost_flops or has_come_loose { return @survey(model, still_floppy) }
-  (@model, @flops) = (model, still_floppy)
+// Whether her hand, or anything that the page works, is still acting on the frame.
+fn Show.is_working_on(self, model: Model) -> Bool {
+  model.grip is not none
+    or model.rig.is_reeling()
+    or @layout.is_under_way(model, @controls)
+    or @rescue is :letting_down | :winding
+    or not @controls.are_met_by(model, @pressed_top)
 }
 
 fn Show.carry_on_rescue(edit self, seconds: F64) {
@@ -241,7 +203,7 @@ pub fn Show.hold(edit self, grip: Grip?) {
   claim @verdict() == :moving
 
   @call_off_rescue()
-  @forget_flops()
+  @watch = FlopWatch()
   @model.grip = grip
 }
 
@@ -421,7 +383,7 @@ pub fn Show.pluck(edit self, index: Int) {
 pub fn Show.nudge(edit self, index: Int) {
   claim only_poles_have_moved(@model.rig, old @model.rig)
 
-  push = copy @flops[index].motion
+  push = copy @watch.flops[index].motion
   @disturb()
   for pole, shift in push {
     @model.rig.kick(pole, shift.times(nudge_speed / reach(push)))
@@ -435,59 +397,8 @@ fn kick_joint(edit model: Model, joint: Joint, velocity: Vector) {
   model.rig.kick(pole, change)
 }
 
-spec fn Show.is_calm(self) -> Bool { @is_calm_with(@model) }
-
-fn Show.is_calm_with(self, model: Model) -> Bool {
-  top_speed = reach(model.rig.poles.map(pole => pole.velocity))
-  model.grip is none
-    and not model.rig.is_reeling()
-    and not @layout.is_under_way(model, @controls)
-    and @rescue is not (:letting_down | :winding)
-    and @controls.are_met_by(model, @pressed_top)
-    and top_speed < (if @is_surveyed { lively_speed } else { calm_speed })
-}
-
-spec fn Show.is_just_surveyed(self) -> Bool {
-  @calm_seconds == 0.0
-    and @verdict() != :moving
-    and @flops.size >= find_flops(@model).size
-    and (every flop in find_flops(@model) + soft_flops(@model) { is_shown_by(flop, @flops) })
-    and (every flop in @flops { flop.is_fully_marked_in(@model) })
-    and (every glide in gliding_flops(@model) {
-      any flop in @flops { identical(flop.motion, glide.motion) }
-    })
-}
-
-// Flops that still hold are kept unless something new is found, so that arrows don't jump about.
-fn Show.survey(edit self, take model: Model, still_floppy: [Flop]) {
-  proved require has_same_stakes_and_pole_lengths(model.rig, @model.rig)
-  proved require @layout.fresh.has_slack_in(model.rig.cables, model.rig.stakes)
-  proved require cables_differ_only_in_excess(model.rig, @model.rig)
-    and identical(model.grip, @model.grip)
-  proved require every flop in still_floppy { flop.holds_in(model) }
-  claim identical(@model, model) and @is_just_surveyed()
-
-  soft = soft_flops(model)
-  (found, kept) = (with_plain_ways(soft, model), with_plain_ways(still_floppy, model))
-
-  // A soft flop that's a blend of those that were found needn't be a blend of those that are kept.
-  is_anything_new = found.size > kept.size or not new_ways(found + soft, kept).is_empty()
-  flops = if is_anything_new { found } else { kept }
-  prove every flop in find_flops(model) + soft_flops(model) { is_shown_by(flop, flops) }
-  @flops = flops.map(flop => flop.retried(model))
-  @model = model
-  @is_surveyed = true
-  @calm_seconds = 0.0
-}
-
 fn Show.disturb(edit self) {
   @call_off_rescue()
-  @forget_flops()
+  @watch = FlopWatch()
   @layout.disturb()
-}
-
-fn Show.forget_flops(edit self) {
-  @flops = []
-  @is_surveyed = false
-  @calm_seconds = 0.0
 }

@@ -152,14 +152,14 @@ test "a nudge sends the frame along the flop that was chosen" {
   show.nudge(3)
   play(edit show, 1)
   moved = List.filled_by(2, i => show.model.rig.poles[i].middle - before.model.rig.poles[i].middle)
-  expect moved[0].length() < 1e-6 and moved[1].dot(before.flops[3].motion[1].head) > 0.1
+  expect moved[0].length() < 1e-6 and moved[1].dot(before.watch.flops[3].motion[1].head) > 0.1
 }
 
 test "a nudge slides or turns the whole of the tower's heap" {
   var show = Show(:tower)
   play(edit show, 30)
   (way, before) = (each(0, 1, 2), copy show.model.rig)
-  show.nudge(show.flops.size - 3 + way)
+  show.nudge(show.watch.flops.size - 3 + way)
   show.advance(0.1)
   for index, pole in before.poles {
     for end in End.all {
