@@ -57,7 +57,7 @@ view Page() {
 view Bill() {
   <div class="segmented" role="group" aria-label="Frame">
     for design in Design.all {
-      <button aria-pressed={circus.show.design == design} on.click={commands.start(design)}>
+      <button aria-pressed={circus.show.kit.design == design} on.click={commands.start(design)}>
         {design.title}
       </button>
     }

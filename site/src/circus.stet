@@ -176,7 +176,7 @@ pub fn let_go() {
   (index, place) = held else return
   before = @before_move.take() else panic("it's kept while a stake is held")
   start = before.model.rig.stakes[index]
-  @show.move_stake(index, resting_place(place, start, @show.first_holes()[index]))
+  @show.move_stake(index, resting_place(place, start, @show.kit.heap.stakes[index]))
   if @show.model.rig.stakes[index] == start { return }
   record(before)
   @has_handiwork = true

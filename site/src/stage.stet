@@ -27,7 +27,7 @@ pub view Stage() {
   <canvas
     id="ring"
     role="img"
-    aria-label="The {circus.show.design.title}, in a circus ring"
+    aria-label="The {circus.show.kit.design.title}, in a circus ring"
     aria-describedby="patter"
     class.aiming={hand.aimed_joint is not none or hand.aimed_cable is not none}
     on.pointerdown={hand.press(event)}
@@ -68,7 +68,7 @@ fn keep_frame_painted(canvas: HTMLCanvasElement) {
 
 fn paint_show(brush: Brush, seconds: F64) {
   show = circus.show
-  for index, hole in show.first_holes() {
+  for index, hole in show.kit.heap.stakes {
     if show.model.rig.stakes[index] != hole { mark_hole(brush, hole) }
   }
 

@@ -8,7 +8,7 @@ import ./rules/length { TypingError, centimeters_in, figure_of, read_length, ste
 var choice: (Design, Joint, Joint)? = none
 pub live chosen = find_chosen()
 pub live cable = @chosen.map(index => circus.show.model.rig.cables[index])
-pub live is_own = @cable is some(it) and circus.show.first_cable(it.from, it.to) is not none
+pub live is_own = @cable is some(it) and circus.show.kit.first_cable(it.from, it.to) is not none
 
 pub var with_matches = false
 
@@ -27,13 +27,17 @@ task follow_the_cable {
 
 fn find_chosen() -> Int? {
   (design, from, to) = try @choice
-  if design == circus.show.design { circus.show.model.rig.cable_between(from, to) } else { none }
+  if design == circus.show.kit.design {
+    circus.show.model.rig.cable_between(from, to)
+  } else {
+    none
+  }
 }
 
 pub fn choose(index: Int) {
   circus.call_off_rescue()
   picked = circus.show.model.rig.cables[index]
-  @choice = (circus.show.design, picked.from, picked.to)
+  @choice = (circus.show.kit.design, picked.from, picked.to)
 }
 
 pub fn drop_choice() { @choice = none }

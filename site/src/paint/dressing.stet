@@ -10,12 +10,12 @@ const pennant_colors = ["#ff4d66", "#ffd35c", "#6cb4ff"]
 const wind = vector(1.0, 0.0, -0.2)
 
 pub fn paint_dressing(brush: Brush, show: Show, seconds: F64) {
-  for silk in silks_of(show.design, show.model) { paint_silk(brush, silk) }
+  for silk in silks_of(show.kit.design, show.model) { paint_silk(brush, silk) }
 
   // Pennants unfurl as the highest poles rise through the last of their height.
   for index, pole in show.model.rig.poles {
     head = pole.place(:head)
-    size = min((head.y / show.full_height - 0.8) / 0.15, 1.0)
+    size = min((head.y / show.kit.full_height - 0.8) / 0.15, 1.0)
     color = pennant_colors[index % pennant_colors.size]
     if size > 0.0 {
       paint_pennant(brush, head, color, size, seconds * 5.0 + F64(index))

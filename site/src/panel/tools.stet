@@ -45,7 +45,7 @@ view SecondChances() {
     <button disabled={not circus.can_redo} on.click={commands.redo()}>
       <Icon name={icons.redo_2}/>"Redo"
     </button>
-    <button on.click={commands.start(circus.show.design)}>
+    <button on.click={commands.start(circus.show.kit.design)}>
       <Icon name={icons.rotate_ccw}/>"Fresh heap"
     </button>
   </div>

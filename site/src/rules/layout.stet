@@ -12,14 +12,13 @@ import ./space { around }
 const steps_to_lay_out = 900
 
 pub type Layout {
-  pub readonly fresh: Frozen<Rig>,
   // Whether the frame has been touched or wound since it was last laid out.
   pub readonly is_needed: Bool = false,
   steps_taken: Int = 0,
 }
   claim 0 <= @steps_taken < steps_to_lay_out
 
-pub fn Layout.new(take fresh: Rig) -> Layout { Layout { fresh: Frozen.of(fresh) } }
+pub fn Layout.new() -> Layout { Layout {} }
 
 pub fn Layout.disturb(edit self) { @is_needed = true }
 
@@ -30,10 +29,11 @@ pub fn Layout.is_under_way(self, model: Model, controls: Controls) -> Bool {
   @is_needed and model.is_let_down() and (@steps_taken > 0 or is_called_for)
 }
 
-// Takes one step of time, in which either the poles are carried or the frame moves by itself.
-pub fn Layout.step(edit self, edit model: Model, controls: Controls, top: F64) {
-  proved require has_same_pole_lengths(model.rig, @fresh)
-  claim only_poles_have_moved(model.rig, old model.rig) and identical(@fresh, old @fresh)
+// Takes one step of time, in which either the poles are carried toward where they lie in `fresh`,
+// or the frame moves by itself.
+pub fn Layout.step(edit self, edit model: Model, controls: Controls, top: F64, fresh: Rig) {
+  proved require has_same_pole_lengths(model.rig, fresh)
+  claim only_poles_have_moved(model.rig, old model.rig)
 
   // The winch waits for a disturbed heap, which stays disturbed until it lies as a fresh one does.
   spec is_left_alone = controls.press == 0.0 and old model.grip is none
@@ -41,7 +41,7 @@ pub fn Layout.step(edit self, edit model: Model, controls: Controls, top: F64) {
     model.winch <= old model.winch
   }
 
-  claim if old @is_needed and not @is_needed { identical(model.rig.poles, @fresh.poles) }
+  claim if old @is_needed and not @is_needed { identical(model.rig.poles, fresh.poles) }
 
   // Any other frame is wound as it lies.
   claim if not old @is_needed or not (old model).is_let_down() {
@@ -62,10 +62,10 @@ pub fn Layout.step(edit self, edit model: Model, controls: Controls, top: F64) {
   // fling the poles if they were dropped there.
   Controls { winch: model.winch, press: 0.0 }.drive(edit model, top)
   if @steps_taken + 1 < steps_to_lay_out {
-    carry(edit model.rig, @fresh, 1.0 - way_left(@steps_taken + 1) / way_left(@steps_taken))
+    carry(edit model.rig, fresh, 1.0 - way_left(@steps_taken + 1) / way_left(@steps_taken))
     @steps_taken += 1
   } else {
-    model.rig.match_poles(@fresh)
+    model.rig.match_poles(fresh)
     (@is_needed, @steps_taken) = (false, 0)
   }
 }

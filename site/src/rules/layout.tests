@@ -48,11 +48,11 @@ test "whatever was done to it, a frame that's put back as it came stands 15 s af
 
   play(edit show, 2)
   for index, cable in reverse copy show.model.rig.cables {
-    if show.first_cable(cable.from, cable.to) is none { show.snip(index) }
+    if show.kit.first_cable(cable.from, cable.to) is none { show.snip(index) }
   }
 
   for index in 0..show.model.rig.cables.size { show.tune(index, :as_it_came, false) }
-  for index, hole in Show(design).first_holes() { show.move_stake(index, hole) }
+  for index, hole in Show(design).kit.heap.stakes { show.move_stake(index, hole) }
   if show.model.grip is not none { show.hold(none) }
   show.set_controls(Controls {})
   while show.model.winch > 0.0 { show.advance(0.1) }
@@ -90,7 +90,7 @@ test "laying out only hurries the cables if every stake is in its first hole" {
   show.tune(9, :as_it_came, false)
   stake_at(edit show, 5.1)
   is_put_back = each(true, false)
-  if is_put_back { show.move_stake(0, show.first_holes()[0]) }
+  if is_put_back { show.move_stake(0, show.kit.heap.stakes[0]) }
   work(edit show, 1.0, 0.0, 2)
   expect show.model.rig.cables[9].rest_length(1.0)
     .is_near(if is_put_back { 3.52 } else { 14.0 }, 0.01)

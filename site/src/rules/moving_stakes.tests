@@ -45,7 +45,7 @@ test "a cable that's tied or mended while a stake is away is slack in the heap, 
     stake_at(edit show, radius)
   }
 
-  show.move_stake(0, show.first_holes()[0])
+  show.move_stake(0, show.kit.heap.stakes[0])
   expect hardest_pull(show) == 0.0 and Cable { ..show.model.rig.cables[14], excess: 0.0 } == own
 }
 

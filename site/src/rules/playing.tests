@@ -46,7 +46,7 @@ pub fn tangle(edit show: Show, seed: u8) {
 
 // Moves stake 0 to this many meters from the middle, along the line through its first hole.
 pub fn stake_at(edit show: Show, radius: F64) {
-  hole = show.first_holes()[0]
+  hole = show.kit.heap.stakes[0]
   show.move_stake(0, hole * (radius / hole.xz().length()))
 }
 
@@ -68,14 +68,14 @@ pub fn has_shape_of(show: Show, proper: Model, within: F64) -> Bool {
 }
 
 pub fn expect_standing(show: Show) {
-  expect show.model.rig.height().is_near(show.full_height, 0.05)
+  expect show.model.rig.height().is_near(show.kit.full_height, 0.05)
   expect show.model.rig.cables.all(cable => show.model.is_tight(cable))
   expect (narrowest_gap(show.model.rig.poles) else 0.0) > 0.2
   expect show.verdict() == :firm
 }
 
 pub fn expect_in_one_piece(show: Show) {
-  fresh = Show(show.design).model.rig
+  fresh = Show(show.kit.design).model.rig
   for index, pole in show.model.rig.poles {
     expect distance(pole.place(:foot), pole.place(:head)).is_near(fresh.poles[index].length, 1e-9)
     expect pole.middle.xz().length() < ring_radius + 0.1 and -0.2 < pole.middle.y < 12.0

@@ -37,8 +37,7 @@ pub fn play_prank(edit show: Show, prank: Prank) {
       show.nudge(Int(flop) % show.watch.flops.size)
     }
     :mend(cable) => {
-      first_cables = show.design.blueprint().heap().rig.cables
-      own = first_cables[Int(cable) % first_cables.size]
+      own = show.kit.heap.cables[Int(cable) % show.kit.heap.cables.size]
       if show.model.rig.cable_between(own.from, own.to) is some(index) { show.snip(index) }
       show.tie(own.to, own.from)
     }
@@ -46,6 +45,6 @@ pub fn play_prank(edit show: Show, prank: Prank) {
       show.tune(Int(cable) % cable_count, tuning, with_matches)
     }
     :move_stake(stake, x, z) =>
-      show.move_stake(Int(stake) % show.first_holes().size, vector(F64(x), 0.0, F64(z)) / 16.0)
+      show.move_stake(Int(stake) % show.kit.heap.stakes.size, vector(F64(x), 0.0, F64(z)) / 16.0)
   }
 }

@@ -1,8 +1,9 @@
 // One frame in the ring, with the machinery that works it and what's known of its flops.
-import ./cable { Cable, Joint, cable_stiffness, differs_only_in_excess }
+import ./cable { Cable, Joint, differs_only_in_excess }
 import ./cutting { pieces_to_cut }
 import ./designs { Design }
 import ./flop_watch { FlopWatch, Verdict }
+import ./kit { Kit }
 import ./layout { Layout }
 import ./length { Centimeters, centimeters_in, meters_in }
 import ./machinery { Controls }
@@ -13,11 +14,8 @@ import ./rig {
   Refusal, cables_differ_only_in_excess, cables_differ_only_in_let_out, only_poles_have_moved,
   has_same_pole_lengths, has_same_stakes_and_pole_lengths,
 }
-import ./space { Vector, distance }
-import ./stake { is_allowed, nearest_allowed }
-
-// A new cable is tied with this tension, in newtons.
-const snug_tension = 60.0
+import ./space { Vector }
+import ./stake { nearest_allowed }
 
 // These are in meters a second.
 const pluck_speed = 5.0
@@ -34,46 +32,35 @@ pub type Tuning = to(Centimeters) | as_it_came
 type Rescue = off | snipped | mended | letting_down | winding
 
 pub type Show {
-  pub readonly design: Design,
-  pub readonly full_height: F64,
+  pub readonly kit: Kit,
   pub readonly model: Model,
   pub readonly controls: Controls = Controls {},
   pub readonly watch: FlopWatch = FlopWatch(),
-  layout: Layout,
+  layout: Layout = Layout(),
   // The height of frame that the press is set for, since it last left 0%.
   pressed_top: F64,
   rescue: Rescue = :off,
   // Time that has passed, but that's too short for a step.
   spare_seconds: F64 = 0.0,
 }
-  // Whatever has been done to it, its poles are as long as they were cut.
-  claim has_same_pole_lengths(@model.rig, @design.blueprint().heap().rig)
-  claim identical(@layout.fresh, @design.blueprint().heap().rig)
-  // It has all its stakes, and each is on the ground, within 5.8 m of the middle.
-  claim @model.rig.stakes.size == @layout.fresh.stakes.size
-  claim every stake in @model.rig.stakes { is_allowed(stake) }
-  // The winch lets every cable out far enough for a fresh heap, wherever the stakes are.
-  claim @layout.fresh.has_slack_in(@model.rig.cables, @model.rig.stakes)
-  claim @layout.fresh.is_let_out_for_itself()
+  claim @kit.fits(@model.rig)
   // The page never works the winch for a frame that she has changed, or is holding or pressing.
   claim if @may_be_rescued() {
-    @is_as_it_came() and @model.grip is none and @controls.press == 0.0
+    @kit.is_unchanged(@model.rig) and @model.grip is none and @controls.press == 0.0
   }
   claim @watch.is_true_of(@model)
 
 pub fn Show.new(design: Design) -> Show {
-  claim result.design == design and result.verdict() == :moving
-  claim identical(result.model.rig.stakes, result.first_holes())
+  claim result.kit.design == design and result.verdict() == :moving
+  claim identical(result.model.rig.stakes, result.kit.heap.stakes)
 
-  blueprint = design.blueprint()
-  model = blueprint.heap()
-  full_height = blueprint.height()
-  Show { design, full_height, model, layout: Layout(model.rig), pressed_top: full_height }
+  kit = Kit(design)
+  Show { kit, model: Model { rig: kit.heap }, pressed_top: kit.full_height }
 }
 
 // Whatever she has tied, tuned or moved, no cable pulls in a heap that lies as a fresh one does.
 pub proof fn laid_out_heap_is_slack(show: Show, index: Int) {
-  require identical(show.model.rig.poles, show.layout.fresh.poles), show.model.is_let_down()
+  require identical(show.model.rig.poles, show.kit.heap.poles), show.model.is_let_down()
   require 0 <= index < show.model.rig.cables.size
 
   spec cable = show.model.rig.cables[index]
@@ -82,7 +69,7 @@ pub proof fn laid_out_heap_is_slack(show: Show, index: Int) {
 
   claim show.model.tension(cable) == 0.0
 
-  spec lying = show.layout.fresh.span_with(cable, show.model.rig.stakes)
+  spec lying = show.kit.heap.span_with(cable, show.model.rig.stakes)
   prove identical(show.model.rig.span(cable), lying)
   prove cable.let_out_length >= lying + 0.2
 }
@@ -90,8 +77,7 @@ pub proof fn laid_out_heap_is_slack(show: Show, index: Int) {
 pub fn Show.is_being_laid_out(self) -> Bool { @layout.is_under_way(@model, @controls) }
 
 pub fn Show.is_being_rescued(self) -> Bool {
-  @rescue is :letting_down | :winding
-    or (@rescue == :mended and @verdict() != :moving and not @is_standing_as_it_came())
+  @rescue is :letting_down | :winding or (@rescue == :mended and @is_resting_out_of_shape())
 }
 
 spec fn Show.may_be_rescued(self) -> Bool { @rescue is not (:off | :snipped) }
@@ -103,21 +89,11 @@ pub fn Show.call_off_rescue(edit self) {
   if @rescue != :snipped { @rescue = :off }
 }
 
-pub fn Show.first_holes(self) -> [Vector] { @layout.fresh.stakes }
-
-pub fn Show.has_moved_stake(self) -> Bool { @model.rig.stakes != @layout.fresh.stakes }
-
-// Whether it has all the cables that it came with, at their first lengths, and no others, and every
-// stake is in its first hole.
-pub fn Show.is_as_it_came(self) -> Bool {
-  @model.rig.is_strung_like(@layout.fresh) and not @has_moved_stake()
-}
-
-fn Show.is_standing_as_it_came(self) -> Bool {
-  @is_as_it_came() and @design.blueprint().is_in_shape(@model.rig)
-}
-
 pub fn Show.verdict(self) -> Verdict { @watch.verdict() }
+
+pub fn Show.is_resting_out_of_shape(self) -> Bool {
+  @verdict() != :moving and @kit.shape_of(@model.rig) == :out_of_shape
+}
 
 pub fn Show.set_controls(edit self, controls: Controls) {
   claim identical(self, Show { ..old self, controls, rescue: @rescue, pressed_top: @pressed_top })
@@ -126,10 +102,10 @@ pub fn Show.set_controls(edit self, controls: Controls) {
 
   // An unchanged frame may sway a little above its height, but that doesn't make it taller.
   if @controls.press == 0.0 and controls.press > 0.0 {
-    @pressed_top = if @is_standing_as_it_came() {
-      @full_height
+    @pressed_top = if @kit.shape_of(@model.rig) == :in_shape {
+      @kit.full_height
     } else {
-      max(@model.rig.height(), @full_height)
+      max(@model.rig.height(), @kit.full_height)
     }
   }
 
@@ -163,7 +139,7 @@ pub fn Show.advance(edit self, seconds: F64) {
   @spare_seconds += seconds
   while @spare_seconds >= step_seconds {
     if model.rig.is_reeling() { model.rig.reel(@reeling_stride(model)) }
-    @layout.step(edit model, @controls, @pressed_top)
+    @layout.step(edit model, @controls, @pressed_top, @kit.heap)
     @spare_seconds -= step_seconds
   }
 
@@ -194,7 +170,7 @@ fn Show.carry_on_rescue(edit self, seconds: F64) {
 // A cable can take half a minute to reach its length, but a frame that's as it came has to stand
 // within 15 s. So laying that one out finishes its cables at once.
 fn Show.reeling_stride(self, model: Model) -> F64 {
-  is_hurried = @layout.is_under_way(model, @controls) and @is_as_it_came()
+  is_hurried = @layout.is_under_way(model, @controls) and @kit.is_unchanged(@model.rig)
   if is_hurried { F64.infinity() } else { reeling_speed * step_seconds }
 }
 
@@ -224,7 +200,7 @@ pub fn Show.move_stake(edit self, index: Int, wanted: Vector) {
   place = nearest_allowed(wanted)
   if place == @model.rig.stakes[index] { return }
   @disturb()
-  @model.rig.move_stake(index, place, @layout.fresh)
+  @model.rig.move_stake(index, place, @kit.heap)
   prove identical(
     @model.rig.cables.map(cable => centimeters_in(cable.wound_length)),
     before.cables.map(cable => centimeters_in(cable.wound_length)),
@@ -243,10 +219,10 @@ pub fn Show.tie(edit self, from: Joint, to: Joint) {
       and identical(@model.rig.cables, before.cables + [added])
   }
 
-  claim if succeeds and old @first_cable(from, to) is some(own) {
-    differs_only_in_excess(@model.rig.cables[before.cables.size], old @with_slack(own))
-      and (if identical(before.stakes, @layout.fresh.stakes) {
-        identical(old @with_slack(own), own)
+  claim if succeeds and @kit.first_cable(from, to) is some(own) {
+    differs_only_in_excess(@model.rig.cables[before.cables.size], @kit.with_slack(own, before))
+      and (if identical(before.stakes, @kit.heap.stakes) {
+        identical(@kit.with_slack(own, before), own)
       })
   }
 
@@ -257,36 +233,15 @@ pub fn Show.tie(edit self, from: Joint, to: Joint) {
 
   // It's tried on a copy, so that a refusal leaves the flops marked.
   var rig = copy @model.rig
-  rig.tie(@new_cable(from, to))
+  rig.tie(@kit.cut_cable(rig, from, to))
   @disturb()
   @model.rig = rig
   is_left_wound = @controls == Controls { winch: 1.0 } and @model.grip is none
-  @rescue = if @rescue == :snipped and is_left_wound and @is_as_it_came() { :mended } else { :off }
-}
-
-// It starts as long as would be snug where it's tied, if the winch were fully wound.
-fn Show.new_cable(self, from: Joint, to: Joint) -> Cable {
-  span = distance(@model.rig.place(from), @model.rig.place(to))
-  snug_length = max(span - snug_tension / cable_stiffness, span / 2.0)
-  if @first_cable(from, to) is some(own) {
-    return Cable { ..@with_slack(own), excess: snug_length - own.wound_length }
+  @rescue = if @rescue == :snipped and is_left_wound and @kit.is_unchanged(@model.rig) {
+    :mended
+  } else {
+    :off
   }
-
-  @with_slack(Cable { from, to, wound_length: snug_length, cut_span: span })
-}
-
-fn Show.with_slack(self, cable: Cable) -> Cable {
-  cable.let_out_for(@layout.fresh.span_with(cable, @model.rig.stakes))
-}
-
-// The cable that the frame came with between these joints.
-pub fn Show.first_cable(self, a: Joint, b: Joint) -> Cable? {
-  claim (result is none) == not @layout.fresh.cables.any(cable => cable.joins(a, b))
-  claim if result is some(own) {
-    own.joins(a, b) and (any cable in @layout.fresh.cables { identical(cable, own) })
-  }
-
-  @layout.fresh.cables[try @layout.fresh.cable_between(a, b)]
 }
 
 // For each cable, whether it's tuned along with the chosen one.
@@ -294,13 +249,13 @@ pub fn Show.tuned_with(self, chosen: Int, with_matches: Bool) -> List<Bool> {
   require 0 <= chosen < @model.rig.cables.size
   spec cable = @model.rig.cables[chosen]
   claim result.size == @model.rig.cables.size and result[chosen]
-  claim if not with_matches or @first_cable(cable.from, cable.to) is none {
+  claim if not with_matches or @kit.first_cable(cable.from, cable.to) is none {
     every i in 0..result.size { result[i] == (i == chosen) }
   }
 
-  sides = @design.blueprint().sides
+  sides = @kit.design.blueprint().sides
   lacings = @model.rig.cables.map(cable => {
-    @layout.fresh.cable_between(cable.from, cable.to).map(index => index / sides)
+    @kit.heap.cable_between(cable.from, cable.to).map(index => index / sides)
   })
 
   List.filled_by(lacings.size, index => {
@@ -331,7 +286,7 @@ pub fn Show.tune(edit self, chosen: Int, tuning: Tuning, with_matches: Bool) -> 
     cable = @model.rig.cables[index]
     match tuning {
       :to(length) => rig.set_length(index, meters_in(length), true)
-      :as_it_came => if @first_cable(cable.from, cable.to) is some(own) {
+      :as_it_came => if @kit.first_cable(cable.from, cable.to) is some(own) {
         rig.set_length(index, own.wound_length, false)
       }
     }
@@ -346,7 +301,7 @@ pub fn Show.tune(edit self, chosen: Int, tuning: Tuning, with_matches: Bool) -> 
 // Tuning keeps a cable's joints, and gives it just the length that's asked for, if any.
 spec fn Show.is_tuning_of(self, before: Cable, after: Cable, tuning: Tuning?) -> Bool {
   (after.from, after.to) == (before.from, before.to)
-    and match (tuning, @first_cable(before.from, before.to)) {
+    and match (tuning, @kit.first_cable(before.from, before.to)) {
       (some(:to(length)), _) => after.wound_length == F64(length) / 100.0
       (some(:as_it_came), some(own)) =>
         own.wound_length.is_nan() or after.wound_length == own.wound_length
@@ -362,7 +317,7 @@ pub fn Show.snip(edit self, index: Int) {
   claim @verdict() == :moving
 
   @disturb()
-  @rescue = if @is_standing_as_it_came() { :snipped } else { :off }
+  @rescue = if @kit.shape_of(@model.rig) == :in_shape { :snipped } else { :off }
   @model.rig.snip(index)
 }
 

@@ -37,7 +37,7 @@ test "any one cable of a standing frame that's snipped and mended brings back it
 test "however soon a cable is mended, the frame has its proper shape 40 s later" {
   set_time_limit(960s)
   proper = raised(each(Design.all))
-  blueprint = proper.design.blueprint()
+  blueprint = proper.kit.design.blueprint()
   for lacing in 0..blueprint.lacings.size {
     for turn, delay in [0.0, 0.3, 0.6, 1.0, 1.5, 2.0, 3.0, 5.0] {
       var show = copy proper

@@ -49,7 +49,7 @@ test "a mended cable starts snug, and is taken in at 0.5 m a second until it's a
   play(edit show, 1)
   expect show.model.rig.cables[44].rest_length(1.0).is_near(span - 0.54, 0.001)
   play(edit show, 14)
-  expect show.model.rig.cables[44] == own and show.is_as_it_came()
+  expect show.model.rig.cables[44] == own and show.kit.is_unchanged(show.model.rig)
   expect show.model.tension(own).is_near(212.0, 3.0)
   expect_standing(show)
 }

@@ -25,11 +25,11 @@ pub fn patter(show: Show) -> Text {
 
   if show.model.winch < 1.0 { return "Every turn takes in a little more cable…" }
 
-  may_be_meant_low = rig.cables.any(cable => cable.is_tuned) or show.has_moved_stake()
-  is_tall_enough = rig.height() > 0.9 * show.full_height or may_be_meant_low
+  may_be_meant_low = rig.cables.any(cable => cable.is_tuned) or show.kit.has_moved_stake(rig)
+  is_tall_enough = rig.height() > 0.9 * show.kit.full_height or may_be_meant_low
   match show.verdict() {
     :moving => "Steady, now…"
-    _ if show.is_as_it_came() and not show.design.blueprint().is_in_shape(rig) =>
+    _ if show.is_resting_out_of_shape() =>
       "It's come to rest out of shape. Let it down and wind it again."
     :floppy(_) => "It can still flop. Try tying a cable that pulls against the arrows."
     :firm if not are_any_touching(rig.poles) and is_tall_enough =>

@@ -43,7 +43,7 @@ test "a tuned frame is cheered at any height, unless it flops or its poles touch
   play(edit show, 30)
   work(edit show, 1.0, 0.0, 15)
   expect patter(show).starts_with(said)
-  expect length != 360 or show.model.rig.height() < 0.9 * show.full_height
+  expect length != 360 or show.model.rig.height() < 0.9 * show.kit.full_height
 }
 
 test "a frame with a stake out of its hole is cheered at any height, on the terms of a tuned one" {
@@ -54,10 +54,10 @@ test "a frame with a stake out of its hole is cheered at any height, on the term
   )
 
   var show = Show(design)
-  show.move_stake(0, show.first_holes()[0] * factor)
+  show.move_stake(0, show.kit.heap.stakes[0] * factor)
   work(edit show, 1.0, 0.0, 30)
   expect patter(show).starts_with(said)
-  expect design != :tower or show.model.rig.height() < 0.9 * show.full_height
+  expect design != :tower or show.model.rig.height() < 0.9 * show.kit.full_height
 }
 
 // Nothing is laid out, since the press is down as the winch starts.
@@ -76,7 +76,8 @@ test "a ball that stands tall in a tangle, with no poles touching, isn't cheered
   var show = wound_in_a_tangle(:ball, 16)
   play(edit show, 15)
   expect patter(show) == advice
-  expect show.model.rig.height() > show.full_height and not are_any_touching(show.model.rig.poles)
+  expect show.model.rig.height() > show.kit.full_height
+    and not are_any_touching(show.model.rig.poles)
 }
 
 test "a frame is cheered if it's in shape, and otherwise gets advice that puts it right" (
