@@ -5,9 +5,10 @@ import ./rules/designs { Design }
 import ./rules/length { Centimeters }
 import ./rules/machinery { Controls }
 import ./rules/model { Grip }
-import ./rules/show { Show, Tuning }
+import ./rules/show { Show }
 import ./rules/space { Vector }
 import ./rules/stake { nearest_allowed, resting_place }
+import ./rules/tuning { Tuning }
 import ./scene/camera { Camera }
 import ./scene/pitch { pitch }
 import ./sound

@@ -14,6 +14,7 @@ import ./paint/frame { paint_frame, repaint_knobs }
 import ./paint/press { paint_press }
 import ./paint/scenery { paint_scenery }
 import ./rules/model { Model }
+import ./rules/tuning { tuned_with }
 import ./scene/camera { Camera }
 import ./tuner
 
@@ -99,7 +100,7 @@ fn paint_listed(brush: Brush, model: Model) {
 
 fn paint_chosen(brush: Brush, chosen: Int) {
   model = circus.show.model
-  for index, is_included in circus.show.tuned_with(chosen, tuner.with_matches) {
+  for index, is_included in tuned_with(circus.show.kit, model.rig, chosen, tuner.with_matches) {
     if is_included { light_cable(brush, model, model.rig.cables[index]) }
   }
 

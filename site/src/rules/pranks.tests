@@ -1,8 +1,9 @@
 // A prank is any one thing that she can do to a show, in a form that a test can generate.
 import ./machinery { Controls }
 import ./model { Grip }
-import ./show { Show, Tuning }
+import ./show { Show }
 import ./space { vector }
+import ./tuning { Tuning }
 
 pub type Prank =
   | wind(u8)

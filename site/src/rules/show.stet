@@ -5,7 +5,7 @@ import ./designs { Design }
 import ./flop_watch { FlopWatch, Verdict }
 import ./kit { Kit }
 import ./layout { Layout }
-import ./length { Centimeters, centimeters_in, meters_in }
+import ./length { centimeters_in }
 import ./machinery { Controls }
 import ./model { Grip, Model, step_seconds }
 import ./motion { reach }
@@ -16,6 +16,7 @@ import ./rig {
 }
 import ./space { Vector }
 import ./stake { nearest_allowed }
+import ./tuning { Tuning, is_tuned_as_asked, tuned, tuned_with }
 
 // These are in meters a second.
 const pluck_speed = 5.0
@@ -23,8 +24,6 @@ const nudge_speed = 4.0
 
 // A cable goes to a new length at this many meters a second.
 const reeling_speed = 0.5
-
-pub type Tuning = to(Centimeters) | as_it_came
 
 // A cable that's mended while its frame is falling can lock it in a tangle. A frame that was
 // standing until that snip is then let down and wound again for her. These are the stages, in
@@ -210,6 +209,7 @@ pub fn Show.move_stake(edit self, index: Int, wanted: Vector) {
 // Tying two joints that came joined mends that cable.
 pub fn Show.tie(edit self, from: Joint, to: Joint) {
   spec before = old @model.rig
+  spec kit = old @kit
   spec is_new = not before.cables.any(cable => cable.joins(from, to))
   claim succeeds == (before.has(from) and before.has(to) and from != to and is_new)
   claim if fails { identical(self, old self) }
@@ -219,10 +219,10 @@ pub fn Show.tie(edit self, from: Joint, to: Joint) {
       and identical(@model.rig.cables, before.cables + [added])
   }
 
-  claim if succeeds and @kit.first_cable(from, to) is some(own) {
-    differs_only_in_excess(@model.rig.cables[before.cables.size], @kit.with_slack(own, before))
+  claim if succeeds and kit.first_cable(from, to) is some(own) {
+    differs_only_in_excess(@model.rig.cables[before.cables.size], kit.with_slack(own, before))
       and (if identical(before.stakes, @kit.heap.stakes) {
-        identical(@kit.with_slack(own, before), own)
+        identical(kit.with_slack(own, before), own)
       })
   }
 
@@ -244,69 +244,19 @@ pub fn Show.tie(edit self, from: Joint, to: Joint) {
   }
 }
 
-// For each cable, whether it's tuned along with the chosen one.
-pub fn Show.tuned_with(self, chosen: Int, with_matches: Bool) -> List<Bool> {
-  require 0 <= chosen < @model.rig.cables.size
-  spec cable = @model.rig.cables[chosen]
-  claim result.size == @model.rig.cables.size and result[chosen]
-  claim if not with_matches or @kit.first_cable(cable.from, cable.to) is none {
-    every i in 0..result.size { result[i] == (i == chosen) }
-  }
-
-  sides = @kit.design.blueprint().sides
-  lacings = @model.rig.cables.map(cable => {
-    @kit.heap.cable_between(cable.from, cable.to).map(index => index / sides)
-  })
-
-  List.filled_by(lacings.size, index => {
-    index == chosen
-      or (with_matches and lacings[index] is not none and lacings[index] == lacings[chosen])
-  })
-}
-
-// Returns whether any cable changed. An extra one has no length that it came with.
+// Returns whether any cable changed.
 pub fn Show.tune(edit self, chosen: Int, tuning: Tuning, with_matches: Bool) -> ignorable Bool {
   require 0 <= chosen < @model.rig.cables.size
   spec before = old @model.rig
-  claim identical(@model.rig.poles, before.poles) and @model.rig.cables.size == before.cables.size
-  claim identical(@model.rig.stakes, before.stakes)
-  claim every i, is_included in old @tuned_with(chosen, with_matches) {
-    @is_tuning_of(
-      before.cables[i],
-      @model.rig.cables[i],
-      if is_included { some(tuning) } else { none },
-    )
-  }
-
+  spec included = tuned_with(old @kit, before, chosen, with_matches)
+  claim is_tuned_as_asked(old @kit, before, @model.rig, included, tuning)
   claim if result { @verdict() == :moving and @layout.is_needed } else { identical(self, old self) }
 
-  var rig = copy @model.rig
-  for index, is_included in @tuned_with(chosen, with_matches) {
-    if not is_included { continue }
-    cable = @model.rig.cables[index]
-    match tuning {
-      :to(length) => rig.set_length(index, meters_in(length), true)
-      :as_it_came => if @kit.first_cable(cable.from, cable.to) is some(own) {
-        rig.set_length(index, own.wound_length, false)
-      }
-    }
-  }
-
+  rig = tuned(@kit, @model.rig, tuned_with(@kit, @model.rig, chosen, with_matches), tuning)
   if rig.cables == @model.rig.cables { return false }
   @disturb()
   @model.rig = rig
   true
-}
-
-// Tuning keeps a cable's joints, and gives it just the length that's asked for, if any.
-spec fn Show.is_tuning_of(self, before: Cable, after: Cable, tuning: Tuning?) -> Bool {
-  (after.from, after.to) == (before.from, before.to)
-    and match (tuning, @kit.first_cable(before.from, before.to)) {
-      (some(:to(length)), _) => after.wound_length == F64(length) / 100.0
-      (some(:as_it_came), some(own)) =>
-        own.wound_length.is_nan() or after.wound_length == own.wound_length
-      else => identical(after, before)
-    }
 }
 
 pub fn Show.snip(edit self, index: Int) {

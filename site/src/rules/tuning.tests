@@ -1,11 +1,11 @@
-// Tuning a cable, with or without those that match it.
 import ./cable { Joint }
 import ./designs { Design }
-import ./length { Centimeters }
 import ./machinery { Controls }
 import ./playing { hardest_pull, lengths, play, raised, tight_count, work }
 import ./pranks { FewPranks, play_prank }
 import ./show { Show }
+
+// Tuning a cable, with or without those that match it.
 
 test "a tuned cable goes to its length at 0.5 m a second, while the frame is said to be settling" {
   var show = raised(:tripod)
