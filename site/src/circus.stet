@@ -133,19 +133,19 @@ pub fn go_forward() { @history.redo(edit @show) }
 pub fn call_off_rescue() { @show.call_off_rescue() }
 
 pub fn set_winch(to: F64) {
-  @show.set_controls(Controls { ..@show.controls, winch: to.clamp(0.0, 1.0) })
+  @show.set_controls(Controls { ..@show.machinery.controls, winch: to.clamp(0.0, 1.0) })
 }
 
 pub fn set_press(to: F64) {
-  @show.set_controls(Controls { ..@show.controls, press: to.clamp(0.0, 1.0) })
+  @show.set_controls(Controls { ..@show.machinery.controls, press: to.clamp(0.0, 1.0) })
 }
 
 pub fn toggle_winch() {
-  set_winch(if @show.controls.winch < 1.0 { 1.0 } else { 0.0 })
+  set_winch(if @show.machinery.controls.winch < 1.0 { 1.0 } else { 0.0 })
 }
 
 pub fn toggle_press() {
-  set_press(if @show.controls.press > 0.0 { 0.0 } else { 1.0 })
+  set_press(if @show.machinery.controls.press > 0.0 { 0.0 } else { 1.0 })
 }
 
 pub fn single_out_next_flop() {

@@ -2,7 +2,7 @@ import ../circus
 import ../rules/forces { gravity, press_load }
 
 pub view Press() {
-  live setting = circus.show.controls.press
+  live setting = circus.show.machinery.controls.press
   live kilograms = (press_load(circus.show.model) / gravity).to_fixed(0)
 
   <section>

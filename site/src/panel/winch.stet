@@ -5,7 +5,7 @@ import ../scene/crank { Crank }
 const turns_to_wind = 5.0
 
 pub view Winch() {
-  live setting = circus.show.controls.winch
+  live setting = circus.show.machinery.controls.winch
 
   <section class="winch">
     <Wheel/>
@@ -31,7 +31,7 @@ view Wheel() {
 
   fn follow(event: PointerEvent) {
     turns = @crank.follow(event, is_main_button_up(event)) else return
-    circus.set_winch(circus.show.controls.winch + turns / turns_to_wind)
+    circus.set_winch(circus.show.machinery.controls.winch + turns / turns_to_wind)
   }
 
   <svg

@@ -2,7 +2,7 @@
 // Before the winch leaves 0%, its poles are carried back to where they lie in a fresh heap.
 import math { pi, tau }
 import ./forces { press_load }
-import ./machinery { Controls }
+import ./machinery { Controls, Machinery }
 import ./model { Model }
 import ./pole { EndVectors, Pole }
 import ./rig { Rig, only_poles_have_moved, has_same_pole_lengths }
@@ -31,12 +31,12 @@ pub fn Layout.is_under_way(self, model: Model, controls: Controls) -> Bool {
 
 // Takes one step of time, in which either the poles are carried toward where they lie in `fresh`,
 // or the frame moves by itself.
-pub fn Layout.step(edit self, edit model: Model, controls: Controls, top: F64, fresh: Rig) {
+pub fn Layout.step(edit self, edit model: Model, machinery: Machinery, fresh: Rig) {
   proved require has_same_pole_lengths(model.rig, fresh)
   claim only_poles_have_moved(model.rig, old model.rig)
 
   // The winch waits for a disturbed heap, which stays disturbed until it lies as a fresh one does.
-  spec is_left_alone = controls.press == 0.0 and old model.grip is none
+  spec is_left_alone = machinery.controls.press == 0.0 and old model.grip is none
   claim if old @is_needed and (old model).is_let_down() and is_left_alone {
     model.winch <= old model.winch
   }
@@ -45,22 +45,22 @@ pub fn Layout.step(edit self, edit model: Model, controls: Controls, top: F64, f
 
   // Any other frame is wound as it lies.
   claim if not old @is_needed or not (old model).is_let_down() {
-    identical(model, left_to_itself(old model, controls, top))
+    identical(model, left_to_itself(old model, machinery))
   }
 
-  if not @is_under_way(model, controls) {
-    model = left_to_itself(model, controls, top)
+  if not @is_under_way(model, machinery.controls) {
+    model = left_to_itself(model, machinery)
     @steps_taken = 0
 
     // Even a frame that's only been wound and let down can fall in a tangle.
-    is_pressed = controls.press > 0.0 and press_load(model) > 0.0
+    is_pressed = machinery.controls.press > 0.0 and press_load(model) > 0.0
     if is_pressed or model.grip is not none or not model.is_let_down() { @is_needed = true }
     return
   }
 
   // The winch, the press and her hand all wait. A cable may be stretched on the way, and would
   // fling the poles if they were dropped there.
-  Controls { winch: model.winch, press: 0.0 }.drive(edit model, top)
+  machinery.held_back(model).drive(edit model)
   if @steps_taken + 1 < steps_to_lay_out {
     carry(edit model.rig, fresh, 1.0 - way_left(@steps_taken + 1) / way_left(@steps_taken))
     @steps_taken += 1
@@ -70,8 +70,8 @@ pub fn Layout.step(edit self, edit model: Model, controls: Controls, top: F64, f
   }
 }
 
-fn left_to_itself(take model: Model, controls: Controls, top: F64) -> Model {
-  controls.drive(edit model, top)
+fn left_to_itself(take model: Model, machinery: Machinery) -> Model {
+  machinery.drive(edit model)
   model.step()
   model
 }

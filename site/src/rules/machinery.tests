@@ -14,7 +14,7 @@ test "a frame that's pressed flat springs back" {
 
 // Where the plate comes to rest at this setting, with the winch left as it is.
 fn plate_at(edit show: Show, press: Fraction) -> F64 {
-  work(edit show, show.controls.winch, press, 4)
+  work(edit show, show.machinery.controls.winch, press, 4)
   show.model.press_height
 }
 

@@ -24,8 +24,8 @@ pub fn play_prank(edit show: Show, prank: Prank) {
   joints = show.model.rig.joints()
   cable_count = show.model.rig.cables.size
   match prank {
-    :wind(to) => show.set_controls(Controls { ..show.controls, winch: F64(to) / 255.0 })
-    :press(to) => show.set_controls(Controls { ..show.controls, press: F64(to) / 255.0 })
+    :wind(to) => show.set_controls(Controls { ..show.machinery.controls, winch: F64(to) / 255.0 })
+    :press(to) => show.set_controls(Controls { ..show.machinery.controls, press: F64(to) / 255.0 })
     :snip(cable) => if cable_count > 0 { show.snip(Int(cable) % cable_count) }
     :pluck(cable) => if cable_count > 0 { show.pluck(Int(cable) % cable_count) }
     :tie(a, b) => show.tie(joints[Int(a) % joints.size], joints[Int(b) % joints.size]) catch _ {}

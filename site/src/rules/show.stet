@@ -6,7 +6,7 @@ import ./flop_watch { FlopWatch, Verdict }
 import ./kit { Kit }
 import ./layout { Layout }
 import ./length { centimeters_in }
-import ./machinery { Controls }
+import ./machinery { Controls, Machinery }
 import ./model { Grip, Model, step_seconds }
 import ./motion { reach }
 import ./pole { EndVectors }
@@ -33,11 +33,9 @@ type Rescue = off | snipped | mended | letting_down | winding
 pub type Show {
   pub readonly kit: Kit,
   pub readonly model: Model,
-  pub readonly controls: Controls = Controls {},
+  pub readonly machinery: Machinery,
   pub readonly watch: FlopWatch = FlopWatch(),
   layout: Layout = Layout(),
-  // The height of frame that the press is set for, since it last left 0%.
-  pressed_top: F64,
   rescue: Rescue = :off,
   // Time that has passed, but that's too short for a step.
   spare_seconds: F64 = 0.0,
@@ -45,7 +43,7 @@ pub type Show {
   claim @kit.fits(@model.rig)
   // The page never works the winch for a frame that she has changed, or is holding or pressing.
   claim if @may_be_rescued() {
-    @kit.is_unchanged(@model.rig) and @model.grip is none and @controls.press == 0.0
+    @kit.is_unchanged(@model.rig) and @model.grip is none and @machinery.controls.press == 0.0
   }
   claim @watch.is_true_of(@model)
 
@@ -54,7 +52,7 @@ pub fn Show.new(design: Design) -> Show {
   claim identical(result.model.rig.stakes, result.kit.heap.stakes)
 
   kit = Kit(design)
-  Show { kit, model: Model { rig: kit.heap }, pressed_top: kit.full_height }
+  Show { kit, model: Model { rig: kit.heap }, machinery: Machinery(kit) }
 }
 
 // Whatever she has tied, tuned or moved, no cable pulls in a heap that lies as a fresh one does.
@@ -73,7 +71,7 @@ pub proof fn laid_out_heap_is_slack(show: Show, index: Int) {
   prove cable.let_out_length >= lying + 0.2
 }
 
-pub fn Show.is_being_laid_out(self) -> Bool { @layout.is_under_way(@model, @controls) }
+pub fn Show.is_being_laid_out(self) -> Bool { @layout.is_under_way(@model, @machinery.controls) }
 
 pub fn Show.is_being_rescued(self) -> Bool {
   @rescue is :letting_down | :winding or (@rescue == :mended and @is_resting_out_of_shape())
@@ -95,21 +93,12 @@ pub fn Show.is_resting_out_of_shape(self) -> Bool {
 }
 
 pub fn Show.set_controls(edit self, controls: Controls) {
-  claim identical(self, Show { ..old self, controls, rescue: @rescue, pressed_top: @pressed_top })
-  claim not @may_be_rescued()
-  claim if old @controls.press > 0.0 { identical(@pressed_top, old @pressed_top) }
-
-  // An unchanged frame may sway a little above its height, but that doesn't make it taller.
-  if @controls.press == 0.0 and controls.press > 0.0 {
-    @pressed_top = if @kit.shape_of(@model.rig) == :in_shape {
-      @kit.full_height
-    } else {
-      max(@model.rig.height(), @kit.full_height)
-    }
-  }
+  claim identical(self, Show { ..old self, machinery: @machinery, rescue: @rescue })
+  claim identical(@machinery.controls, controls) and not @may_be_rescued()
+  claim if old @machinery.controls.press > 0.0 { identical(@machinery.top, old @machinery.top) }
 
   @call_off_rescue()
-  @controls = controls
+  @machinery.set(controls, @kit, @model.rig)
 }
 
 pub fn Show.advance(edit self, seconds: F64) {
@@ -120,16 +109,16 @@ pub fn Show.advance(edit self, seconds: F64) {
 
   // Only a rescue moves a control, and that's the winch's. Time never starts one over.
   claim if not old @may_be_rescued() {
-    identical(@controls, old @controls) and @rescue == old @rescue
+    identical(@machinery.controls, old @machinery.controls) and @rescue == old @rescue
   }
 
   claim if old @rescue == :winding {
-    @rescue is :winding | :off and @controls.winch >= old @controls.winch
+    @rescue is :winding | :off and @machinery.controls.winch >= old @machinery.controls.winch
   }
 
   claim if old @rescue == :letting_down { @rescue is :letting_down | :winding }
-  claim identical(@controls.press, old @controls.press)
-    and identical(@pressed_top, old @pressed_top)
+  claim identical(@machinery.controls.press, old @machinery.controls.press)
+    and identical(@machinery.top, old @machinery.top)
 
   claim @watch.has_kept_timetable(old @watch, @model, @is_working_on(@model), seconds)
 
@@ -138,7 +127,7 @@ pub fn Show.advance(edit self, seconds: F64) {
   @spare_seconds += seconds
   while @spare_seconds >= step_seconds {
     if model.rig.is_reeling() { model.rig.reel(@reeling_stride(model)) }
-    @layout.step(edit model, @controls, @pressed_top, @kit.heap)
+    @layout.step(edit model, @machinery, @kit.heap)
     @spare_seconds -= step_seconds
   }
 
@@ -150,9 +139,9 @@ pub fn Show.advance(edit self, seconds: F64) {
 fn Show.is_working_on(self, model: Model) -> Bool {
   model.grip is not none
     or model.rig.is_reeling()
-    or @layout.is_under_way(model, @controls)
+    or @layout.is_under_way(model, @machinery.controls)
     or @rescue is :letting_down | :winding
-    or not @controls.are_met_by(model, @pressed_top)
+    or not @machinery.has_arrived(model)
 }
 
 fn Show.carry_on_rescue(edit self, seconds: F64) {
@@ -163,13 +152,13 @@ fn Show.carry_on_rescue(edit self, seconds: F64) {
     stage => stage
   }
 
-  @controls.wind_toward(if @rescue == :letting_down { 0.0 } else { 1.0 }, seconds)
+  @machinery.wind_toward(if @rescue == :letting_down { 0.0 } else { 1.0 }, seconds)
 }
 
 // A cable can take half a minute to reach its length, but a frame that's as it came has to stand
 // within 15 s. So laying that one out finishes its cables at once.
 fn Show.reeling_stride(self, model: Model) -> F64 {
-  is_hurried = @layout.is_under_way(model, @controls) and @kit.is_unchanged(@model.rig)
+  is_hurried = @layout.is_under_way(model, @machinery.controls) and @kit.is_unchanged(@model.rig)
   if is_hurried { F64.infinity() } else { reeling_speed * step_seconds }
 }
 
@@ -236,7 +225,7 @@ pub fn Show.tie(edit self, from: Joint, to: Joint) {
   rig.tie(@kit.cut_cable(rig, from, to))
   @disturb()
   @model.rig = rig
-  is_left_wound = @controls == Controls { winch: 1.0 } and @model.grip is none
+  is_left_wound = @machinery.controls == Controls { winch: 1.0 } and @model.grip is none
   @rescue = if @rescue == :snipped and is_left_wound and @kit.is_unchanged(@model.rig) {
     :mended
   } else {

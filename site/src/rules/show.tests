@@ -57,10 +57,12 @@ fn quickly_mended() -> Show {
 
 // The settings that the winch's control has in the next 40 s, without repeats.
 fn winch_settings(edit show: Show) -> List<F64> {
-  var settings: List<F64> = [show.controls.winch]
+  var settings: List<F64> = [show.machinery.controls.winch]
   for _ in 0..400 {
     show.advance(0.1)
-    if settings.last() != show.controls.winch { settings.push(show.controls.winch) }
+    if settings.last() != show.machinery.controls.winch {
+      settings.push(show.machinery.controls.winch)
+    }
   }
 
   settings

@@ -3,7 +3,7 @@ import ../rules/contact { are_any_touching }
 import ../rules/show { Show }
 
 pub fn patter(show: Show) -> Text {
-  (controls, rig) = (show.controls, show.model.rig)
+  (controls, rig) = (show.machinery.controls, show.model.rig)
   if show.is_being_rescued() {
     return "That mend left it out of shape. Allow us to let it down and wind it again…"
   }
