@@ -130,7 +130,7 @@ pub fn go_back() {
 pub fn go_forward() { @history.redo(edit @show) }
 
 // Whatever changes the show does this itself. This is for a use of a tool that changes nothing.
-pub fn call_off_rescue() { @show.call_off_rescue() }
+pub fn call_off_rescue() { @show.note_use() }
 
 pub fn set_winch(to: F64) {
   @show.set_controls(Controls { ..@show.machinery.controls, winch: to.clamp(0.0, 1.0) })

@@ -10,6 +10,7 @@ import ./machinery { Controls, Machinery }
 import ./model { Grip, Model, step_seconds }
 import ./motion { reach }
 import ./pole { EndVectors }
+import ./rescue { Rescue }
 import ./rig {
   Refusal, cables_differ_only_in_excess, cables_differ_only_in_let_out, only_poles_have_moved,
   has_same_pole_lengths, has_same_stakes_and_pole_lengths,
@@ -25,27 +26,19 @@ const nudge_speed = 4.0
 // A cable goes to a new length at this many meters a second.
 const reeling_speed = 0.5
 
-// A cable that's mended while its frame is falling can lock it in a tangle. A frame that was
-// standing until that snip is then let down and wound again for her. These are the stages, in
-// order.
-type Rescue = off | snipped | mended | letting_down | winding
-
 pub type Show {
   pub readonly kit: Kit,
   pub readonly model: Model,
   pub readonly machinery: Machinery,
   pub readonly watch: FlopWatch = FlopWatch(),
+  pub readonly rescue: Rescue = Rescue(),
   layout: Layout = Layout(),
-  rescue: Rescue = :off,
   // Time that has passed, but that's too short for a step.
   spare_seconds: F64 = 0.0,
 }
   claim @kit.fits(@model.rig)
-  // The page never works the winch for a frame that she has changed, or is holding or pressing.
-  claim if @may_be_rescued() {
-    @kit.is_unchanged(@model.rig) and @model.grip is none and @machinery.controls.press == 0.0
-  }
   claim @watch.is_true_of(@model)
+  claim @rescue.is_allowed_for(@kit, @model, @machinery.controls)
 
 pub fn Show.new(design: Design) -> Show {
   claim result.kit.design == design and result.verdict() == :moving
@@ -74,16 +67,7 @@ pub proof fn laid_out_heap_is_slack(show: Show, index: Int) {
 pub fn Show.is_being_laid_out(self) -> Bool { @layout.is_under_way(@model, @machinery.controls) }
 
 pub fn Show.is_being_rescued(self) -> Bool {
-  @rescue is :letting_down | :winding or (@rescue == :mended and @is_resting_out_of_shape())
-}
-
-spec fn Show.may_be_rescued(self) -> Bool { @rescue is not (:off | :snipped) }
-
-// The winch's control stays wherever it has got to. A snipped cable still waits for its mend.
-pub fn Show.call_off_rescue(edit self) {
-  claim not @may_be_rescued() and identical(self, Show { ..old self, rescue: @rescue })
-
-  if @rescue != :snipped { @rescue = :off }
+  @rescue.is_under_way(() => @is_resting_out_of_shape())
 }
 
 pub fn Show.verdict(self) -> Verdict { @watch.verdict() }
@@ -92,37 +76,30 @@ pub fn Show.is_resting_out_of_shape(self) -> Bool {
   @verdict() != :moving and @kit.shape_of(@model.rig) == :out_of_shape
 }
 
+// Notes that she has used a control, a tool or Undo, whether or not that changed anything.
+pub fn Show.note_use(edit self) {
+  claim not @rescue.is_armed() and identical(self, Show { ..old self, rescue: @rescue })
+
+  @rescue.note_other_use()
+}
+
 pub fn Show.set_controls(edit self, controls: Controls) {
   claim identical(self, Show { ..old self, machinery: @machinery, rescue: @rescue })
-  claim identical(@machinery.controls, controls) and not @may_be_rescued()
+  claim identical(@machinery.controls, controls) and not @rescue.is_armed()
   claim if old @machinery.controls.press > 0.0 { identical(@machinery.top, old @machinery.top) }
 
-  @call_off_rescue()
+  @note_use()
   @machinery.set(controls, @kit, @model.rig)
 }
 
 pub fn Show.advance(edit self, seconds: F64) {
   claim cables_differ_only_in_excess(@model.rig, old @model.rig)
   claim has_same_stakes_and_pole_lengths(@model.rig, old @model.rig)
-
   claim if @model.rig.is_reeling() { @verdict() == :moving }
-
-  // Only a rescue moves a control, and that's the winch's. Time never starts one over.
-  claim if not old @may_be_rescued() {
-    identical(@machinery.controls, old @machinery.controls) and @rescue == old @rescue
-  }
-
-  claim if old @rescue == :winding {
-    @rescue is :winding | :off and @machinery.controls.winch >= old @machinery.controls.winch
-  }
-
-  claim if old @rescue == :letting_down { @rescue is :letting_down | :winding }
-  claim identical(@machinery.controls.press, old @machinery.controls.press)
-    and identical(@machinery.top, old @machinery.top)
-
+  claim @rescue.has_kept_course(old @rescue, @machinery, old @machinery)
   claim @watch.has_kept_timetable(old @watch, @model, @is_working_on(@model), seconds)
 
-  if @is_being_rescued() { @carry_on_rescue(seconds) }
+  if @is_being_rescued() { @rescue.carry_on(edit @machinery, @model, seconds) }
   var model = copy @model
   @spare_seconds += seconds
   while @spare_seconds >= step_seconds {
@@ -140,19 +117,8 @@ fn Show.is_working_on(self, model: Model) -> Bool {
   model.grip is not none
     or model.rig.is_reeling()
     or @layout.is_under_way(model, @machinery.controls)
-    or @rescue is :letting_down | :winding
+    or @rescue.has_winch()
     or not @machinery.has_arrived(model)
-}
-
-fn Show.carry_on_rescue(edit self, seconds: F64) {
-  @rescue = match @rescue {
-    :mended => :letting_down
-    :letting_down if @model.winch == 0.0 => :winding
-    :winding if @model.winch == 1.0 => :off
-    stage => stage
-  }
-
-  @machinery.wind_toward(if @rescue == :letting_down { 0.0 } else { 1.0 }, seconds)
 }
 
 // A cable can take half a minute to reach its length, but a frame that's as it came has to stand
@@ -166,7 +132,7 @@ pub fn Show.hold(edit self, grip: Grip?) {
   claim identical(@model, Model { ..old @model, grip })
   claim @verdict() == :moving
 
-  @call_off_rescue()
+  @note_use()
   @watch = FlopWatch()
   @model.grip = grip
 }
@@ -223,14 +189,9 @@ pub fn Show.tie(edit self, from: Joint, to: Joint) {
   // It's tried on a copy, so that a refusal leaves the flops marked.
   var rig = copy @model.rig
   rig.tie(@kit.cut_cable(rig, from, to))
-  @disturb()
+  @unsettle()
   @model.rig = rig
-  is_left_wound = @machinery.controls == Controls { winch: 1.0 } and @model.grip is none
-  @rescue = if @rescue == :snipped and is_left_wound and @kit.is_unchanged(@model.rig) {
-    :mended
-  } else {
-    :off
-  }
+  @rescue.note_tie(@kit, @model, @machinery.controls)
 }
 
 // Returns whether any cable changed.
@@ -255,8 +216,8 @@ pub fn Show.snip(edit self, index: Int) {
   claim identical(@model.rig.poles, before.poles) and identical(@model.rig.stakes, before.stakes)
   claim @verdict() == :moving
 
-  @disturb()
-  @rescue = if @kit.shape_of(@model.rig) == :in_shape { :snipped } else { :off }
+  @unsettle()
+  @rescue.note_snip(@kit, @model.rig)
   @model.rig.snip(index)
 }
 
@@ -291,8 +252,14 @@ fn kick_joint(edit model: Model, joint: Joint, velocity: Vector) {
   model.rig.kick(pole, change)
 }
 
+// Any tool but Tie and Snip calls this as it changes the frame. The rescue has rules for those two.
 fn Show.disturb(edit self) {
-  @call_off_rescue()
+  @note_use()
+  @unsettle()
+}
+
+// What was known of its flops no longer holds, and it has to be laid out before it next rises.
+fn Show.unsettle(edit self) {
   @watch = FlopWatch()
   @layout.disturb()
 }
