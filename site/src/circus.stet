@@ -1,8 +1,6 @@
 // The state of the page: the show that's on, and the camera that watches it.
-import router
-import extra/undo
+import ./history
 import ./rules/designs { Design }
-import ./rules/length { Centimeters }
 import ./rules/machinery { Controls }
 import ./rules/model { Grip }
 import ./rules/show { Show }
@@ -25,20 +23,8 @@ pub var camera = Camera {}
 pub var shimmers = Shimmers {}
 pub var is_slow = false
 
-// Each step is a whole show, so undoing a snip also undoes the fall.
-var history = undo.History<Show>.new(max_steps: 200)
-pub live can_undo = @history.can_undo()
-pub live can_redo = @history.can_redo()
-
-// The cable that was last stepped, and when, if the history hasn't changed since.
-var last_step: (Int, MonotonicTime)? = none
-
 // The show as it was when she took hold of the stake that's in her hand.
 var before_move: Show? = none
-
-// Whether she has changed a cable or moved a stake in any show, since Undo can bring that show
-// back.
-var has_handiwork = false
 
 // A choice lapses once the frame no longer has that flop.
 var chosen_flop: Int? = none
@@ -63,51 +49,26 @@ task run_show {
   }
 }
 
-task ask_before_leaving {
-  run while @has_handiwork
-
-  await router.ask_before_leaving(
-    "Leave? What you've tied, snipped, tuned and moved won't be kept."
-  )
-}
-
-fn record(take before: Show) {
-  @history.record(before)
-  @last_step = none
-}
-
 pub fn start(design: Design) {
-  record(@show)
+  history.record(@show)
   @show = Show(design)
 }
 
 pub fn tie(from: Joint, to: Joint) {
   before = copy @show
   @show.tie(from, to)
-  record(before)
-  @has_handiwork = true
+  history.record_handiwork(before)
 }
 
 pub fn snip(index: Int) {
-  record(@show)
+  history.record_handiwork(@show)
   @show.snip(index)
-  @has_handiwork = true
 }
 
-pub fn tune(index: Int, tuning: Tuning, with_matches: Bool) {
+pub fn tune(index: Int, tuning: Tuning, with_matches: Bool, is_step: Bool = false) {
   before = copy @show
   if not @show.tune(index, tuning, with_matches) { return }
-  record(before)
-  @has_handiwork = true
-}
-
-// Steps on the same cable that are under a second apart are undone together.
-pub fn step_to(index: Int, length: Centimeters, with_matches: Bool) {
-  (before, now) = (copy @show, Clock.monotonic())
-  if not @show.tune(index, :to(length), with_matches) { return }
-  is_same_run = @last_step is some((cable, time)) and cable == index and now - time < 1s
-  if not is_same_run { record(before) }
-  (@last_step, @has_handiwork) = ((index, now), true)
+  history.record_handiwork(before, stepped_cable: if is_step { index } else { none })
 }
 
 pub fn pluck(index: Int) {
@@ -119,15 +80,9 @@ pub fn pluck(index: Int) {
   @show.pluck(index)
 }
 
-// A rescue is called off both in the show that Redo would bring back and in the one that comes
-// back.
-pub fn go_back() {
-  call_off_rescue()
-  if @history.undo(edit @show) { @last_step = none }
-  call_off_rescue()
-}
+pub fn go_back() { history.go_back(edit @show) }
 
-pub fn go_forward() { @history.redo(edit @show) }
+pub fn go_forward() { history.go_forward(edit @show) }
 
 // Whatever changes the show does this itself. This is for a use of a tool that changes nothing.
 pub fn call_off_rescue() { @show.note_use() }
@@ -178,9 +133,7 @@ pub fn let_go() {
   before = @before_move.take() else panic("it's kept while a stake is held")
   start = before.model.rig.stakes[index]
   @show.move_stake(index, resting_place(place, start, @show.kit.heap.stakes[index]))
-  if @show.model.rig.stakes[index] == start { return }
-  record(before)
-  @has_handiwork = true
+  if @show.model.rig.stakes[index] != start { history.record_handiwork(before) }
 }
 
 // Which stake she holds, and where her hand wants it.

@@ -1,4 +1,3 @@
-// Undo, Redo and the warning before leaving, as a visitor meets them.
 import test_tabs { wait }
 import ./hand { Tool }
 import ./visitor {

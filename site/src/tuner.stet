@@ -63,7 +63,7 @@ pub fn step(centimeters: Int) {
   index = @chosen else return
   drop_draft()
   shown = centimeters_in(circus.show.model.rig.cables[index].wound_length)
-  circus.step_to(index, stepped(shown, centimeters) else return, @with_matches)
+  circus.tune(index, :to(stepped(shown, centimeters) else return), @with_matches, is_step: true)
 }
 
 pub fn restore() {

@@ -2,6 +2,7 @@ import icons { Icon }
 import ../circus
 import ../commands
 import ../hand { Tool }
+import ../history
 import ../tuner
 import ./tuning { TuningForm }
 
@@ -39,10 +40,10 @@ fn hint() -> Text {
 
 view SecondChances() {
   <div class="buttons">
-    <button disabled={not circus.can_undo} on.click={commands.undo()}>
+    <button disabled={not history.can_undo} on.click={commands.undo()}>
       <Icon name={icons.undo_2}/>"Undo"
     </button>
-    <button disabled={not circus.can_redo} on.click={commands.redo()}>
+    <button disabled={not history.can_redo} on.click={commands.redo()}>
       <Icon name={icons.redo_2}/>"Redo"
     </button>
     <button on.click={commands.start(circus.show.kit.design)}>
