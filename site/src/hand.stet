@@ -23,11 +23,20 @@ pub table Tool | title: Str | hint: Str {
 // A finger may slip by this many pixels in a tap or at the start of a pinch.
 const finger_slip = 10.0
 
-type Drag = turning | pulling | sliding | strumming | tying
+// What the tool is in the middle of. A stake that the keys took hold of has no grab.
+type Stroke = pulling | sliding(Grab?) | strumming | tying
 
 // A pointer's hold on a stake. The offset leads to its foot, so one held by its head doesn't jump.
 // A finger has a `landing` until it has gone too far from there to be slipping.
-data Grab { pointer: Int, offset: Pixel, landing: Pixel? }
+data Grab { offset: Pixel, landing: Pixel? }
+
+// All that's under way. `main_press` is the pointer that was pressed with the main button, until
+// that's let go. A grab or a strum belongs to that pointer.
+data Gesture { main_press: Int? = none, stroke: Stroke? = none }
+  where main_press is not none or stroke is not some(:sliding(some(_)) | :strumming)
+
+// A pointer is lifted after a click or a drag. Anything else but a pinch cuts a gesture short.
+type Ending = click | drag | pinch | cut_short
 
 pub var tool = Tool.pull
 pub var pointer: Pixel? = none
@@ -36,11 +45,7 @@ pub var pointer: Pixel? = none
 pub var loose_end: Joint? = none
 
 var pointers = gestures.Pointers.new()
-var drag = Drag.turning
-var grab: Grab? = none
-
-// The pointer whose press was made with the main button, until that's let go.
-var main_press: Int? = none
+var gesture = Gesture {}
 
 // How far the keyboard has stepped through the joints or the cables. It wraps round.
 var key_position: Int? = none
@@ -84,64 +89,54 @@ pub fn aim_by_key(step: Int) {
 
 // A key can't drag, so one press takes hold of a joint and the next finishes the job.
 pub fn use_by_key() {
-  if @drag is :pulling | :sliding { return end_drag() }
+  if @gesture.stroke is some(:pulling | :sliding(_)) { return end_gesture(:cut_short) }
   if @aimed_joint is not none { circus.call_off_rescue() }
-  if @aimed_joint is some(joint) and @loose_end is none { take_hold(joint, up) } else { use_tool() }
+  if @aimed_joint is some(joint) and @loose_end is none {
+    @gesture.stroke = take_hold(joint, up, none)
+  } else {
+    use_tool()
+  }
 }
 
 // Moves the hand this many meters across the screen and down it. For a stake, down is nearer.
 pub fn haul_by_key(dx: F64, dy: F64) {
   target = circus.show.model.grip?.target else return
   lens = circus.camera.lens()
-  if @drag == :sliding { return circus.slide_stake(target + lens.level_shift(dx, dy)) }
+  if @gesture.stroke is some(:sliding(_)) {
+    return circus.slide_stake(target + lens.level_shift(dx, dy))
+  }
+
   pull_toward(lens.project(target) + vec2(dx, dy) * lens.scale_at(target))
 }
 
 pub fn press(event: PointerEvent) {
   @pointers.press(event)
   pixel = track(event)
-
-  // The first finger of a pinch didn't mean to start a tie.
-  if @pointers.count() > 1 and @drag == :tying { @loose_end = none }
-  end_drag()
-
-  // A second finger or another button always turns the ring.
-  if @pointers.count() > 1 or event.button != 0 { return }
-  @main_press = event.id
-  if @tool == :strum { @drag = :strumming }
-  if @aimed_joint is some(joint) and @loose_end is none { take_hold(joint, zero) }
-  if @drag == :sliding and circus.show.model.grip is some(grip) {
-    offset = circus.camera.lens().project(grip.target) - pixel
-    @grab = Grab { pointer: event.id, offset, landing: if event.touch { pixel } else { none } }
-  }
+  if @pointers.count() > 1 { return end_gesture(:pinch) }
+  end_gesture(:cut_short)
+  if event.button != 0 { return }
+  @gesture = Gesture { main_press: event.id, stroke: begin_stroke(pixel, event.touch) }
 }
 
 pub fn move(event: PointerEvent) {
   pixel = track(event)
-  if @main_press == event.id and is_main_button_up(event) { return lift(event) }
-  if @grab?.pointer == event.id { slide_toward(pixel) }
+  if @gesture.main_press == event.id {
+    if is_main_button_up(event) { return end_gesture(take_off(event)) }
+    if @gesture.stroke is some(:sliding(some(grab))) { slide_toward(pixel, grab) }
+  }
+
   motion = @pointers.move(event) else return
-  match @drag {
-    :turning => circus.move_camera(motion.dx, motion.dy, motion.scale)
-    :pulling => pull_toward(pixel)
-    :strumming => strum(pixel - vec2(motion.dx, motion.dy), pixel)
-    :sliding | :tying => {}
+
+  // A pinch, another button or any other drag that the tool has no use for turns the ring.
+  match @gesture.stroke {
+    none => circus.move_camera(motion.dx, motion.dy, motion.scale)
+    some(:pulling) => pull_toward(pixel)
+    some(:strumming) => strum(pixel - vec2(motion.dx, motion.dy), pixel)
+    some(:sliding(_) | :tying) => {}
   }
 }
 
-pub fn lift(event: PointerEvent) {
-  is_click = @pointers.lift(event)
-  if @drag != :tying and is_click and event.button == 0 { use_tool() }
-
-  if @drag == :tying {
-    circus.call_off_rescue()
-
-    // Letting go on the first joint leaves the end loose, for a second click to place.
-    if @aimed_joint != @loose_end { use_tool() }
-  }
-
-  end_drag()
-}
+pub fn lift(event: PointerEvent) { end_gesture(take_off(event)) }
 
 pub fn leave() { @pointer = none }
 
@@ -154,7 +149,7 @@ pub fn scroll(event: PointerEvent) {
 pub fn drop_everything() {
   @pointers = gestures.Pointers.new()
   @loose_end = none
-  end_drag()
+  end_gesture(:cut_short)
 }
 
 fn track(event: PointerEvent) -> Pixel {
@@ -164,16 +159,45 @@ fn track(event: PointerEvent) -> Pixel {
   pixel
 }
 
-fn take_hold(joint: Joint, first_tug: Vector) {
+// Takes a pointer off the stage, and says how that ends the gesture.
+fn take_off(event: PointerEvent) -> Ending {
+  if @pointers.lift(event) and event.button == 0 { :click } else { :drag }
+}
+
+fn begin_stroke(pixel: Pixel, is_finger: Bool) -> Stroke? {
+  if @tool == :strum { return :strumming }
+  if @loose_end is not none { return none }
+  joint = try @aimed_joint
+  offset = circus.camera.lens().project(circus.show.model.rig.place(joint)) - pixel
+  take_hold(joint, zero, Grab { offset, landing: if is_finger { pixel } else { none } })
+}
+
+fn take_hold(joint: Joint, first_tug: Vector, grab: Grab?) -> Stroke {
   if @tool == :tie {
     @loose_end = joint
-    @drag = :tying
+    :tying
   } else if joint is :stake(index) {
     circus.hold_stake(index)
-    @drag = :sliding
+    :sliding(grab)
   } else {
     circus.hold(Grip { joint, target: circus.show.model.rig.place(joint) + first_tug })
-    @drag = :pulling
+    :pulling
+  }
+}
+
+// Every gesture ends here.
+fn end_gesture(ending: Ending) {
+  match (replace(edit @gesture, Gesture {}).stroke, ending) {
+    (some(:pulling | :sliding(_)), _) => circus.let_go()
+
+    // Letting go on the first joint leaves the end loose, for a second click to place.
+    (some(:tying), :click | :drag) => {
+      circus.call_off_rescue()
+      if @aimed_joint != @loose_end { use_tool() }
+    }
+    (some(:tying), :pinch) => @loose_end = none
+    (none | some(:strumming), :click) => use_tool()
+    else => {}
   }
 }
 
@@ -194,22 +218,16 @@ fn finish_tying() {
   }
 }
 
-fn end_drag() {
-  if @drag is :pulling | :sliding { circus.let_go() }
-  (@drag, @grab, @main_press) = (:turning, none, none)
-}
-
 fn pull_toward(pixel: Pixel) {
   grip = circus.show.model.grip else return
   circus.hold(Grip { ..grip, target: circus.camera.lens().place_at(pixel, grip.target) })
 }
 
 // A few pixels can be a long way over the ground, so only a finger waits to rule out a tap.
-fn slide_toward(pixel: Pixel) {
-  held = @grab else return
-  if held.landing is some(landing) and (pixel - landing).length() <= finger_slip { return }
-  @grab = Grab { ..held, landing: none }
-  circus.slide_stake(circus.camera.lens().level_place_at(pixel + held.offset, knot_height))
+fn slide_toward(pixel: Pixel, grab: Grab) {
+  if grab.landing is some(landing) and (pixel - landing).length() <= finger_slip { return }
+  @gesture.stroke = :sliding(Grab { ..grab, landing: none })
+  circus.slide_stake(circus.camera.lens().level_place_at(pixel + grab.offset, knot_height))
 }
 
 fn strum(from: Pixel, to: Pixel) {
