@@ -72,7 +72,6 @@ pub fn tune(index: Int, tuning: Tuning, with_matches: Bool, is_step: Bool = fals
 }
 
 pub fn pluck(index: Int) {
-  call_off_rescue()
   cable = @show.model.rig.cables[index]
   if not @show.model.is_tight(cable) { return }
   sound.play_note(pitch(@show.model.tension(cable), @show.model.rig.span(cable)))
@@ -84,8 +83,7 @@ pub fn go_back() { history.go_back(edit @show) }
 
 pub fn go_forward() { history.go_forward(edit @show) }
 
-// Whatever changes the show does this itself. This is for a use of a tool that changes nothing.
-pub fn call_off_rescue() { @show.note_use() }
+pub fn note_use() { @show.note_use() }
 
 pub fn set_winch(to: F64) {
   @show.set_controls(Controls { ..@show.machinery.controls, winch: to.clamp(0.0, 1.0) })

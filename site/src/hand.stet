@@ -38,6 +38,9 @@ data Gesture { main_press: Int? = none, stroke: Stroke? = none }
 // A pointer is lifted after a click or a drag. Anything else but a pinch cuts a gesture short.
 type Ending = click | drag | pinch | cut_short
 
+// What a press of X, a click or a drag comes to, when it has something to act on.
+type Use = take_hold(Joint) | leave_end_loose | finish_tie | on_cable(Int)
+
 pub var tool = Tool.pull
 pub var pointer: Pixel? = none
 
@@ -52,6 +55,9 @@ var key_position: Int? = none
 
 pub live aimed_joint = find_aimed_joint()
 pub live aimed_cable = find_aimed_cable()
+
+// The joint that she'd take hold of now. She takes no other while an end is loose.
+live free_joint = if @loose_end is none { @aimed_joint } else { none }
 
 // A button that's let go in another window is never reported.
 task let_go_on_leaving {
@@ -90,12 +96,7 @@ pub fn aim_by_key(step: Int) {
 // A key can't drag, so one press takes hold of a joint and the next finishes the job.
 pub fn use_by_key() {
   if @gesture.stroke is some(:pulling | :sliding(_)) { return end_gesture(:cut_short) }
-  if @aimed_joint is not none { circus.call_off_rescue() }
-  if @aimed_joint is some(joint) and @loose_end is none {
-    @gesture.stroke = take_hold(joint, up, none)
-  } else {
-    use_tool()
-  }
+  if @free_joint is some(joint) { use_tool(:take_hold(joint)) } else { click() }
 }
 
 // Moves the hand this many meters across the screen and down it. For a stake, down is nearer.
@@ -166,8 +167,7 @@ fn take_off(event: PointerEvent) -> Ending {
 
 fn begin_stroke(pixel: Pixel, is_finger: Bool) -> Stroke? {
   if @tool == :strum { return :strumming }
-  if @loose_end is not none { return none }
-  joint = try @aimed_joint
+  joint = try @free_joint
   offset = circus.camera.lens().project(circus.show.model.rig.place(joint)) - pixel
   take_hold(joint, zero, Grab { offset, landing: if is_finger { pixel } else { none } })
 }
@@ -191,23 +191,38 @@ fn end_gesture(ending: Ending) {
     (some(:pulling | :sliding(_)), _) => circus.let_go()
 
     // Letting go on the first joint leaves the end loose, for a second click to place.
-    (some(:tying), :click | :drag) => {
-      circus.call_off_rescue()
-      if @aimed_joint != @loose_end { use_tool() }
-    }
+    (some(:tying), :click | :drag) =>
+      use_tool(if @aimed_joint == @loose_end { :leave_end_loose } else { :finish_tie })
     (some(:tying), :pinch) => @loose_end = none
-    (none | some(:strumming), :click) => use_tool()
+    (none | some(:strumming), :click) => click()
     else => {}
   }
 }
 
-fn use_tool() {
-  match @tool {
-    :pull => {}
-    :strum => circus.pluck(@aimed_cable else return)
-    :tie => finish_tying()
-    :snip => circus.snip(@aimed_cable else return)
-    :tune => tuner.choose(@aimed_cable else return)
+// A click on nothing only drops a loose end.
+fn click() {
+  if @aimed_cable is some(index) {
+    use_tool(:on_cable(index))
+  } else if @aimed_joint is not none and @loose_end is not none {
+    use_tool(:finish_tie)
+  } else {
+    @loose_end = none
+  }
+}
+
+// Some uses leave the show as it was, such as choosing a cable, so it's told of each one here.
+fn use_tool(use: Use) {
+  circus.note_use()
+  match use {
+    :take_hold(joint) => @gesture.stroke = take_hold(joint, up, none)
+    :leave_end_loose => {}
+    :finish_tie => finish_tying()
+    :on_cable(index) => match @tool {
+      :strum => circus.pluck(index)
+      :snip => circus.snip(index)
+      :tune => tuner.choose(index)
+      :pull | :tie => panic("those only aim at joints")
+    }
   }
 }
 
@@ -232,6 +247,6 @@ fn slide_toward(pixel: Pixel, grab: Grab) {
 
 fn strum(from: Pixel, to: Pixel) {
   for index in cables_crossed(circus.camera.lens(), circus.show.model, from, to) {
-    circus.pluck(index)
+    use_tool(:on_cable(index))
   }
 }

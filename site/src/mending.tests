@@ -2,8 +2,8 @@
 import test_tabs { BrowserTab, becomes_true, css, wait }
 import ./hand { Tool }
 import ./visitor {
-  expect_gauges, is_cheered, open_standing, point_at, reading, standing_tripod, tie, tripod_stake,
-  use_on,
+  expect_gauges, is_cheered, open_standing, pixel_of, point_at, reading, ring, standing_tripod, tie,
+  tripod_stake, use_on,
 }
 
 with test_tabs
@@ -119,6 +119,22 @@ test "using the winch, the press or a tool calls it off, and the winch stays whe
   expect reading(tab, "patter") != rescue
   wait(10s)
   expect tab.value("Winch") == setting and reading(tab, "wound") == "{setting}%"
+}
+
+test "a finger that starts a tie calls it off as it lifts, unless that was a pinch" {
+  set_time_limit(120s)
+  (tab, stake) = (open_rescue(), pixel_of(tripod_stake(1)))
+  tab.click("Tie")
+  tab.finger_down(ring, stake.x, stake.y)
+  expect reading(tab, "patter") == rescue
+  is_pinch = each(true, false)
+  if is_pinch {
+    tab.finger_down(ring, 600.0, 200.0, finger: 2)
+    tab.finger_up(finger: 2)
+  }
+
+  tab.finger_up()
+  expect (reading(tab, "patter") == rescue) == is_pinch
 }
 
 test "Undo calls it off, whether it goes back from that frame or to it" {

@@ -35,7 +35,6 @@ fn find_chosen() -> Int? {
 }
 
 pub fn choose(index: Int) {
-  circus.call_off_rescue()
   picked = circus.show.model.rig.cables[index]
   @choice = (circus.show.kit.design, picked.from, picked.to)
 }
