@@ -70,7 +70,11 @@ pub fn Show.is_being_rescued(self) -> Bool {
   @rescue.is_under_way(() => @is_resting_out_of_shape())
 }
 
-pub fn Show.verdict(self) -> Verdict { @watch.verdict() }
+pub fn Show.verdict(self) -> Verdict {
+  claim result == @watch.verdict()
+
+  @watch.verdict()
+}
 
 pub fn Show.is_resting_out_of_shape(self) -> Bool {
   @verdict() != :moving and @kit.shape_of(@model.rig) == :out_of_shape
