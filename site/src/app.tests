@@ -18,6 +18,25 @@ test "the page opens on the Big Top, and another frame can be chosen" {
   expect reading(tab, "tight") == "0 of 45"
 }
 
+test "the first visit in README.md runs as it's shown" {
+  set_time_limit(120s)
+  tab = open_tab("/")
+  tab.set_frame_rate(10)
+  heap = Readings { height: "0.2 m", gap: "Touching", tight: "0 of 15", pull: 1.0 }
+  squashed = Readings { height: "0.4 m", gap: "Touching", tight: "12 of 15", pull: 1923.0 }
+  for (button, readings, verdict) in [
+    ("Tripod", heap, "3 ways to flop"),
+    ("Wind it up", standing_tripod, "No flops found"),
+    ("Squash it", squashed, "No flops found"),
+    ("Let go", standing_tripod, "No flops found"),
+  ] {
+    tab.click(button)
+    wait(15s)
+    expect_gauges(tab, readings)
+    expect reading(tab, "verdict") == verdict
+  }
+}
+
 // The standing figures are those of the tripod's sketch, in designs.stet.
 test "the winch raises a heap, and lets it down again" {
   set_time_limit(120s)
