@@ -46,7 +46,7 @@ pub fn go_forward(edit show: Show) {
   if @shows.redo(edit show) { resume(edit show) }
 }
 
-// A show that comes back was put away before Undo or Redo was used, so it's told of that now.
+// A show may have been put away in the middle of a rescue, which mustn't go on when it comes back.
 fn resume(edit show: Show) {
   show.note_use()
   @last_stepped = none

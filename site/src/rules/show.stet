@@ -1,4 +1,5 @@
-// One frame in the ring, with the machinery that works it and what's known of its flops.
+// One frame in the ring, and what each tool and the passing of time do to it. Each of its fields
+// has a file of its own, which spells out the claims that are only named here.
 import ./cable { Cable, Joint, differs_only_in_excess }
 import ./cutting { pieces_to_cut }
 import ./designs { Design }
@@ -97,6 +98,7 @@ pub fn Show.set_controls(edit self, controls: Controls) {
 }
 
 pub fn Show.advance(edit self, seconds: F64) {
+  // Time changes no part, and keeps to the rules of the rescue and of the search.
   claim cables_differ_only_in_excess(@model.rig, old @model.rig)
   claim has_same_stakes_and_pole_lengths(@model.rig, old @model.rig)
   claim if @model.rig.is_reeling() { @verdict() == :moving }
